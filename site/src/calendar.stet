@@ -1,0 +1,80 @@
+// Dates in the real calendar, and in the three others that climate models use. A model's dates,
+// such as 30 February, don't fit `time.Date`.
+import json { Json }
+
+pub type Month = Int where 1 <= it <= 12
+pub type Day = Int where 1 <= it <= 31
+
+// `places` is the length of the seasonal cycle, which is the same in every year.
+pub table Calendar | places: Size | label: Str {
+  standard         | 365          | "Standard calendar"
+  no_leap          | 365          | "365-day calendar"
+  all_leap         | 366          | "366-day calendar"
+  thirty_day       | 360          | "360-day calendar"
+}
+
+pub Calendar is Json
+
+pub data Date { year: Int, month: Month, day: Day }
+pub Date is Ordered
+
+pub fn Date.iso(self) -> Text {
+  "{@year.zero_pad(4)}-{@month.zero_pad(2)}-{@day.zero_pad(2)}"
+}
+
+// These are the days before each month, in a year that has no leap day.
+const days_before = [0, 31, 59, 90, 120, 151, 181, 212, 243, 273, 304, 334]
+
+fn Calendar.has_leap_day(self, year: Int) -> Bool {
+  match self {
+    :standard => year % 4 == 0 and (year % 100 != 0 or year % 400 == 0)
+    :all_leap => true
+    :no_leap | :thirty_day => false
+  }
+}
+
+pub fn Calendar.days_in_month(self, year: Int, month: Month) -> Day {
+  if self is :thirty_day { return 30 }
+  match month {
+    2 => if @has_leap_day(year) { 29 } else { 28 }
+    4 | 6 | 9 | 11 => 30
+    else => 31
+  }
+}
+
+pub fn Calendar.days_in_year(self, year: Int) -> Size {
+  if self is :thirty_day { 360 } else if @has_leap_day(year) { 366 } else { 365 }
+}
+
+pub fn Calendar.has(self, date: Date) -> Bool { date.day <= @days_in_month(date.year, date.month) }
+
+pub fn Calendar.next(self, date: Date) -> Date {
+  claim @has(result) and date < result
+
+  // No date is skipped.
+  claim every other: Date { not (@has(other) and date < other < result) }
+
+  if date.day < @days_in_month(date.year, date.month) { return Date { ..date, day: date.day + 1 } }
+  if date.month < 12 {
+    return Date { year: date.year, month: date.month + 1, day: 1 }
+  }
+
+  Date { year: date.year + 1, month: 1, day: 1 }
+}
+
+// 1 January is day 0.
+pub fn Calendar.day_of_year(self, date: Date) -> Size {
+  if self is :thirty_day { return (date.month - 1) * 30 + date.day - 1 }
+  leap_days = if date.month > 2 and @has_leap_day(date.year) { 1 } else { 0 }
+  days_before[date.month - 1] + leap_days + date.day - 1
+}
+
+// Returns a date's place in the seasonal cycle, which doesn't depend on its year. A real leap day
+// is too rare to have a place of its own, so it shares that of 28 February.
+pub fn Calendar.place(self, date: Date) -> Size {
+  claim if @has(date) { result < @places }
+
+  if self is not :standard { return @day_of_year(date) }
+  day = if date.month == 2 { min(date.day, 28) } else { date.day }
+  days_before[date.month - 1] + day - 1
+}
