@@ -1,0 +1,71 @@
+// A daily climate series.
+import json { Json }
+import ./calendar { Calendar, Date }
+
+// A reading, in hundredths of a degree Celsius or of a millimeter. Whole numbers make a tie with a
+// threshold exact, which is where "above" and "at least" part ways.
+pub type Reading = Int where -1_000_000 <= it <= 1_000_000
+
+// `least` and `most` are wide of anything that has been measured or that a model should give.
+pub table Measure | label: Str    | unit: Str | least: Reading | most: Reading {
+  high            | "Daily high"  | "°C"      | -10_000        | 7_000
+  low             | "Nightly low" | "°C"      | -10_000        | 7_000
+  rain            | "Rain"        | "mm"      | 0              | 300_000
+}
+
+pub Measure is Json
+
+// A reading that's none is missing.
+pub data Weather { date: Date, high: Reading? = none, low: Reading? = none, rain: Reading? = none }
+
+pub fn Weather.reading(self, measure: Measure) -> Reading? {
+  match measure {
+    :high => @high
+    :low => @low
+    :rain => @rain
+  }
+}
+
+// This is a range of years, with both ends included.
+pub data Years is Json { first: Int, last: Int } where first <= last
+
+pub fn Years.has(self, year: Int) -> Bool { @first <= year <= @last }
+pub fn Years.count(self) -> Int { @last - @first + 1 }
+
+pub type Series { pub readonly calendar: Calendar, pub readonly days: List<Weather> }
+  claim not @days.is_empty()
+  claim every day in @days { @calendar.has(day.date) }
+  // Days that are next to each other in the list are next to each other in time. So a date that
+  // has no data is a missing day, and never a gap that closes up.
+  claim every i in 1..@days.size { @days[i].date == @calendar.next(@days[i - 1].date) }
+
+// Builds the series from `first` to `last`. A date that isn't in `known` has no readings.
+pub fn Series.new(
+  calendar: Calendar,
+  first: Date,
+  last: Date,
+  known: Map<Date, Weather>,
+) -> Series {
+  require calendar.has(first)
+  claim result.calendar == calendar and result.days[0].date == first
+  claim every day in result.days {
+    every measure: Measure {
+      day.reading(measure) == known.get(day.date)?.reading(measure)
+    }
+  }
+
+  var days = List<Weather>(), date = first
+  loop {
+    days.push(if known.get(date) is some(day) { Weather { ..day, date } } else { Weather { date } })
+    if date >= last { return Series { calendar, days } }
+    date = calendar.next(date)
+  }
+}
+
+pub fn Series.years(self) -> Years {
+  Years { first: @days[0].date.year, last: @days[@days.size - 1].date.year }
+}
+
+pub fn Series.has(self, measure: Measure) -> Bool {
+  @days.any(day => day.reading(measure) is not none)
+}
