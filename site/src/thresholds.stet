@@ -1,0 +1,115 @@
+// Works out what a threshold comes to on each day of the year.
+import json { Json }
+import ./calendar { Calendar }
+import ./series { Measure, Reading, Series, Weather, Years }
+
+// A percentile in tenths, so that 975 is the 97.5th.
+pub type Percentile = Int where 1 <= it <= 999
+
+// How many days on each side of a date are pooled with it.
+pub type Reach = Int where 0 <= it <= 45
+
+pub type Threshold =
+  | fixed(value: Reading)
+  | seasonal(percentile: Percentile, reach: Reach)
+  | year_round(percentile: Percentile)
+
+pub Threshold is Json
+
+// Returns the threshold's value at each place in the seasonal cycle. That's none wherever the
+// reference years have no readings to take a percentile of.
+pub fn limits_for(
+  series: Series,
+  measure: Measure,
+  threshold: Threshold,
+  reference: Years,
+) -> List<Reading?> {
+  claim result.size == series.calendar.places
+  claim if threshold is :fixed(value) {
+    every limit in result { limit == value }
+  }
+
+  limits_from(series.calendar, reference_days(series, reference), measure, threshold)
+}
+
+pub fn reference_days(series: Series, reference: Years) -> List<Weather> {
+  series.days.filter(day => reference.has(day.date.year))
+}
+
+// Two series that agree in the reference years get the same thresholds, whatever they hold in any
+// other year, and however far they run.
+pub proof fn only_reference_years_matter(
+  a: Series,
+  b: Series,
+  measure: Measure,
+  threshold: Threshold,
+  reference: Years,
+) {
+  require a.calendar == b.calendar
+  require a.days.filter(day => reference.first <= day.date.year <= reference.last)
+    == b.days.filter(day => reference.first <= day.date.year <= reference.last)
+
+  claim limits_for(a, measure, threshold, reference) == limits_for(b, measure, threshold, reference)
+}
+
+// This is given only the reference days, so that no window can reach past them.
+fn limits_from(
+  calendar: Calendar,
+  days: [Weather],
+  measure: Measure,
+  threshold: Threshold,
+) -> List<Reading?> {
+  claim result.size == calendar.places
+  claim if threshold is :fixed(value) {
+    every limit in result { limit == value }
+  }
+
+  match threshold {
+    :fixed(value) => List.filled(calendar.places, some(value))
+    :year_round(percentile) => {
+      readings = days.filter_map(day => day.reading(measure))
+      List.filled(calendar.places, percentile_of(readings, percentile))
+    }
+    :seasonal(percentile, reach) => {
+      by_place = readings_by_place(calendar, days, measure)
+      List.filled_by(
+        calendar.places,
+        place => percentile_of(pool(by_place, place, reach), percentile),
+      )
+    }
+  }
+}
+
+fn readings_by_place(calendar: Calendar, days: [Weather], measure: Measure) -> List<List<Reading>> {
+  var by_place = List.filled(calendar.places, List<Reading>())
+  for day in days {
+    if day.reading(measure) is some(reading) { by_place[calendar.place(day.date)].push(reading) }
+  }
+
+  by_place
+}
+
+// The window wraps round the year, so that late December is pooled with early January.
+fn pool(by_place: [List<Reading>], place: Int, reach: Reach) -> List<Reading> {
+  var pooled = List<Reading>()
+  for nearby in place - reach..=place + reach {
+    pooled.extend(by_place[nearby.floor_mod(by_place.size)])
+  }
+
+  pooled
+}
+
+// Returns the nearest-rank percentile, which is the least reading that has at least that share of
+// the readings at or below it.
+fn percentile_of(readings: [Reading], percentile: Percentile) -> Reading? {
+  claim (result is none) == readings.is_empty()
+  claim if result is some(limit) {
+    readings.has(limit)
+      and readings.count(reading => reading <= limit) * 1000 >= percentile * readings.size
+      and readings.count(reading => reading < limit) * 1000 < percentile * readings.size
+  }
+
+  if readings.is_empty() { return none }
+  rank = (percentile * readings.size).ceil_div(1000)
+  readings.sorted()[rank - 1]
+}
