@@ -1,0 +1,160 @@
+// Finds the events that a definition sees in a series.
+import ./calendar { Calendar }
+import ./definition { Definition, Minimum }
+import ./series { Measure, Reading, Series, Weather }
+import ./spells { Span, Verdict, are_apart, find_spells, is_spell, is_whole }
+import ./thresholds { limits_for }
+
+// What a definition's thresholds come to at each place in the seasonal cycle. A list is empty if
+// the definition doesn't test that measure.
+pub type Limits { high: List<Reading?>, low: List<Reading?>, rain: List<Reading?> }
+
+fn Limits.new(series: Series, definition: Definition) -> Limits {
+  Limits {
+    high: limits_on(:high, series, definition),
+    low: limits_on(:low, series, definition),
+    rain: limits_on(:rain, series, definition),
+  }
+}
+
+fn limits_on(measure: Measure, series: Series, definition: Definition) -> List<Reading?> {
+  condition = definition.condition(measure) else return []
+  limits_for(series, measure, condition.threshold, definition.reference)
+}
+
+pub fn Limits.on(self, measure: Measure) -> [Reading?] {
+  match measure {
+    :high => @high
+    :low => @low
+    :rain => @rain
+  }
+}
+
+pub type Scan {
+  pub readonly definition: Definition,
+  pub readonly limits: Limits,
+  // There's a verdict for each day of the series.
+  pub readonly verdicts: List<Verdict>,
+  pub readonly events: List<Span>,
+}
+  // Events under one definition never overlap.
+  claim are_apart(@events)
+  // An event is a whole spell, and never a piece of one, such as its days before New Year.
+  claim every event in @events { is_spell(@verdicts, @definition.breaks, event) }
+  claim every event in @events { is_whole(@verdicts, @definition.breaks, event) }
+  claim every event in @events {
+    @verdicts[event.first..event.last + 1].count(verdict => verdict is :counts)
+      >= @definition.minimum.days
+  }
+
+pub fn Scan.new(series: Series, definition: Definition) -> Scan {
+  claim result.definition == definition and result.verdicts.size == series.days.size
+  claim every at, day in series.days {
+    (result.verdicts[at] is :counts) == meets_every_clause(series, definition, day)
+  }
+
+  // A missing reading never counts as hot or dry.
+  claim every at, day in series.days {
+    every measure: Measure {
+      if definition.condition(measure) is not none and day.reading(measure) is none {
+        result.verdicts[at] is not :counts
+      }
+    }
+  }
+
+  // No spell that lasts long enough is left out.
+  claim result.events == find_spells(result.verdicts, definition.breaks)
+    .filter(spell => lasts_long_enough(result.verdicts, spell, definition.minimum))
+
+  limits = Limits(series, definition)
+  verdicts = series.days.map(day => judge(day, series.calendar.place(day.date), definition, limits))
+  events = find_spells(verdicts, definition.breaks)
+    .filter(spell => lasts_long_enough(verdicts, spell, definition.minimum))
+  Scan { definition, limits, verdicts, events }
+}
+
+// This says in full what it takes for a day to count, including where its thresholds come from.
+spec fn meets_every_clause(series: Series, definition: Definition, day: Weather) -> Bool {
+  definition.is_in_season(day.date.month) and every measure: Measure {
+    if definition.condition(measure) is some(condition) {
+      limits = limits_for(series, measure, condition.threshold, definition.reference)
+      day.reading(measure) is some(reading)
+        and limits.get(series.calendar.place(day.date)) is some(some(limit))
+        and ((condition.includes_tie and reading == limit)
+          or if measure is :rain { reading < limit } else { reading > limit })
+    }
+  }
+}
+
+fn judge(day: Weather, place: Size, definition: Definition, limits: Limits) -> Verdict {
+  if not definition.is_in_season(day.date.month) { return :out_of_season }
+  var verdict = Verdict.counts
+  for measure in Measure.all {
+    condition = definition.condition(measure) else continue
+    reading = day.reading(measure) else return :missing
+    limit = limits.on(measure)[place] else return :missing
+    if not passes(measure, reading, limit, condition.includes_tie) { verdict = :falls_short }
+  }
+
+  verdict
+}
+
+fn passes(measure: Measure, reading: Reading, limit: Reading, includes_tie: Bool) -> Bool {
+  if reading == limit { return includes_tie }
+  if measure is :rain { reading < limit } else { reading > limit }
+}
+
+fn lasts_long_enough(verdicts: [Verdict], spell: Span, minimum: Minimum) -> Bool {
+  days = verdicts[spell.first..spell.last + 1]
+  days.count(verdict => verdict is :counts) >= minimum.days
+    and (not minimum.is_in_a_row or longest_run(days) >= minimum.days)
+}
+
+spec fn is_run(verdicts: [Verdict], from: Int, to: Int) -> Bool {
+  0 <= from <= to <= verdicts.size and every at in from..to { verdicts[at] is :counts }
+}
+
+// Returns the most days in a row that count.
+pub fn longest_run(verdicts: [Verdict]) -> Int {
+  claim any from in 0..=verdicts.size { is_run(verdicts, from, from + result) }
+  claim every from in 0..verdicts.size { not is_run(verdicts, from, from + result + 1) }
+
+  var longest = 0, run = 0
+  for at, verdict in verdicts {
+    invariant 0 <= run <= longest and is_run(verdicts, at - run, at)
+    invariant run == at or verdicts[at - run - 1] is not :counts
+    invariant any from in 0..=verdicts.size { is_run(verdicts, from, from + longest) }
+    invariant every from in 0..at - longest { not is_run(verdicts, from, from + longest + 1) }
+
+    run = if verdict is :counts { run + 1 } else { 0 }
+    longest = max(longest, run)
+  }
+
+  longest
+}
+
+pub fn Scan.days_that_count(self, span: Span) -> Int {
+  @verdicts[span.first..span.last + 1].count(verdict => verdict is :counts)
+}
+
+// Returns how many events each year has, from the series' first year to its last. An event belongs
+// to the year that it begins in.
+pub fn count_by_year(series: Series, events: [Span]) -> List<Int> {
+  require every event in events { event.first < series.days.size }
+
+  // An event that crosses New Year is counted once.
+  claim result.sum() == events.size
+  claim result.size == series.years().count()
+  claim every year in series.years().first..=series.years().last {
+    result[year - series.years().first]
+      == events.count(event => series.days.get(event.first)?.date.year == year)
+  }
+
+  years = series.years()
+  var counts = List.filled(years.count(), 0)
+  for event in events {
+    counts[series.days[event.first].date.year - years.first] += 1
+  }
+
+  counts
+}
