@@ -78,3 +78,10 @@ pub fn Calendar.place(self, date: Date) -> Size {
   day = if date.month == 2 { min(date.day, 28) } else { date.day }
   days_before[date.month - 1] + day - 1
 }
+
+const month_names: List<Text> = [
+  "January", "February", "March", "April", "May", "June", "July", "August", "September", "October",
+  "November", "December",
+]
+
+pub fn month_name(month: Month) -> Str { month_names[month - 1] }

@@ -137,6 +137,11 @@ pub fn Scan.days_that_count(self, span: Span) -> Int {
   @verdicts[span.first..span.last + 1].count(verdict => verdict is :counts)
 }
 
+// Returns each unbroken run of the days that have this verdict.
+pub fn Scan.runs_of(self, wanted: Verdict) -> List<Span> {
+  find_spells(@verdicts.map(it => if it == wanted { Verdict.counts } else { :falls_short }), none)
+}
+
 // Returns how many events each year has, from the series' first year to its last. An event belongs
 // to the year that it begins in.
 pub fn count_by_year(series: Series, events: [Span]) -> List<Int> {

@@ -1,6 +1,7 @@
 // A daily climate series.
 import json { Json }
 import ./calendar { Calendar, Date }
+import ./spells { Span }
 
 // A reading, in hundredths of a degree Celsius or of a millimeter. Whole numbers make a tie with a
 // threshold exact, which is where "above" and "at least" part ways.
@@ -68,4 +69,10 @@ pub fn Series.years(self) -> Years {
 
 pub fn Series.has(self, measure: Measure) -> Bool {
   @days.any(day => day.reading(measure) is not none)
+}
+
+// Returns those of the positions from `first` to `last` that the series has.
+pub fn Series.span_within(self, first: Int, last: Int) -> Span? {
+  (from, to) = (max(first, 0), min(last, @days.size - 1))
+  if from <= to { Span { first: from, last: to } } else { none }
 }

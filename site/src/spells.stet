@@ -17,6 +17,12 @@ pub fn Span.length(self) -> Int { @last - @first + 1 }
 pub fn Span.has(self, at: Int) -> Bool { @first <= at <= @last }
 pub fn Span.overlaps(self, other: Span) -> Bool { @first <= other.last and other.first <= @last }
 
+// Returns the days that are in both.
+pub fn Span.within(self, window: Span) -> Span? {
+  if not @overlaps(window) { return none }
+  Span { first: max(@first, window.first), last: min(@last, window.last) }
+}
+
 pub fn longest_break(breaks: Breaks?) -> Size { breaks?.days else 0 }
 
 // Whether a day ends a spell, however short the break is.

@@ -1,0 +1,38 @@
+// Two definitions' events in the same series, and what becomes of each.
+import ./fates { Fate, fates_of }
+import ./scan { Scan }
+import ./spells { Span }
+
+pub table Side | letter: Str {
+  a            | "A"
+  b            | "B"
+}
+
+pub fn Side.other(self) -> Side {
+  if self is :a { :b } else { :a }
+}
+
+// `fate` is what the other side's definition does to it.
+pub data Event { side: Side, span: Span, fate: Fate }
+
+pub type Comparison { a: Scan, b: Scan, pub readonly events: List<Event> }
+
+// The events of both sides are listed together, by their first days.
+pub fn Comparison.new(a: Scan, b: Scan) -> Comparison {
+  var events = events_of(:a, a, b) + events_of(:b, b, a)
+  events.sort_by(event => event.span.first)
+  Comparison { a, b, events }
+}
+
+fn events_of(side: Side, own: Scan, rival: Scan) -> List<Event> {
+  fates = fates_of(own.events, rival.events)
+  List.filled_by(fates.size, at => Event { side, span: own.events[at], fate: fates[at] })
+}
+
+pub fn Comparison.scan(self, side: Side) -> read Scan {
+  if side is :a { @a } else { @b }
+}
+
+pub fn Comparison.count(self, side: Side, fate: Fate) -> Int {
+  @events.count(event => event.side == side and event.fate == fate)
+}
