@@ -1,9 +1,11 @@
 // A definition of a heat wave or a dry spell, made of clauses.
 import json { Json }
 import ./calendar { Month }
-import ./series { Measure, Years }
+import ./series { Measure, Reading, Years }
 import ./spells { Breaks }
 import ./thresholds { Threshold }
+
+part clauses
 
 // A temperature has to be above its threshold, and rain below. `includes_tie` turns "above" into
 // "at least", and "below" into "at most".

@@ -1,0 +1,90 @@
+// Adds, removes and trades the clauses of a definition, one at a time.
+part of definition
+
+pub table Clause | label: Str        | measure: Measure? {
+  hot_days       | "Hot days"        | :high
+  warm_nights    | "Warm nights"     | :low
+  dry_days       | "Dry days"        | :rain
+  minimum        | "Duration"        | none
+  breaks         | "Breaks"          | none
+  season         | "Season"          | none
+  reference      | "Reference years" | none
+}
+
+pub fn Definition.uses_percentile(self) -> Bool {
+  Measure.all.any(measure => @condition(measure) is some(it) and it.threshold is not :fixed(_))
+}
+
+// The reference years are only part of a definition that has a percentile.
+pub fn Definition.has(self, clause: Clause) -> Bool {
+  match clause {
+    :hot_days => @hot_days is not none
+    :warm_nights => @warm_nights is not none
+    :dry_days => @dry_days is not none
+    :minimum => true
+    :breaks => @breaks is not none
+    :season => @season is not none
+    :reference => @uses_percentile()
+  }
+}
+
+// Returns none if the definition would have nothing left to test.
+pub fn Definition.with_condition(self, measure: Measure, condition: Condition?) -> Definition? {
+  claim if result is some(changed) {
+    every other: Measure {
+      changed.condition(other) == if other == measure { condition } else { @condition(other) }
+    }
+  }
+
+  hot_days = if measure is :high { condition } else { @hot_days }
+  warm_nights = if measure is :low { condition } else { @warm_nights }
+  dry_days = if measure is :rain { condition } else { @dry_days }
+  if hot_days is none and warm_nights is none and dry_days is none { return none }
+  Definition { ..self, hot_days, warm_nights, dry_days }
+}
+
+// Returns this definition with one clause worded as `other` has it. A first percentile brings its
+// reference years along, since it would mean something else without them.
+pub fn Definition.borrowing(self, clause: Clause, other: Definition) -> Definition? {
+  reference = if @uses_percentile() { @reference } else { other.reference }
+  match clause {
+    :hot_days => Definition { ..self, reference }.with_condition(:high, other.hot_days)
+    :warm_nights => Definition { ..self, reference }.with_condition(:low, other.warm_nights)
+    :dry_days => Definition { ..self, reference }.with_condition(:rain, other.dry_days)
+    :minimum => Definition { ..self, minimum: other.minimum }
+    :breaks => Definition { ..self, breaks: other.breaks }
+    :season => Definition { ..self, season: other.season }
+    :reference => Definition { ..self, reference: other.reference }
+  }
+}
+
+// Returns none if the definition can't do without the clause.
+pub fn Definition.without(self, clause: Clause) -> Definition? {
+  if clause.measure is some(measure) { return @with_condition(measure, none) }
+  match clause {
+    :breaks => Definition { ..self, breaks: none }
+    :season => Definition { ..self, season: none }
+    else => none
+  }
+}
+
+pub table usual_limit(measure: Measure) -> Reading {
+  :high => 3000
+  :low  => 2000
+  :rain => 100
+}
+
+// A clause that's added starts out in its usual wording.
+pub fn Definition.adding(self, clause: Clause) -> Definition {
+  usual = Definition {
+    hot_days: Condition { threshold: :fixed(usual_limit(:high)), includes_tie: true },
+    warm_nights: Condition { threshold: :fixed(usual_limit(:low)), includes_tie: true },
+    dry_days: Condition { threshold: :fixed(usual_limit(:rain)) },
+    minimum: @minimum,
+    breaks: Breaks { days: 1 },
+    season: Season { first: 5, last: 9 },
+    reference: @reference,
+  }
+
+  @borrowing(clause, usual) else panic("the usual wording has every clause")
+}
