@@ -22,3 +22,36 @@
 
 .side-b .event { --fate: light-dark(#7fb2e3, #3f76ab); }
 .side-b .event.fate-missed, .side-b.fate-missed { --fate: light-dark(#12508f, #8fd0ff); }
+
+html, body { background: light-dark(#faf7f2, #171412); }
+
+.page { max-width: 96rem; margin-inline: auto; padding: 0.9rem clamp(0.6rem, 2vw, 1.75rem) 3rem; }
+
+.masthead { display: flex; flex-wrap: wrap; align-items: center; justify-content: space-between; gap: 0.5rem 1rem; }
+.masthead h1 { font-size: 1.6rem; }
+.masthead p { margin: 0; font-size: 0.9rem; color: var(--muted-foreground); }
+
+.bench { display: grid; gap: 1rem; margin-top: 0.8rem; padding: 0; }
+.definitions { display: grid; grid-template-columns: repeat(auto-fit, minmax(min(21rem, 100%), 1fr)); align-content: start; gap: 0.75rem; }
+.results { display: grid; grid-template-columns: minmax(0, 1fr); align-content: start; gap: 1rem; }
+
+@media (min-width: 62rem) {
+  .bench { grid-template-columns: 25.5rem minmax(0, 1fr); align-items: start; }
+  .definitions { position: sticky; top: 0.5rem; max-height: calc(100dvh - 1rem); overflow-y: auto; }
+}
+
+.panel { padding: 0.85rem 1rem 1rem; border: 1px solid var(--border); border-radius: var(--radius); background: var(--card); }
+
+.letter {
+  display: inline-grid;
+  place-items: center;
+  width: 1.5em;
+  height: 1.5em;
+  border-radius: 50%;
+  background: var(--side-text);
+  color: var(--card);
+  font: 700 0.95rem/1 var(--font-sans);
+}
+
+.two-lines { display: grid; text-align: start; }
+.two-lines small { color: var(--muted-foreground); }

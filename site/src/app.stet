@@ -1,8 +1,24 @@
+import widgets/toasts
+import ./definition_card { DefinitionCard }
 import ./year_chart { YearChart }
 
 view Page() {
-  <main class="flow">
-    <h1>"Heat Wave Definition Builder"</h1>
-    <YearChart/>
-  </main>
+  <div class="page">
+    <header class="masthead">
+      <hgroup>
+        <h1>"Heat Wave Definition Builder"</h1>
+        <p>"The same weather, in different words, has a different number of heat waves."</p>
+      </hgroup>
+    </header>
+    <main class="bench">
+      <div class="definitions">
+        <DefinitionCard side={:a}/>
+        <DefinitionCard side={:b}/>
+      </div>
+      <div class="results">
+        <section class="panel"><YearChart/></section>
+      </div>
+    </main>
+    <toasts.ToastList/>
+  </div>
 }

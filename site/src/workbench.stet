@@ -1,6 +1,7 @@
 // The page's state, which is saved in the browser, and what follows from it.
 import storage
-import ./comparison { Comparison }
+import ./comparison { Comparison, Side }
+import ./definition { Definition }
 import ./invent { invent }
 import ./scan { Scan }
 import ./setup { Setup, first_setup }
@@ -17,3 +18,7 @@ pub live series = invent(@recipe)
 live scan_a = Scan(@series, @definition_a)
 live scan_b = Scan(@series, @definition_b)
 pub live compared = Comparison(@scan_a, @scan_b)
+
+pub fn reword(side: Side, definition: Definition) {
+  @store.change(setup => setup.definition(side) = copy definition)
+}
