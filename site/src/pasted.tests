@@ -1,0 +1,78 @@
+import ./invent { Recipe, invent }
+
+fn read(text: Str, calendar: Calendar? = none) -> Series { read_series(Pasted { text, calendar }) }
+
+fn complaint(text: Str, calendar: Calendar? = none) -> Text {
+  _ = read(text, calendar: calendar) catch problem { return problem.reason }
+  "It was read."
+}
+
+fn with_highs(dates: Str) -> Text { dates.words().list().map(date => "{date},30").join("\n") }
+
+test "the same days can be laid out in many ways" {
+  text = each(
+    "2003-08-01,35.5,21,0\n2003-08-02,36,,1.2",
+    "\u{feff}Date;TX (°C);TN (°C);RR\r\n20030801;35,5;21;0\r\n20030802;36;-999;1,2\r\n;;;\r\n",
+    "# A station\n\nyear month day rain tmin tmax\n2003  8 2 1.2 NA 36\n2003  8 1 0 21 35.5\n",
+    "time\tpr\ttasmax\ttasmin\n2003-08-01 12:00:00\t0\t35.5\t21\n2003-08-02 12:00:00\t1.2\t36",
+    "\"NAME\",\"DATE\",\"PRCP\",\"TMAX\",\"TMIN\"\n\"Paris, FR\",2003-08-01,0,35.5,21\n\"Paris, FR\",2003-08-02,1.2,36,",
+  )
+
+  expect read(text).days == [
+    Weather { date: Date { year: 2003, month: 8, day: 1 }, high: 3550, low: 2100, rain: 0 },
+    Weather { date: Date { year: 2003, month: 8, day: 2 }, high: 3600, rain: 120 },
+  ]
+}
+
+test "a date that's left out is a missing day" {
+  expect read(with_highs("2003-12-31 2004-01-02")).days.map(day => day.high)
+    == [some(3000), none, some(3000)]
+}
+
+test "the calendar is worked out from the dates" {
+  expect read(with_highs("2003-02-30")).calendar == :thirty_day
+  expect read(with_highs("2003-07-30 2003-08-01 2003-08-30 2003-09-01")).calendar == :thirty_day
+  expect read(with_highs("2003-02-29 2003-03-31")).calendar == :all_leap
+  expect read(with_highs("2000-02-28 2000-03-01 2004-02-28 2004-03-01")).calendar == :no_leap
+  expect read(with_highs("2000-02-28 2000-03-01")).calendar == :standard
+  expect read(with_highs("2000-02-28 2000-03-01"), calendar: :no_leap).days.size == 2
+}
+
+test "an invented series reads back, calendar and all" {
+  series = invent(Recipe { calendar: each(Calendar.all), years: 10, missing_percent: 0 })
+  rows = series.days.map(
+    day => "{day.date.iso()},{F64(day.high else 0) / 100.0},{F64(day.low else 0) / 100.0},{F64(day.rain else 0) / 100.0}"
+  )
+  expect read(rows.join("\n")) == series
+}
+
+test "a mistake is named, with its line" {
+  expect complaint(" \n") == "There are no days to read yet."
+  expect complaint("date,tmax") == "There are no days to read yet."
+  expect complaint("date,tmax\n2003-08-01,NA") == "Every reading is missing."
+  expect complaint("# Note\n\n2003-08-01,30\n2003-08-01,31") == "Line 4: 2003-08-01 is there twice."
+  expect complaint("2003-08-01,hot") == "Line 1: “hot” isn't a number."
+  expect complaint("2003-08-01,303.2")
+    == "Line 1: 303.2 is out of range for daily high (°C). Check the unit."
+  expect complaint("date,tmax\n1/8/2003,30")
+    == "Line 2: there's no date here. Write one as 2003-08-01."
+  expect complaint("date,wind\n2003-08-01,3") == "Line 1: no column is called tmax, tmin or rain."
+  expect complaint("date,tx,high") == "Line 1: two columns could be the daily high. Rename one."
+  expect complaint("2003-08-01 30 20\n2003-08-02 20")
+    == "Line 2: this has 2 cells, and the first row has 3."
+  expect complaint("date,tmax\n2003-08-01,30,5")
+    == "Line 2: this has 3 cells, and the first row has 2."
+  expect complaint("2003-08-01,\"30").starts_with("Line 1: this can't be split")
+  expect complaint("2003-08-01,1,2,3,4").starts_with("Line 1: with more than four columns")
+  expect complaint("hello").starts_with("Line 1: this should be a header")
+  expect complaint(with_highs("2003-07-31"), calendar: :thirty_day)
+    == "Line 1: 2003-07-31 isn't a date in the 360-day calendar."
+  expect complaint(with_highs("1701-01-01 2000-12-31")) == "It was read."
+  expect complaint(with_highs("1700-12-31 2000-01-01"))
+    .ends_with("the page takes 300 years at most.")
+}
+
+test "no text makes the reader panic" (text: Text, more: Text) {
+  _ = complaint(text)
+  _ = complaint("date,tmax\n{text},{more}\n2003-08-01,{more}")
+}
