@@ -55,3 +55,6 @@ html, body { background: light-dark(#faf7f2, #171412); }
 
 .two-lines { display: grid; text-align: start; }
 .two-lines small { color: var(--muted-foreground); }
+
+dialog form { max-width: none; }
+.field-grid { display: grid; grid-template-columns: repeat(auto-fill, minmax(var(--field-width, 14rem), 1fr)); align-items: start; gap: 1rem; }

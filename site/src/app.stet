@@ -1,5 +1,6 @@
 import widgets/toasts
 import ./definition_card { DefinitionCard }
+import ./series_card { SeriesCard }
 import ./year_chart { YearChart }
 
 view Page() {
@@ -12,6 +13,7 @@ view Page() {
     </header>
     <main class="bench">
       <div class="definitions">
+        <SeriesCard/>
         <DefinitionCard side={:a}/>
         <DefinitionCard side={:b}/>
       </div>

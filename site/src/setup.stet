@@ -6,7 +6,8 @@ import ./invent { Recipe }
 import ./series { Years }
 import ./spells { Breaks }
 
-pub data Setup is Json { recipe: Recipe, a: Definition, b: Definition }
+// A pasted series is saved apart from this, since it's large and seldom changes.
+pub data Setup is Json { recipe: Recipe, uses_pasted: Bool = false, a: Definition, b: Definition }
 
 pub fn Setup.definition(self, side: Side) -> edit Definition {
   if side is :a { @a } else { @b }

@@ -1,7 +1,7 @@
 // Puts numbers, dates and definitions into words.
 import ./calendar { Date, month_name }
 import ./definition { Clause, Condition, Definition }
-import ./series { Measure, Reading, Years }
+import ./series { Measure, Reading, Series, Years }
 import ./thresholds { Percentile, Threshold }
 
 // Writes a reading as a number with no needless zeros, such as 30 or 0.25.
@@ -131,4 +131,25 @@ pub fn sentence(definition: Definition) -> Text {
     .map(clause => clause_text(definition, clause))
   duration = clause_text(definition, :minimum)
   "A {event_noun(definition)} is {duration} with {listed(conditions)}; {others.join("; ")}."
+}
+
+// Returns the least and the greatest of some readings, as in "12 to 31.5 °C".
+pub fn range_text(readings: [Reading], measure: Measure) -> Text? {
+  (least, most) = (try readings.min(), try readings.max())
+  if least == most {
+    reading_text(most, measure)
+  } else {
+    "{number_text(least)} to {reading_text(most, measure)}"
+  }
+}
+
+// A day is incomplete if it lacks a reading of a kind that other days have.
+pub fn series_facts(series: Series) -> List<Text> {
+  measures = Measure.all.filter(measure => series.has(measure))
+  incomplete = series.days.count(day => measures.any(measure => day.reading(measure) is none))
+  [
+    years_text(series.years()),
+    series.calendar.label,
+    "{days_text(series.days.size)}, {incomplete.with_commas()} with missing data",
+  ]
 }
