@@ -1,5 +1,7 @@
 import widgets/toasts
+import widgets/tooltips
 import ./definition_card { DefinitionCard }
+import ./scoreboard { Scoreboard }
 import ./series_card { SeriesCard }
 import ./year_chart { YearChart }
 
@@ -18,9 +20,13 @@ view Page() {
         <DefinitionCard side={:b}/>
       </div>
       <div class="results">
-        <section class="panel"><YearChart/></section>
+        <section class="panel" aria-label="Events by year">
+          <Scoreboard/>
+          <YearChart/>
+        </section>
       </div>
     </main>
     <toasts.ToastList/>
+    <tooltips.Tooltips/>
   </div>
 }

@@ -33,6 +33,11 @@ pub fn Comparison.scan(self, side: Side) -> read Scan {
   if side is :a { @a } else { @b }
 }
 
-pub fn Comparison.count(self, side: Side, fate: Fate) -> Int {
-  @events.count(event => event.side == side and event.fate == fate)
+// A kind of event to pick out, such as those of A that B splits.
+pub data Outcome { side: Side, fate: Fate }
+
+pub fn Event.outcome(self) -> Outcome { Outcome { side: @side, fate: @fate } }
+
+pub fn Comparison.count(self, outcome: Outcome) -> Int {
+  @events.count(event => event.outcome() == outcome)
 }

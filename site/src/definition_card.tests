@@ -1,6 +1,7 @@
 import json
 import test_tabs { BrowserTab, css, open_tab }
 import ./definition { Condition, Minimum, Season }
+import ./page_helpers { enter }
 import ./series { Years }
 import ./setup { Setup, first_setup }
 import ./spells { Breaks }
@@ -9,11 +10,6 @@ with test_tabs
 
 fn saved(tab: BrowserTab) -> Setup {
   json.decode<Setup>(tab.stored(:local, "setup") else return first_setup())
-}
-
-fn enter(tab: BrowserTab, label: Str, text: Str) {
-  tab.type(label, text)
-  tab.press("enter")
 }
 
 test "each field rewords its own clause, and leaves the rival alone" {

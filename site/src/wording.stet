@@ -1,5 +1,6 @@
 // Puts numbers, dates and definitions into words.
 import ./calendar { Date, month_name }
+import ./comparison { Outcome }
 import ./definition { Clause, Condition, Definition }
 import ./series { Measure, Reading, Series, Years }
 import ./thresholds { Percentile, Threshold }
@@ -152,4 +153,21 @@ pub fn series_facts(series: Series) -> List<Text> {
     series.calendar.label,
     "{days_text(series.days.size)}, {incomplete.with_commas()} with missing data",
   ]
+}
+
+pub fn events_text(count: Int, definition: Definition) -> Text {
+  noun = event_noun(definition)
+  count.with_noun(noun, "{noun}s")
+}
+
+pub fn outcome_text(outcome: Outcome) -> Text {
+  rival = outcome.side.other().letter
+  match outcome.fate {
+    :same => "Same in {rival}"
+    :shifted => "Redated by {rival}"
+    :split => "Split by {rival}"
+    :merged => "Merged by {rival}"
+    :regrouped => "Split and merged by {rival}"
+    :missed => "Missed by {rival}"
+  }
 }

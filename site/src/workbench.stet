@@ -37,3 +37,5 @@ pub fn use_pasted(table: Pasted) {
   @pasted_store.set(table)
   @store.set(Setup { ..@setup, uses_pasted: true })
 }
+
+pub fn swap_sides() { @store.set(Setup { ..@setup, a: @setup.b, b: @setup.a }) }

@@ -25,3 +25,4 @@ svg { display: block; width: 100%; height: 15px; }
 .count { display: grid; grid-template-columns: 2ch minmax(0, 1fr); align-items: center; gap: 0.25rem; }
 .count b { font-weight: 500; text-align: end; color: var(--side-text); }
 .count i { height: 7px; border-radius: 0 2px 2px 0; background: var(--side); opacity: 0.75; }
+.dimmed { opacity: 0.13; }

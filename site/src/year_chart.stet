@@ -1,5 +1,6 @@
 // Draws the events of both definitions, a year to a row.
 import ./calendar { month_name }
+import ./focus
 import ./spells { Span }
 import ./workbench
 import ./year_rows { Lane, YearRow, months_shown, year_rows }
@@ -43,7 +44,7 @@ view Row(row: YearRow, most_in_a_year: Int) {
         />
       }
       <path class="month-lines" d={row.month_starts[1..].map(x => "M{x} 0v{row_height}").join("")}/>
-      for lane in row.lanes key lane.side { <LaneMarks lane={lane}/> }
+      for lane in row.lanes key lane.side { <LaneMarks row={row} lane={lane}/> }
     </svg>
     <div class="counts">
       for lane in row.lanes key lane.side {
@@ -56,7 +57,7 @@ view Row(row: YearRow, most_in_a_year: Int) {
   </div>
 }
 
-view LaneMarks(lane: Lane) {
+view LaneMarks(row: YearRow, lane: Lane) {
   top = if lane.side is :a { 1.25 } else { 7.25 }
 
   <g class="side-{lane.side.name}">
@@ -65,6 +66,7 @@ view LaneMarks(lane: Lane) {
     for piece in lane.pieces key piece.shown.first {
       <rect
         class="event fate-{piece.event.fate.name}"
+        class.dimmed={focus.outcome is some(outcome) and not row.involves(piece, outcome)}
         x={piece.shown.first}
         y={top}
         width={piece.shown.length()}

@@ -1,7 +1,7 @@
 // Lays a comparison out in rows, one for each year. Everything is measured in positions in the
 // series, so a row is just a window on it.
 import ./calendar { Calendar, Date, Month }
-import ./comparison { Comparison, Event, Side }
+import ./comparison { Comparison, Event, Outcome, Side }
 import ./definition { Definition, Season }
 import ./scan { Scan, count_by_year }
 import ./series { Series }
@@ -28,6 +28,15 @@ pub data YearRow {
   month_starts: List<Int>,
   recorded: Span?,
   lanes: List<Lane>,
+}
+
+// Whether a piece has this outcome, or shares a day with one that has.
+pub fn YearRow.involves(self, piece: Piece, outcome: Outcome) -> Bool {
+  @lanes.any(
+    lane => lane.pieces.any(
+      other => other.event.outcome() == outcome and other.shown.overlaps(piece.shown)
+    )
+  )
 }
 
 // The rows leave out any months at the ends of the year that both definitions ignore.

@@ -1,0 +1,66 @@
+// A small series with answers that were worked out by hand, for the page tests.
+import json
+import test_tabs { BrowserTab, open_blank_tab }
+import ./calendar { Calendar, Date }
+import ./definition { Condition, Definition }
+import ./helpers { hot_for }
+import ./invent { Recipe }
+import ./pasted { Pasted }
+import ./setup { Setup }
+import ./spells { Breaks }
+
+// The days run from 1 December 2000, in thirty-day months. "#" is a hot day with a warm night, "h"
+// is a hot day with a cool night, "w" is only warm by day, "." is cool and "?" is missing.
+//
+//               December                      January
+//               123456789012345678901234567890123456789012345678901234567890
+// A's events:    ---  --------  ---        ------  --- ----         ----
+// B's events:    ---  ---  ---       ---   ------  --------          ---
+const picture = ".###..###hh###..hhh..www...######..###.####..#??##..h###...."
+
+// A wants three days in a row above 30 °C. B wants three above 28 °C with nights above 20 °C, and
+// tolerates a break of a day.
+pub fn worked_setup() -> Setup {
+  rival = Definition {
+    ..hot_for(3),
+    hot_days: Condition { threshold: :fixed(2800) },
+    warm_nights: Condition { threshold: :fixed(2000) },
+    breaks: Breaks { days: 1 },
+  }
+
+  Setup { recipe: Recipe {}, uses_pasted: true, a: hot_for(3), b: rival }
+}
+
+fn worked_table() -> Text {
+  var text = "date,tmax,tmin", date = Date { year: 2000, month: 12, day: 1 }
+  for mark in picture.bytes {
+    readings = match mark {
+      '#' => "{33 + date.day % 3},22"
+      'h' => "32,18"
+      'w' => "29,21"
+      '.' => "25,15"
+      else => "NA,NA"
+    }
+
+    text.add("\n{date.iso()},{readings}")
+    date = Calendar.thirty_day.next(date)
+  }
+
+  text
+}
+
+pub fn open_worked_example(
+  setup: Setup = worked_setup(),
+  table: Text = worked_table(),
+) -> BrowserTab {
+  tab = open_blank_tab()
+  tab.store(:local, "pasted", json.encode(Pasted { text: table, calendar: :thirty_day }))
+  tab.store(:local, "setup", json.encode(setup))
+  tab.visit("/")
+  tab
+}
+
+pub fn enter(tab: BrowserTab, label: Str, text: Str) {
+  tab.type(label, text)
+  tab.press("enter")
+}
