@@ -31,7 +31,7 @@ pub fn worked_setup() -> Setup {
   Setup { recipe: Recipe {}, uses_pasted: true, a: hot_for(3), b: rival }
 }
 
-fn worked_table() -> Text {
+pub fn worked_table() -> Text {
   var text = "date,tmax,tmin", date = Date { year: 2000, month: 12, day: 1 }
   for mark in picture.bytes {
     readings = match mark {

@@ -137,6 +137,20 @@ pub fn Scan.days_that_count(self, span: Span) -> Int {
   @verdicts[span.first..span.last + 1].count(verdict => verdict is :counts)
 }
 
+// Returns the threshold that a day is held to, if there is one.
+pub fn Scan.limit_at(self, series: Series, at: Int, measure: Measure) -> Reading? {
+  try @limits.on(measure).get(series.calendar.place(series.days[at].date))
+}
+
+// Whether this measure is one of the reasons that a day falls short.
+pub fn Scan.falls_short_on(self, series: Series, at: Int, measure: Measure) -> Bool {
+  @verdicts[at] is :falls_short
+    and @definition.condition(measure) is some(condition)
+    and series.days[at].reading(measure) is some(reading)
+    and @limit_at(series, at, measure) is some(limit)
+    and not passes(measure, reading, limit, condition.includes_tie)
+}
+
 // Returns each unbroken run of the days that have this verdict.
 pub fn Scan.runs_of(self, wanted: Verdict) -> List<Span> {
   find_spells(@verdicts.map(it => if it == wanted { Verdict.counts } else { :falls_short }), none)

@@ -3,6 +3,7 @@ import ./calendar { Date, month_name }
 import ./comparison { Outcome }
 import ./definition { Clause, Condition, Definition }
 import ./series { Measure, Reading, Series, Years }
+import ./spells { Span }
 import ./thresholds { Percentile, Threshold }
 
 // Writes a reading as a number with no needless zeros, such as 30 or 0.25.
@@ -28,11 +29,15 @@ pub fn years_text(years: Years) -> Text {
 pub fn day_text(date: Date) -> Text { "{date.day} {month_name(date.month)[..3]}" }
 pub fn date_text(date: Date) -> Text { "{day_text(date)} {date.year}" }
 
-pub fn dates_text(first: Date, last: Date) -> Text {
+fn dates_text(first: Date, last: Date) -> Text {
   if first == last { return date_text(first) }
   if first.year != last.year { return "{date_text(first)} – {date_text(last)}" }
   if first.month != last.month { return "{day_text(first)} – {date_text(last)}" }
   "{first.day}–{date_text(last)}"
+}
+
+pub fn span_text(series: Series, span: Span) -> Text {
+  dates_text(series.days[span.first].date, series.days[span.last].date)
 }
 
 pub fn days_text(count: Int) -> Text { count.with_noun("day", "days") }
