@@ -20,7 +20,7 @@
 .fate-regrouped { --fate: light-dark(#ee6fb4, #f590c8); }
 .fate-missed { --fate: light-dark(#d1231f, #ff5c54); }
 
-.side-b .event { --fate: light-dark(#7fb2e3, #3f76ab); }
+.side-b .event, .side-b.fate { --fate: light-dark(#7fb2e3, #3f76ab); }
 .side-b .event.fate-missed, .side-b.fate-missed { --fate: light-dark(#12508f, #8fd0ff); }
 
 html, body { background: light-dark(#faf7f2, #171412); }
@@ -58,3 +58,8 @@ html, body { background: light-dark(#faf7f2, #171412); }
 
 dialog form { max-width: none; }
 .field-grid { display: grid; grid-template-columns: repeat(auto-fill, minmax(var(--field-width, 14rem), 1fr)); align-items: start; gap: 1rem; }
+
+.fate { display: inline-flex; align-items: center; gap: 0.35rem; white-space: nowrap; }
+.fate::before { content: ""; width: 0.65rem; height: 0.65rem; border-radius: 2px; background: var(--fate); }
+
+[role="tooltip"] { max-width: 28rem; white-space: pre-line; }

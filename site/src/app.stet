@@ -1,5 +1,6 @@
 import widgets/toasts
 import widgets/tooltips
+import ./close_up { CloseUp }
 import ./definition_card { DefinitionCard }
 import ./scoreboard { Scoreboard }
 import ./series_card { SeriesCard }
@@ -23,6 +24,7 @@ view Page() {
         <section class="panel" aria-label="Events by year">
           <Scoreboard/>
           <YearChart/>
+          <CloseUp/>
         </section>
       </div>
     </main>

@@ -76,3 +76,11 @@ pub fn Series.span_within(self, first: Int, last: Int) -> Span? {
   (from, to) = (max(first, 0), min(last, @days.size - 1))
   if from <= to { Span { first: from, last: to } } else { none }
 }
+
+// Returns the days from one date to another, if the series has any of them.
+pub fn Series.span_between(self, first: Date, last: Date) -> Span? {
+  @span_within(
+    @days.partition_point(day => day.date < first),
+    @days.partition_point(day => day.date <= last) - 1,
+  )
+}

@@ -24,29 +24,36 @@ pub fn story(series: Series, comparison: Comparison, event: Event) -> Text {
   }
 }
 
-// Says how many of these days count for a definition, and what's wrong with the others.
+// Says how many of these days count for a definition, and what's wrong with the others. Each day
+// is given one reason, so that the figures add up.
 fn tally(series: Series, scan: Scan, letter: Str, span: Span) -> Text {
-  days = List.filled_by(span.length(), offset => span.first + offset)
-  counted = scan.days_that_count(span)
-  if counted == span.length() { return "Each of its days counts for {letter}." }
-
-  var reasons = List<(Int, Str)>()
-  for measure in Measure.all {
-    reasons.push((days.count(at => scan.falls_short_on(series, at, measure)), complaint(measure)))
+  var reasons = Map<Text, Int>()
+  for at in span.first..=span.last {
+    reasons.get_or_insert(reason_against(series, scan, at) else continue, 0) += 1
   }
 
-  reasons.push(
-    (days.count(at => scan.verdicts[at] is :missing), "can't be judged for lack of data")
-  )
-  reasons.push((days.count(at => scan.verdicts[at] is :out_of_season), "fell outside its season"))
-  given = reasons.filter(((count, _)) => count > 0).map(((count, reason)) => "{count} {reason}")
-  "{letter} counts {if counted == 0 { "none" } else { "{counted}" }} of its {days_text(span.length())}: {listed(given)}."
+  if reasons.is_empty() { return "Each of its days counts for {letter}." }
+  given = reasons.map((reason, count) => "{count} {reason}").join(", ")
+  "{letter} counts {scan.days_that_count(span)} of its {days_text(span.length())} ({given})."
+}
+
+fn reason_against(series: Series, scan: Scan, at: Int) -> Text? {
+  match scan.verdicts[at] {
+    :counts => none
+    :missing => "without data"
+    :out_of_season => "out of season"
+    :falls_short => {
+      faults = Measure.all.filter(measure => scan.falls_short_on(series, at, measure))
+      listed(faults.map(measure => "{complaint(measure)}"))
+        .replace("day and too cool at", "day and")
+    }
+  }
 }
 
 table complaint(measure: Measure) -> Str {
-  :high => "didn't get hot enough"
-  :low  => "had too cool a night"
-  :rain => "had too much rain"
+  :high => "too cool by day"
+  :low  => "too cool at night"
+  :rain => "too wet"
 }
 
 // Says how near a definition came to finding an event on these days, if it found a spell at all.

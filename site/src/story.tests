@@ -18,12 +18,12 @@ test "each fate has its story" {
   series = read_series(Pasted { text: worked_table(), calendar: :thirty_day })
   expect stories(series, worked_setup().a, worked_setup().b) == [
     "B finds an event with the same first and last day.",
-    "B splits it into 2 events. B counts 6 of its 8 days: 2 had too cool a night.",
-    "B misses it. B counts none of its 3 days: 3 had too cool a night.",
+    "B splits it into 2 events. B counts 6 of its 8 days (2 too cool at night).",
+    "B misses it. B counts 0 of its 3 days (3 too cool at night).",
     "B finds an event with the same first and last day.",
     "B merges it with 1 other, into one event of 6–13 Jan 2001. B tolerates the 1 day in between.",
     "B merges it with 1 other, into one event of 6–13 Jan 2001. B tolerates the 1 day in between.",
-    "B dates it 24–26 Jan 2001. B counts 3 of its 4 days: 1 had too cool a night.",
+    "B dates it 24–26 Jan 2001. B counts 3 of its 4 days (1 too cool at night).",
   ]
 }
 
@@ -34,7 +34,7 @@ test "a miss says how near the rival came" {
     "B misses it. Each of its days counts for B. B needs at least 5 days, and its best spell here has 3.",
   ]
   expect stories_in("##?#.#", lenient, in_a_row) == [
-    "B misses it. B counts 4 of its 6 days: 1 didn't get hot enough and 1 can't be judged for lack of data. "
+    "B misses it. B counts 4 of its 6 days (1 without data, 1 too cool by day). "
       + "B needs at least 4 days in a row, and its best spell here has 2.",
   ]
 }
@@ -43,7 +43,13 @@ test "a season and a counted day are given as reasons" {
   august = Definition { ..hot_for(3), season: Season { first: 8, last: 8 } }
   lenient = Definition { ..hot_for(3), breaks: Breaks { days: 1 } }
   expect stories_in("###", hot_for(3), august)
-    == ["B misses it. B counts none of its 3 days: 3 fell outside its season."]
+    == ["B misses it. B counts 0 of its 3 days (3 out of season)."]
   expect stories_in("###.#.###", hot_for(3), lenient)[0]
     .ends_with("Of the 3 days in between, B counts 1 and tolerates the rest.")
+}
+
+test "a day that fails twice is counted once" {
+  lenient = Definition { ..hot_for(2), breaks: Breaks { days: 1 } }
+  expect stories_in("##.##", lenient, hot_for(2).adding(:warm_nights))
+    == ["B splits it into 2 events. B counts 4 of its 5 days (1 too cool by day and night)."]
 }

@@ -7,7 +7,7 @@ import ./spells { Span }
 import ./thresholds { Percentile, Threshold }
 
 // Writes a reading as a number with no needless zeros, such as 30 or 0.25.
-pub fn number_text(reading: Reading) -> Text {
+pub fn number_text(reading: Int) -> Text {
   (sign, whole, hundredths) =
     (if reading < 0 { "-" } else { "" }, reading.abs() / 100, reading.abs() % 100)
   if hundredths == 0 { return "{sign}{whole}" }

@@ -6,6 +6,7 @@
   font-size: 0.6875rem;
   font-variant-numeric: tabular-nums;
   line-height: 1;
+  scroll-margin-block: 2rem 25rem;
   color: var(--muted-foreground);
 }
 
@@ -14,7 +15,7 @@
 .months span { flex: 1; min-width: 0; text-align: center; }
 .year { text-align: end; }
 
-svg { display: block; width: 100%; height: 15px; }
+svg { display: block; width: 100%; height: 16px; }
 .recorded { fill: var(--track); }
 .month-lines { stroke: var(--card); stroke-width: 1.5; vector-effect: non-scaling-stroke; }
 .missing-days { fill: var(--missing); }
@@ -26,3 +27,16 @@ svg { display: block; width: 100%; height: 15px; }
 .count b { font-weight: 500; text-align: end; color: var(--side-text); }
 .count i { height: 7px; border-radius: 0 2px 2px 0; background: var(--side); opacity: 0.75; }
 .dimmed { opacity: 0.13; }
+
+svg:has(.event) { cursor: pointer; }
+svg:has(.event):hover .recorded { fill: color-mix(in srgb, var(--foreground) 10%, var(--card)); }
+svg { overflow: visible; }
+.current .year { font-weight: 700; color: var(--foreground); }
+.picked { fill: none; stroke: var(--foreground); stroke-width: 2; vector-effect: non-scaling-stroke; }
+
+.key { display: flex; flex-wrap: wrap; gap: 0.1rem 1.1rem; margin: 0.5rem 0 0 3.1rem; font-size: 0.72rem; color: var(--muted-foreground); }
+.swatch { display: inline-block; width: 0.9rem; height: 0.65rem; margin-inline-end: 0.35rem; vertical-align: -0.05rem; }
+.swatch.lanes { background: linear-gradient(#f0a05e 45%, transparent 0 55%, #7fb2e3 0); }
+.swatch.faint { background: linear-gradient(#e8711c 45%, transparent 0 55%, #2273c4 0); opacity: 0.2; }
+.swatch.gap { background: var(--missing); }
+.counts .title { padding-inline-start: 0.5ch; font-weight: 700; color: var(--side-text); }

@@ -1,12 +1,15 @@
 // Draws the events of both definitions, a year to a row.
 import ./calendar { month_name }
+import ./comparison { Side }
 import ./focus
 import ./spells { Span }
+import ./walk { nearest }
 import ./workbench
 import ./year_rows { Lane, YearRow, months_shown, year_rows }
 
-const row_height = 14.0
-const lane_height = 5.5
+const lane_height = 6
+const row_margin = 2
+const row_height = 2 * (lane_height + row_margin)
 
 pub view YearChart() {
   live months = months_shown(workbench.setup.a, workbench.setup.b)
@@ -19,32 +22,56 @@ pub view YearChart() {
       <div class="months">
         for month in @months.first..=@months.last { <span>{month_name(month)[..3]}</span> }
       </div>
-      <span class="counts-title">"Events"</span>
+      <div class="counts">
+        for side in Side.all { <span class="title side-{side.name}">{side.letter}</span> }
+      </div>
     </div>
     for row in @rows { <Row row={row} most_in_a_year={@most_in_a_year}/> }
+    <p class="key">
+      <span><i class="swatch lanes"></i>"A's events above, B's below"</span>
+      <span><i class="swatch faint"></i>"Days that count, but make no event"</span>
+      <span><i class="swatch gap"></i>"No data, or no threshold"</span>
+    </p>
   </div>
 }
 
 view Row(row: YearRow, most_in_a_year: Int) {
-  <div class="year-row" data-year={row.year}>
+  live picked = if focus.event is some(event) and row.recorded is some(recorded) {
+    event.span.within(recorded)
+  } else {
+    none
+  }
+
+  fn pick_nearest(press: PointerEvent) {
+    at = row.start + (press.x / press.width * F64(row.width)).floor().to_int_clamped(0, row.width)
+    side: Side = if press.y < press.height / 2.0 { :a } else { :b }
+    events = row.lanes.flat_map(lane => lane.pieces.map(piece => piece.event))
+    focus.open(nearest(events, at, side) else return)
+  }
+
+  <div id="year-{row.year}" class="year-row" class.current={@picked is not none}>
     <span class="year">"{row.year}"</span>
+    // The keyboard reaches the same events through the close-up and the table.
     <svg
       viewBox="{row.start} 0 {row.width} {row_height}"
       preserveAspectRatio="none"
-      role="img"
-      aria-label="Events in {row.year}"
+      role="presentation"
+      on.click={pick_nearest(event)}
     >
       if row.recorded is some(recorded) {
         <rect
           class="recorded"
           x={recorded.first}
-          y="0.5"
+          y={row_margin}
           width={recorded.length()}
-          height={row_height - 1.0}
+          height={2 * lane_height}
         />
       }
       <path class="month-lines" d={row.month_starts[1..].map(x => "M{x} 0v{row_height}").join("")}/>
       for lane in row.lanes key lane.side { <LaneMarks row={row} lane={lane}/> }
+      if @picked is some(span) {
+        <rect class="picked" x={span.first} y="0" width={span.length()} height={row_height}/>
+      }
     </svg>
     <div class="counts">
       for lane in row.lanes key lane.side {
@@ -58,7 +85,7 @@ view Row(row: YearRow, most_in_a_year: Int) {
 }
 
 view LaneMarks(row: YearRow, lane: Lane) {
-  top = if lane.side is :a { 1.25 } else { 7.25 }
+  top = if lane.side is :a { row_margin } else { row_margin + lane_height }
 
   <g class="side-{lane.side.name}">
     <path class="missing-days" d={boxes(lane.missing, top)}/>
@@ -76,6 +103,6 @@ view LaneMarks(row: YearRow, lane: Lane) {
   </g>
 }
 
-fn boxes(spans: [Span], top: F64) -> Text {
+fn boxes(spans: [Span], top: Int) -> Text {
   spans.map(span => "M{span.first} {top}h{span.length()}v{lane_height}H{span.first}z").join("")
 }
