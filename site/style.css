@@ -63,3 +63,6 @@ dialog form { max-width: none; }
 .fate::before { content: ""; width: 0.65rem; height: 0.65rem; border-radius: 2px; background: var(--fate); }
 
 [role="tooltip"] { max-width: 28rem; white-space: pre-line; }
+
+.panel hgroup h2 { margin: 0; font-size: 1.25rem; }
+.panel hgroup p { margin: 0.1rem 0 0; font-size: 0.85rem; color: var(--muted-foreground); }

@@ -4,6 +4,7 @@ import ./close_up { CloseUp }
 import ./definition_card { DefinitionCard }
 import ./scoreboard { Scoreboard }
 import ./series_card { SeriesCard }
+import ./trial_list { TrialList }
 import ./year_chart { YearChart }
 
 view Page() {
@@ -26,6 +27,7 @@ view Page() {
           <YearChart/>
           <CloseUp/>
         </section>
+        <TrialList/>
       </div>
     </main>
     <toasts.ToastList/>
