@@ -6,6 +6,8 @@
   --font-size: 15px;
   --font-heading: "Iowan Old Style", "Palatino Linotype", Charter, Georgia, serif;
   --track: light-dark(#f5f1eb, #26221f);
+  --gained: light-dark(#12508f, #8fd0ff);
+  --lost: light-dark(#d1231f, #ff5c54);
   --missing: light-dark(#c9c4bd, #55504b);
 }
 
@@ -18,10 +20,10 @@
 .fate-split { --fate: light-dark(#d9b000, #f5d327); }
 .fate-merged { --fate: light-dark(#9546c4, #c084f0); }
 .fate-regrouped { --fate: light-dark(#ee6fb4, #f590c8); }
-.fate-missed { --fate: light-dark(#d1231f, #ff5c54); }
+.fate-missed { --fate: var(--lost); }
 
 .side-b .event, .side-b.fate { --fate: light-dark(#7fb2e3, #3f76ab); }
-.side-b .event.fate-missed, .side-b.fate-missed { --fate: light-dark(#12508f, #8fd0ff); }
+.side-b .event.fate-missed, .side-b.fate-missed { --fate: var(--gained); }
 
 html, body { background: light-dark(#faf7f2, #171412); }
 

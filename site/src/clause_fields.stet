@@ -5,7 +5,7 @@ import ./definition { Condition, Definition, Minimum, Season, usual_limit }
 import ./number_field { NumberField }
 import ./series { Measure, Years }
 import ./spells { Breaks }
-import ./thresholds { Threshold }
+import ./thresholds { Threshold, max_reach }
 import ./wording { relation_text, subject_text }
 import ./workbench { reword }
 
@@ -32,8 +32,6 @@ fn rebased(threshold: Threshold, basis: Basis, measure: Measure) -> Threshold {
     :year_round => :year_round(percentile)
   }
 }
-
-const reaches = [0, 2, 5, 7, 10, 15, 30, 45]
 
 pub view ConditionFields(side: Side, definition: Definition, measure: Measure) {
   live name = "{side.letter}'s {subject_text(measure)}"
@@ -80,7 +78,7 @@ pub view ConditionFields(side: Side, definition: Definition, measure: Measure) {
       value={reach}
       on.change={set_threshold(:seasonal(percentile, value))}
     >
-      for choice in reaches {
+      for choice in 0..=max_reach {
         <option value={choice}>"{2 * choice + 1}-day window"</option>
       }
     </select>

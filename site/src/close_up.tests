@@ -1,5 +1,5 @@
-import test_tabs { BrowserTab, css, open_tab, role, wait }
-import ./page_helpers { enter, open_worked_example }
+import test_tabs { BrowserTab, css, role, wait }
+import ./page_helpers { enter, open_short, open_worked_example }
 
 with test_tabs
 
@@ -120,7 +120,7 @@ test "a press near a bar opens it, in the lane that was pressed" {
 }
 
 test "an event that lasts for years is drawn in part, and says so" {
-  tab = open_tab("/")
+  tab = open_short()
   tab.click("Remove Season from A")
   tab.click("Add Breaks to A")
   enter(tab, "A's high threshold", "-50")
@@ -128,7 +128,7 @@ test "an event that lasts for years is drawn in part, and says so" {
   expect tab.count(css(".hover-days span")) <= 240
   tab.type("A's missing days", "even if missing")
   enter(tab, "A's longest break", "30")
-  expect title(tab).contains("12,784-day heat wave")
+  expect title(tab).contains("731-day heat wave")
   expect tab.count(css(".hover-days span")) == 240
   expect tab.has_text(css(".close-up"), "It goes on past the days shown.")
 }

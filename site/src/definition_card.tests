@@ -1,19 +1,19 @@
 import json
-import test_tabs { BrowserTab, css, open_tab }
+import test_tabs { BrowserTab, css }
 import ./definition { Condition, Minimum, Season }
-import ./page_helpers { enter }
+import ./page_helpers { enter, open_short, short_setup }
 import ./series { Years }
-import ./setup { Setup, first_setup }
+import ./setup { Setup }
 import ./spells { Breaks }
 
 with test_tabs
 
 fn saved(tab: BrowserTab) -> Setup {
-  json.decode<Setup>(tab.stored(:local, "setup") else return first_setup())
+  json.decode<Setup>(tab.stored(:local, "setup") else return short_setup())
 }
 
 test "each field rewords its own clause, and leaves the rival alone" {
-  tab = open_tab("/")
+  tab = open_short()
   tab.click("Presets for A")
   tab.click("Three days at 30 °C")
   for clause in ["Warm nights", "Dry days", "Breaks", "Season"] { tab.click("Add {clause} to A") }
@@ -33,7 +33,7 @@ test "each field rewords its own clause, and leaves the rival alone" {
   enter(tab, "A's first reference year", "2001")
   enter(tab, "A's last reference year", "2010")
 
-  expect saved(tab).b == first_setup().b
+  expect saved(tab).b == short_setup().b
   expect saved(tab).a == Definition {
     hot_days: Condition { threshold: :seasonal(925, 15) },
     warm_nights: Condition { threshold: :fixed(-125), includes_tie: true },
@@ -49,21 +49,21 @@ test "each field rewords its own clause, and leaves the rival alone" {
 }
 
 test "a number that doesn't fit is turned down, with the reason" {
-  tab = open_tab("/")
+  tab = open_short()
   enter(tab, "A's minimum duration", each("0", "366", "2.5", "", "1e400"))
   expect tab.is_visible("A's minimum duration has to be a whole number, from 1 to 365.")
-  expect tab.value("A's minimum duration") == "3" and saved(tab) == first_setup()
+  expect tab.value("A's minimum duration") == "3" and saved(tab) == short_setup()
 }
 
 test "a definition's last condition has no button to remove it" {
-  tab = open_tab("/")
+  tab = open_short()
   expect tab.is_visible("Remove Hot days from B")
   tab.click("Remove Warm nights from B")
   expect not tab.is_visible("Remove Hot days from B")
 }
 
 test "a reference year that passes the other takes it along" {
-  tab = open_tab("/")
+  tab = open_short()
   enter(tab, "B's first reference year", "2022")
   expect saved(tab).b.reference == Years { first: 2022, last: 2022 }
   enter(tab, "B's last reference year", "1999")
@@ -71,7 +71,7 @@ test "a reference year that passes the other takes it along" {
 }
 
 test "a preset names its card until it's reworded" {
-  tab = open_tab("/")
+  tab = open_short()
   tab.click("Presets for B")
   tab.click("CTX90pct")
   expect tab.texts(css(".definition h2")) == ["Your definition", "CTX90pct"]
@@ -80,7 +80,7 @@ test "a preset names its card until it's reworded" {
 }
 
 test "the page still works when the browser can't save" {
-  tab = open_tab("/")
+  tab = open_short()
   tab.set_storage_full(true)
   enter(tab, "A's minimum duration", "4")
   expect tab.value("A's minimum duration") == "4"

@@ -6,7 +6,7 @@ import ./definition { Condition, Definition }
 import ./helpers { hot_for }
 import ./invent { Recipe }
 import ./pasted { Pasted }
-import ./setup { Setup }
+import ./setup { Setup, first_setup }
 import ./spells { Breaks }
 
 // The days run from 1 December 2000, in thirty-day months. "#" is a hot day with a warm night, "h"
@@ -59,6 +59,11 @@ pub fn open_worked_example(
   tab.visit("/")
   tab
 }
+
+// This is the first visit's setup on a series of two years, which is quick to scan.
+pub fn short_setup() -> Setup { Setup { ..first_setup(), recipe: Recipe { years: 2 } } }
+
+pub fn open_short() -> BrowserTab { open_worked_example(setup: short_setup(), table: "") }
 
 pub fn enter(tab: BrowserTab, label: Str, text: Str) {
   tab.type(label, text)

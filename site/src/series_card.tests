@@ -1,4 +1,5 @@
-import test_tabs { BrowserTab, css, open_tab }
+import test_tabs { BrowserTab, css }
+import ./page_helpers { open_short }
 
 with test_tabs
 
@@ -12,7 +13,7 @@ fn open_paste_form(tab: BrowserTab) {
 }
 
 test "a series can be invented in a model's calendar" {
-  tab = open_tab("/")
+  tab = open_short()
   tab.click("Change data")
   tab.type("Climate", "Maritime port")
   tab.type("Calendar", "360-day calendar")
@@ -26,7 +27,7 @@ test "a series can be invented in a model's calendar" {
 }
 
 test "a recipe that's out of range isn't used, and Cancel drops the draft" {
-  tab = open_tab("/")
+  tab = open_short()
   before = series_shown(tab)
   tab.click("Change data")
   tab.type("Climate", "Maritime port")
@@ -35,11 +36,11 @@ test "a recipe that's out of range isn't used, and Cancel drops the draft" {
   tab.click("Cancel")
   expect series_shown(tab) == before
   tab.click("Change data")
-  expect tab.value("Number of years") == "35"
+  expect tab.value("Number of years") == "2"
 }
 
 test "a pasted table is refused until its unit is right, and then outlasts a reload" {
-  tab = open_tab("/")
+  tab = open_short()
   open_paste_form(tab)
   expect tab.is_disabled("Use this series")
   tab.type("Daily table", model_run)
@@ -55,7 +56,7 @@ test "a pasted table is refused until its unit is right, and then outlasts a rel
 }
 
 test "a look at the other tab keeps what was pasted" {
-  tab = open_tab("/")
+  tab = open_short()
   open_paste_form(tab)
   tab.type("Daily table", model_run)
   tab.click("Invent a series")
@@ -64,7 +65,7 @@ test "a look at the other tab keeps what was pasted" {
 }
 
 test "a dropped file fills the field, unless it isn't text" {
-  tab = open_tab("/")
+  tab = open_short()
   tab.add_file("run.csv", "text/csv", model_run.bytes)
   tab.add_file("run.nc", "application/octet-stream", [0x89, 0xff, 0xfe])
   open_paste_form(tab)

@@ -1,13 +1,17 @@
 // Works out what a threshold comes to on each day of the year.
 import json { Json }
+import sorted
 import ./calendar { Calendar }
 import ./series { Measure, Reading, Series, Weather, Years }
 
 // A percentile in tenths, so that 975 is the 97.5th.
 pub type Percentile = Int where 1 <= it <= 999
 
+// The widest window in common use is 31 days.
+pub const max_reach = 15
+
 // How many days on each side of a date are pooled with it.
-pub type Reach = Int where 0 <= it <= 45
+pub type Reach = Int where 0 <= it <= max_reach
 
 pub type Threshold =
   | fixed(value: Reading)
@@ -111,5 +115,14 @@ fn percentile_of(readings: [Reading], percentile: Percentile) -> Reading? {
 
   if readings.is_empty() { return none }
   rank = (percentile * readings.size).ceil_div(1000)
-  readings.sorted()[rank - 1]
+
+  // Selecting is several times quicker than sorting. Its library doesn't prove that it finds the
+  // right item, so the answer is checked.
+  var ranked = readings.list()
+  sorted.select_nth(edit ranked, rank - 1, (a, b) => a < b)
+  selected = ranked[rank - 1]
+  is_right = readings.count(reading => reading < selected)
+    < rank
+    <= readings.count(reading => reading <= selected)
+  if is_right { selected } else { readings.sorted()[rank - 1] }
 }

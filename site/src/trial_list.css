@@ -19,8 +19,8 @@ small { color: var(--muted-foreground); }
 .figures b { font-size: 1.15rem; }
 .bar { position: relative; height: 0.6rem; border-radius: 0.3rem; background: var(--track); }
 .bar::after { content: ""; position: absolute; inset: -0.15rem auto -0.15rem 50%; border-left: 1px solid var(--muted-foreground); }
-.bar i { position: absolute; inset-block: 0; left: 50%; background: light-dark(#12508f, #8fd0ff); }
-.bar .fewer { left: auto; right: 50%; background: light-dark(#d1231f, #ff5c54); }
+.bar i { position: absolute; inset-block: 0; left: 50%; background: var(--gained); }
+.bar .fewer { left: auto; right: 50%; background: var(--lost); }
 
 @media (max-width: 40rem) {
   li { grid-template-columns: minmax(0, 1fr) auto; }

@@ -1,5 +1,5 @@
-import test_tabs { BrowserTab, css, open_tab }
-import ./page_helpers { open_worked_example }
+import test_tabs { BrowserTab, css }
+import ./page_helpers { open_short, open_worked_example }
 
 with test_tabs
 
@@ -34,7 +34,7 @@ test "the event at New Year is counted in the year that it begins in" {
 }
 
 test "months that neither definition looks at are left out" {
-  tab = open_tab("/")
+  tab = open_short()
   expect tab.texts(css(".months span")) == ["May", "Jun", "Jul", "Aug", "Sep"]
   tab.click("Remove Season from B")
   expect tab.count(css(".months span")) == 12
