@@ -12,7 +12,7 @@ ul { margin: 0.3rem 0 0; padding: 0; list-style: none; }
 
 li {
   display: grid;
-  grid-template-columns: 4.4rem minmax(0, 1fr) 1.6rem;
+  grid-template-columns: 3.9rem minmax(0, 1fr) 1.6rem;
   align-items: baseline;
   column-gap: 0.35rem;
   margin: 0;
@@ -40,8 +40,21 @@ li > button { align-self: start; width: 1.6rem; height: 1.6rem; min-height: 0; m
   field-sizing: content;
 }
 
-.words :global(select) { appearance: none; background-image: none; cursor: pointer; }
+.words :global(select) {
+  appearance: none;
+  padding-inline-end: 1rem;
+  background-image: conic-gradient(from -40deg at 50% 100%, var(--side-text) 80deg, transparent 0);
+  background-position: right 0.25rem center;
+  background-size: 0.5rem 0.28rem;
+  background-repeat: no-repeat;
+  cursor: pointer;
+}
+
 .words :global(input) { font-weight: 600; }
 
 footer { display: flex; flex-wrap: wrap; gap: 0.3rem; margin-top: 0.3rem; }
 footer button { height: 1.6rem; min-height: 0; padding-inline: 0.4rem 0.55rem; gap: 0.2rem; border-style: dashed; border-radius: 1rem; box-shadow: none; font-size: 0.75rem; }
+
+.remark { flex-basis: 100%; font-size: 0.75rem; line-height: 1.3; }
+.remark:not(.warning) { color: var(--muted-foreground); }
+.remark button { font-size: inherit; }

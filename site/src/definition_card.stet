@@ -7,6 +7,8 @@ import ./clause_fields {
 import ./comparison { Side }
 import ./definition { Clause, Definition }
 import ./presets { Preset, preset_matching }
+import ./remarks { remark_on }
+import ./wording { years_text }
 import ./workbench
 
 const optional_clauses = [Clause.hot_days, :warm_nights, :dry_days, :breaks, :season]
@@ -77,6 +79,7 @@ view ClauseRow(side: Side, definition: Definition, clause: Clause) {
         :season => <SeasonFields side={side} definition={definition}/>
         :reference => <ReferenceFields side={side} definition={definition}/>
       }
+      <ClauseRemark side={side} clause={clause}/>
     </div>
     if definition.without(clause) is some(shorter) {
       <button
@@ -88,4 +91,22 @@ view ClauseRow(side: Side, definition: Definition, clause: Clause) {
       </button>
     }
   </li>
+}
+
+view ClauseRemark(side: Side, clause: Clause) {
+  scan = workbench.compared.scan(side)
+  remark = remark_on(workbench.series, scan, clause) else return
+
+  <small class="remark" class.warning={remark.is_warning}>
+    <span>{remark.text}</span>
+    if remark.better_years is some(reference) {
+      " "
+      <button
+        class="link"
+        on.click={workbench.reword(side, Definition { ..scan.definition, reference })}
+      >
+        "Use {years_text(reference)}"
+      </button>
+    }
+  </small>
 }

@@ -1,7 +1,7 @@
 import json
 import test_tabs { BrowserTab, css }
 import ./definition { Condition, Minimum, Season }
-import ./page_helpers { enter, open_short, short_setup }
+import ./page_helpers { enter, open_short, open_worked_example, short_setup }
 import ./series { Years }
 import ./setup { Setup }
 import ./spells { Breaks }
@@ -84,4 +84,35 @@ test "the page still works when the browser can't save" {
   tab.set_storage_full(true)
   enter(tab, "A's minimum duration", "4")
   expect tab.value("A's minimum duration") == "4"
+}
+
+test "a percentile says what it comes to" {
+  tab = open_worked_example()
+  tab.type("A's high kind of threshold", "percentile of the year")
+  enter(tab, "A's first reference year", "2000")
+  enter(tab, "A's last reference year", "2000")
+
+  // December 2000 has ten days at 25 °C, three at 29 °C, five at 32 °C and twelve that are hotter.
+  enter(tab, "A's high percentile", "60")
+  expect tab.texts(css(".side-a .remark"))
+    == ["Here that's 32 °C.", "So few years give rough percentiles."]
+  enter(tab, "A's high percentile", "40")
+  expect tab.is_visible("Here that's 29 °C.")
+}
+
+test "a clause that the series can't support says so, and offers a way out" {
+  tab = open_worked_example()
+  tab.click("Add Dry days to B")
+  expect tab.is_visible("This series has no rain, so no day can count.")
+  tab.type("A's high kind of threshold", "percentile for the date")
+  expect tab.is_visible("The series has only 2000–2001 of these years.")
+  enter(tab, "A's last reference year", "2000")
+  expect tab.is_visible(
+    "The reference years give no threshold for some dates, and a day without one can't count."
+  )
+  enter(tab, "A's last reference year", "1999")
+  expect tab.is_visible("The series has none of these years.")
+  expect tab.texts(css(".total strong")) == ["0", "0"]
+  tab.click("Use 2000–2001")
+  expect tab.count(css(".side-a .remark.warning")) == 0
 }
