@@ -2,6 +2,7 @@ import widgets/toasts
 import widgets/tooltips
 import ./close_up { CloseUp }
 import ./definition_card { DefinitionCard }
+import ./event_table { EventTable }
 import ./scoreboard { Scoreboard }
 import ./series_card { SeriesCard }
 import ./trial_list { TrialList }
@@ -28,6 +29,7 @@ view Page() {
           <CloseUp/>
         </section>
         <TrialList/>
+        <EventTable/>
       </div>
     </main>
     <toasts.ToastList/>

@@ -18,19 +18,29 @@ pub fn remark_on(series: Series, scan: Scan, clause: Clause) -> Remark? {
 
 fn on_condition(series: Series, scan: Scan, measure: Measure) -> Remark? {
   if not series.has(measure) {
-    return Remark { text: "This series has no {measure.label.lower_ascii()}, so no day can count.", is_warning: true }
+    return Remark {
+      text: "This series has no {measure.label.lower_ascii()}, so no day can count.",
+      is_warning: true,
+    }
   }
 
   if (try scan.definition.condition(measure)).threshold is :fixed(_) { return none }
   var limits = List<Reading>(), lacks_some = false
   for at, verdict in scan.verdicts {
     if verdict is :out_of_season { continue }
-    if scan.limit_at(series, at, measure) is some(limit) { limits.push(limit) } else { lacks_some = true }
+    if scan.limit_at(series, at, measure) is some(limit) {
+      limits.push(limit)
+    } else {
+      lacks_some = true
+    }
   }
 
   if lacks_some {
     dates = if limits.is_empty() { "any date" } else { "some dates" }
-    return Remark { text: "The reference years give no threshold for {dates}, and a day without one can't count.", is_warning: true }
+    return Remark {
+      text: "The reference years give no threshold for {dates}, and a day without one can't count.",
+      is_warning: true,
+    }
   }
 
   Remark { text: "Here that's {try range_text(limits, measure)}." }
@@ -38,10 +48,18 @@ fn on_condition(series: Series, scan: Scan, measure: Measure) -> Remark? {
 
 fn on_reference(series: Series, reference: Years) -> Remark? {
   years = series.years()
-  usual = Years { first: years.first, last: min(years.last, years.first + usual_reference_years - 1) }
+  usual = Years {
+    first: years.first,
+    last: min(years.last, years.first + usual_reference_years - 1),
+  }
+
   (first, last) = (max(years.first, reference.first), min(years.last, reference.last))
   if first > last {
-    return Remark { text: "The series has none of these years.", is_warning: true, better_years: usual }
+    return Remark {
+      text: "The series has none of these years.",
+      is_warning: true,
+      better_years: usual,
+    }
   }
 
   covered = Years { first, last }
@@ -50,5 +68,9 @@ fn on_reference(series: Series, reference: Years) -> Remark? {
     return Remark { text, is_warning: true, better_years: usual }
   }
 
-  if covered.count() < few_years { Remark { text: "So few years give rough percentiles." } } else { none }
+  if covered.count() < few_years {
+    Remark { text: "So few years give rough percentiles." }
+  } else {
+    none
+  }
 }

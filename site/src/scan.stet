@@ -2,7 +2,7 @@
 import ./calendar { Calendar }
 import ./definition { Definition, Minimum }
 import ./series { Measure, Reading, Series, Weather }
-import ./spells { Span, Verdict, are_apart, find_spells, is_spell, is_whole }
+import ./spells { Span, Verdict, are_apart, find_spells, is_spell, is_whole, longest_break }
 import ./thresholds { limits_for }
 
 // What a definition's thresholds come to at each place in the seasonal cycle. A list is empty if
@@ -149,6 +149,23 @@ pub fn Scan.falls_short_on(self, series: Series, at: Int, measure: Measure) -> B
     and series.days[at].reading(measure) is some(reading)
     and @limit_at(series, at, measure) is some(limit)
     and not passes(measure, reading, limit, condition.includes_tie)
+}
+
+// Whether a day that's missing, or is past the end of the series, could have extended an event.
+pub fn Scan.may_be_longer(self, event: Span) -> Bool {
+  @meets_a_gap(event.first, -1) or @meets_a_gap(event.last, 1)
+}
+
+fn Scan.meets_a_gap(self, edge: Int, direction: Int) -> Bool {
+  for distance in 1..=longest_break(@definition.breaks) + 1 {
+    match @verdicts.get(edge + direction * distance) else :missing {
+      :missing => return true
+      :out_of_season => return false
+      else => {}
+    }
+  }
+
+  false
 }
 
 // Returns each unbroken run of the days that have this verdict.

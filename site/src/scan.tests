@@ -2,7 +2,7 @@ import ./calendar { Date }
 import ./definition { Condition, Season }
 import ./helpers { hot_for, series_from, series_of }
 import ./series { Years }
-import ./spells { Breaks }
+import ./spells { BreakDays, Breaks }
 
 const july = Date { year: 2001, month: 7, day: 1 }
 
@@ -74,4 +74,18 @@ test "a percentile follows the reference years" {
   expect dates_of(series, early) == ["2002-01-01 2003-12-31"]
   expect dates_of(series, late) == ["2003-01-01 2003-12-31"]
   expect Scan(series, outside).verdicts.all(verdict => verdict is :missing)
+}
+
+test "an event may be longer if a gap in the data is within its reach" {
+  (picture, break_days, expected) = each(
+    (".###.", 0, false),
+    ("###.", 0, true),
+    (".###?", 0, true),
+    ("?.###..", 0, false),
+    ("?.###..", 1, true),
+    ("?..###..", 1, false),
+  )
+  breaks = BreakDays.of(break_days).map(days => Breaks { days })
+  scan = Scan(series_from(:standard, july, picture), Definition { ..hot_for(3), breaks })
+  expect scan.may_be_longer(scan.events[0]) == expected
 }
