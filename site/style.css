@@ -68,3 +68,5 @@ dialog form { max-width: none; }
 
 .panel hgroup h2 { margin: 0; font-size: 1.25rem; }
 .panel hgroup p { margin: 0.1rem 0 0; font-size: 0.85rem; color: var(--muted-foreground); }
+
+.toolbar { --gap: 0.3rem; }

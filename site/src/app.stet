@@ -5,6 +5,7 @@ import ./definition_card { DefinitionCard }
 import ./event_table { EventTable }
 import ./scoreboard { Scoreboard }
 import ./series_card { SeriesCard }
+import ./toolbar { Toolbar }
 import ./trial_list { TrialList }
 import ./year_chart { YearChart }
 
@@ -15,6 +16,7 @@ view Page() {
         <h1>"Heat Wave Definition Builder"</h1>
         <p>"The same weather, in different words, has a different number of heat waves."</p>
       </hgroup>
+      <Toolbar/>
     </header>
     <main class="bench">
       <div class="definitions">

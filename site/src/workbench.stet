@@ -1,5 +1,6 @@
 // The page's state, which is saved in the browser, and what follows from it.
 import storage
+import extra/undo
 import ./comparison { Comparison, Side }
 import ./definition { Definition }
 import ./invent { Recipe, invent }
@@ -8,11 +9,22 @@ import ./scan { Scan }
 import ./series { Series }
 import ./setup { Setup, first_setup }
 
-live store = storage.slot("setup", first_setup())
-live pasted_store = storage.slot("pasted", Pasted {})
+// The steps of the history share one copy of a pasted table.
+data Snapshot { setup: Setup, pasted: Frozen<Pasted> }
+
+var history = undo.History<Snapshot>.new()
+
+// An undo after another tab's change would erase that change, so the history ends there.
+live store = storage.slot("setup", first_setup(), on.outside_change: @history.clear())
+live pasted_store = storage.slot("pasted", Pasted {}, on.outside_change: @history.clear())
 
 pub live setup = @store.value
 pub live pasted = @pasted_store.value
+pub live can_undo = @history.can_undo()
+pub live can_redo = @history.can_redo()
+
+live shared_pasted = Frozen.of(@pasted)
+live snapshot = Snapshot { setup: @setup, pasted: @shared_pasted }
 
 // Each of these is worked out again only when its own part of the setup changes.
 live recipe = @setup.recipe
@@ -26,16 +38,40 @@ live scan_b = Scan(@series, @definition_b)
 pub live compared = Comparison(@scan_a, @scan_b)
 
 pub fn reword(side: Side, definition: Definition) {
-  @store.change(setup => setup.definition(side) = copy definition)
+  var changed = copy @setup
+  changed.definition(side) = definition
+  use_setup(changed)
 }
 
+pub fn swap_sides() { use_setup(Setup { ..@setup, a: @setup.b, b: @setup.a }) }
+
 pub fn use_invented(new_recipe: Recipe) {
-  @store.set(Setup { ..@setup, recipe: new_recipe, uses_pasted: false })
+  use_setup(Setup { ..@setup, recipe: new_recipe, uses_pasted: false })
 }
 
 pub fn use_pasted(table: Pasted) {
-  @pasted_store.set(table)
-  @store.set(Setup { ..@setup, uses_pasted: true })
+  commit(Snapshot { setup: Setup { ..@setup, uses_pasted: true }, pasted: Frozen.of(table) })
 }
 
-pub fn swap_sides() { @store.set(Setup { ..@setup, a: @setup.b, b: @setup.a }) }
+pub fn use_setup(changed: Setup) { commit(Snapshot { ..@snapshot, setup: changed }) }
+
+pub fn undo_change() {
+  var restored = copy @snapshot
+  if @history.undo(edit restored) { save(restored) }
+}
+
+pub fn redo_change() {
+  var restored = copy @snapshot
+  if @history.redo(edit restored) { save(restored) }
+}
+
+fn commit(changed: Snapshot) {
+  if changed == @snapshot { return }
+  @history.record(@snapshot)
+  save(changed)
+}
+
+fn save(changed: Snapshot) {
+  if changed.pasted != @snapshot.pasted { @pasted_store.set(changed.pasted.value) }
+  @store.set(changed.setup)
+}
