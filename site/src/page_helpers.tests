@@ -3,10 +3,11 @@ import json
 import test_tabs { BrowserTab, open_blank_tab }
 import ./calendar { Calendar, Date }
 import ./definition { Condition, Definition }
+import ./examples { Example }
 import ./helpers { hot_for }
 import ./invent { Recipe }
 import ./pasted { Pasted }
-import ./setup { Setup, first_setup }
+import ./setup { Setup }
 import ./spells { Breaks }
 
 // The days run from 1 December 2000, in thirty-day months. "#" is a hot day with a warm night, "h"
@@ -61,7 +62,9 @@ pub fn open_worked_example(
 }
 
 // This is the first visit's setup on a series of two years, which is quick to scan.
-pub fn short_setup() -> Setup { Setup { ..first_setup(), recipe: Recipe { years: 2 } } }
+pub fn short_setup() -> Setup {
+  Setup { ..Example.two_scientists.setup(), recipe: Recipe { years: 2 } }
+}
 
 pub fn open_short() -> BrowserTab { open_worked_example(setup: short_setup(), table: "") }
 

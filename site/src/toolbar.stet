@@ -1,4 +1,7 @@
 import icons { Icon }
+import widgets/menus
+import ./examples { Example }
+import ./sharing
 import ./workbench
 
 pub view Toolbar() {
@@ -21,5 +24,28 @@ pub view Toolbar() {
     >
       <Icon name={icons.redo_2}/>
     </button>
+    <ShareMenu/>
+    <ExampleMenu/>
   </div>
+}
+
+view ExampleMenu() {
+  <menus.Menu class="small">
+    view label() { "Examples" <Icon name={icons.chevron_down}/> }
+    for example in Example.all {
+      <menus.MenuItem aria-label={example.title} on.click={workbench.use_setup(example.setup())}>
+        <span class="two-lines">{example.title}<small>{example.note}</small></span>
+      </menus.MenuItem>
+    }
+  </menus.Menu>
+}
+
+view ShareMenu() {
+  <menus.Menu class="small ghost">
+    view label() { <Icon name={icons.share_2}/>"Share" }
+    <menus.MenuItem on.click={sharing.copy_link()}>"Copy a link"</menus.MenuItem>
+    <menus.MenuItem on.click={sharing.copy_wording()}>
+      "Copy both definitions as text"
+    </menus.MenuItem>
+  </menus.Menu>
 }

@@ -40,3 +40,14 @@ test "two tabs keep each other's changes, and neither can undo the other's" {
 
   expect first.is_disabled("Undo") and second.is_enabled("Undo")
 }
+
+test "an example replaces the series and the definitions, until it's undone" {
+  set_time_limit(120s)
+  tab = open_worked_example()
+  tab.click("Examples")
+  tab.click("Summer at New Year")
+  expect tab.has_text(css(".series"), "2041–2075 · 360-day calendar")
+  expect tab.value("A's high threshold") == "32"
+  tab.click("Undo")
+  expect tab.is_visible("Your own series") and tab.texts(css(".total strong")) == ["7", "7"]
+}

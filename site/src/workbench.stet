@@ -3,11 +3,12 @@ import storage
 import extra/undo
 import ./comparison { Comparison, Side }
 import ./definition { Definition }
+import ./examples { Example }
 import ./invent { Recipe, invent }
 import ./pasted { Pasted, read_series }
 import ./scan { Scan }
 import ./series { Series }
-import ./setup { Setup, first_setup }
+import ./setup { Setup }
 
 // The steps of the history share one copy of a pasted table.
 data Snapshot { setup: Setup, pasted: Frozen<Pasted> }
@@ -15,7 +16,9 @@ data Snapshot { setup: Setup, pasted: Frozen<Pasted> }
 var history = undo.History<Snapshot>.new()
 
 // An undo after another tab's change would erase that change, so the history ends there.
-live store = storage.slot("setup", first_setup(), on.outside_change: @history.clear())
+live store =
+  storage.slot("setup", Example.two_scientists.setup(), on.outside_change: @history.clear())
+
 live pasted_store = storage.slot("pasted", Pasted {}, on.outside_change: @history.clear())
 
 pub live setup = @store.value
