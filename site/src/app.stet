@@ -3,6 +3,7 @@ import widgets/tooltips
 import ./close_up { CloseUp }
 import ./definition_card { DefinitionCard }
 import ./event_table { EventTable }
+import ./method_notes { MethodNotes }
 import ./scoreboard { Scoreboard }
 import ./series_card { SeriesCard }
 import ./toolbar { Toolbar }
@@ -32,6 +33,7 @@ view Page() {
         </section>
         <TrialList/>
         <EventTable/>
+        <MethodNotes/>
       </div>
     </main>
     <toasts.ToastList/>
