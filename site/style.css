@@ -66,7 +66,7 @@ dialog form { max-width: none; }
 
 [role="tooltip"] { max-width: 28rem; white-space: pre-line; }
 
-.panel hgroup h2 { margin: 0; font-size: 1.25rem; }
+.panel hgroup h2 { margin: 0; font-family: var(--font-heading); font-size: 1.35rem; }
 .panel hgroup p { margin: 0.1rem 0 0; font-size: 0.85rem; color: var(--muted-foreground); }
 
 .toolbar { --gap: 0.3rem; }

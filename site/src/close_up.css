@@ -1,8 +1,8 @@
-.invitation { display: flex; flex-wrap: wrap; align-items: center; justify-content: space-between; gap: 0.5rem; margin: 0.6rem 0 0; font-size: 0.85rem; }
+.invitation { position: sticky; bottom: 0; padding-block: 0.5rem; background: var(--card); display: flex; flex-wrap: wrap; align-items: center; justify-content: space-between; gap: 0.5rem; margin: 0.1rem 0 -0.5rem; font-size: 0.85rem; }
 
 .close-up {
   position: sticky;
-  bottom: 0.5rem;
+  bottom: 0;
   z-index: 2;
   margin: 0.75rem -0.4rem -0.4rem;
   padding: 0.6rem 0.9rem 0.5rem;
@@ -24,4 +24,9 @@ nav { display: flex; align-items: center; }
 
 /* Two lines are kept for it, so that the buttons stay put from one event to the next. */
 .story { min-height: 2lh; margin: 0.15rem 0 0.5rem; font-size: 0.875rem; line-height: 1.35; }
-.key { margin: 0.15rem 0 0; font-size: 0.72rem; color: var(--muted-foreground); }
+.note { margin: 0.15rem 0 0; font-size: 0.72rem; color: var(--muted-foreground); }
+
+@media (max-width: 40rem) {
+  h2 { font-size: 0.95rem; }
+  .place { display: none; }
+}

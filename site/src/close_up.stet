@@ -84,10 +84,7 @@ view Details(span: Span) {
     </p>
     window = window_around(workbench.series, workbench.compared, span)
     <DayChart window={window}/>
-    <p class="key">
-      if window.last < span.last { "It goes on past the days shown. " }
-      "The colored lines are thresholds. A dot is a day that counts, and a band is an event."
-    </p>
+    if window.last < span.last { <p class="note">"It goes on past the days shown."</p> }
   </section>
 }
 

@@ -35,3 +35,15 @@ path { fill: none; vector-effect: non-scaling-stroke; }
 .hover-days { position: absolute; inset: 0; display: flex; }
 .hover-days span { flex: 1; }
 .hover-days span:hover { background: color-mix(in srgb, var(--foreground) 7%, transparent); }
+
+/* A square end says that the event goes on outside the drawing. */
+.band.cut-start { border-start-start-radius: 0; border-end-start-radius: 0; }
+.band.cut-end { border-start-end-radius: 0; border-end-end-radius: 0; }
+
+/* Over several months there's no room for marks, so each day is a stripe. */
+.dense .verdict::before { display: none; }
+.dense .verdict.counts:not(.in-event) { background: color-mix(in srgb, var(--side) 25%, transparent); }
+.dense .verdict.falls_short.in-event { background: color-mix(in srgb, var(--card) 60%, transparent); }
+.dense .verdicts .verdict.missing { background: var(--muted-foreground); }
+
+.key { margin: 0.15rem 0 0; font-size: 0.72rem; color: var(--muted-foreground); }

@@ -8,6 +8,7 @@ import ./wording { date_text, day_text, number_text, reading_text }
 import ./workbench
 
 const max_date_labels = 6
+const max_days_with_dots = 90
 
 pub view DayChart(window: Span) {
   live tested = Measure.all.filter(
@@ -15,7 +16,11 @@ pub view DayChart(window: Span) {
   )
   live temperatures = @tested.filter(measure => measure is not :rain)
 
-  <div class="day-chart" style.--days={window.length()}>
+  <div
+    class="day-chart"
+    class.dense={window.length() > max_days_with_dots}
+    style.--days={window.length()}
+  >
     if not @temperatures.is_empty() { <Plot window={window} measures={@temperatures}/> }
     if @tested.has(:rain) { <Plot window={window} measures={[:rain]}/> }
     for side in Side.all { <Verdicts window={window} side={side}/> }
@@ -33,6 +38,14 @@ pub view DayChart(window: Span) {
       }
     </div>
   </div>
+  <p class="key">
+    "The colored lines are thresholds, and the bands are events. "
+    if window.length() > max_days_with_dots {
+      "A stripe in a band is a break, and gray days are missing."
+    } else {
+      "A dot is a day that counts, and a ? is a missing one."
+    }
+  </p>
 }
 
 fn readings_in(window: Span, measure: Measure) -> List<Reading?> {
@@ -100,6 +113,8 @@ view Verdicts(window: Span, side: Side) {
       shown = event.within(window) else continue
       <i
         class="band"
+        class.cut-start={event.first < window.first}
+        class.cut-end={event.last > window.last}
         style.left="{100.0 * F64(shown.first - window.first) / F64(window.length())}%"
         style.width="{100.0 * F64(shown.length()) / F64(window.length())}%"
       ></i>

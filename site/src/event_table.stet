@@ -53,7 +53,7 @@ pub view EventTable() {
         }
       }
       view buttons() {
-        <button class="small" disabled={@table.total == 0} on.click={download()}>
+        <button disabled={@table.total == 0} on.click={download()}>
           <Icon name={icons.download}/>"Download CSV"
         </button>
       }

@@ -27,3 +27,8 @@
 .outcomes button:enabled:hover { border-color: var(--fate); }
 .outcomes [aria-pressed="true"] { border-color: var(--fate); background: color-mix(in srgb, var(--fate) 18%, var(--card)); }
 .outcomes .side-b { margin-inline-start: auto; }
+
+@media (max-width: 40rem) {
+  .total.side-b .two-lines { text-align: end; }
+  .outcomes .side-b { margin-inline-start: 0; }
+}

@@ -23,7 +23,7 @@ pub fn reading_text(reading: Reading, measure: Measure) -> Text {
 }
 
 pub fn years_text(years: Years) -> Text {
-  if years.count() == 1 { "{years.first}" } else { "{years.first}–{years.last}" }
+  if years.first == years.last { "{years.first}" } else { "{years.first}–{years.last}" }
 }
 
 pub fn day_text(date: Date) -> Text { "{date.day} {month_name(date.month)[..3]}" }

@@ -11,26 +11,29 @@
 }
 
 .axis { position: sticky; top: 0; z-index: 1; padding-block: 0.4rem; background: var(--card); }
-.months { display: flex; }
+.months { display: flex; container-type: inline-size; }
+.months small { font-size: inherit; color: inherit; }
+@container (max-width: 22rem) { .months:has(> :nth-child(8)) small { display: none; } }
 .months span { flex: 1; min-width: 0; text-align: center; }
 .year { text-align: end; }
 
-svg { display: block; width: 100%; height: 16px; }
+svg { display: block; width: 100%; height: 16px; overflow: visible; }
 .recorded { fill: var(--track); }
 .month-lines { stroke: var(--card); stroke-width: 1.5; vector-effect: non-scaling-stroke; }
 .missing-days { fill: var(--missing); }
 .counting-days { fill: var(--side); opacity: 0.16; }
+.filtered .counting-days { opacity: 0; }
 .event { fill: var(--fate); }
+.runs-on { fill: var(--side-text); }
 
 .counts { display: grid; grid-template-columns: 1fr 1fr; gap: 0.4rem; }
-.count { display: grid; grid-template-columns: 2ch minmax(0, 1fr); align-items: center; gap: 0.25rem; }
+.count { display: grid; grid-template-columns: minmax(2ch, auto) minmax(0, 1fr); align-items: center; gap: 0.25rem; }
 .count b { font-weight: 500; text-align: end; color: var(--side-text); }
 .count i { height: 7px; border-radius: 0 2px 2px 0; background: var(--side); opacity: 0.75; }
 .dimmed { opacity: 0.13; }
 
 svg:has(.event) { cursor: pointer; }
 svg:has(.event):hover .recorded { fill: color-mix(in srgb, var(--foreground) 10%, var(--card)); }
-svg { overflow: visible; }
 .current .year { font-weight: 700; color: var(--foreground); }
 .picked { fill: none; stroke: var(--foreground); stroke-width: 2; vector-effect: non-scaling-stroke; }
 

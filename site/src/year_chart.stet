@@ -16,11 +16,13 @@ pub view YearChart() {
   live rows = year_rows(workbench.series, workbench.compared, @months)
   live most_in_a_year = @rows.flat_map(row => row.lanes.map(lane => lane.count)).max() else 0
 
-  <div class="year-chart">
+  <div class="year-chart" class.filtered={focus.outcome is not none}>
     <div class="year-row axis" aria-hidden="true">
       <span></span>
       <div class="months">
-        for month in @months.first..=@months.last { <span>{month_name(month)[..3]}</span> }
+        for month in @months.first..=@months.last {
+          <span>{month_name(month)[..1]}<small>{month_name(month)[1..3]}</small></span>
+        }
       </div>
       <div class="counts">
         for side in Side.all { <span class="title side-{side.name}">{side.letter}</span> }
@@ -30,6 +32,7 @@ pub view YearChart() {
     <p class="key">
       <span><i class="swatch lanes"></i>"A's events above, B's below"</span>
       <span><i class="swatch faint"></i>"Days that count, but make no event"</span>
+      if @months.first == 1 and @months.last == 12 { <span>"▸ Runs into the next year"</span> }
       <span><i class="swatch gap"></i>"No data, or no threshold"</span>
     </p>
   </div>
@@ -99,6 +102,9 @@ view LaneMarks(row: YearRow, lane: Lane) {
         width={piece.shown.length()}
         height={lane_height}
       />
+      if piece.event.span.last > piece.shown.last {
+        <path class="runs-on" d="M{piece.shown.last + 1} {top}l3 3l-3 3z"/>
+      }
     }
   </g>
 }

@@ -31,6 +31,7 @@ test "the event at New Year is counted in the year that it begins in" {
   tab = open_worked_example()
   expect tab.texts(css(".count.side-a")) == ["4", "3"]
   expect tab.texts(css(".count.side-b")) == ["5", "2"]
+  expect tab.count(css("#year-2000 .runs-on")) == 2 and tab.count(css("#year-2001 .runs-on")) == 0
 }
 
 test "months that neither definition looks at are left out" {
