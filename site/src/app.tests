@@ -1,5 +1,5 @@
 import test_tabs { css, open_tab }
-import ./page_helpers { open_short }
+import ./page_helpers { open_short, open_worked_example }
 
 with test_tabs
 
@@ -22,4 +22,10 @@ test "the page fits a phone, with the close-up open" {
   tab.click("Remove Season from A")
   tab.click("Walk through the events")
   expect not tab.overflows_horizontally(css("html"))
+}
+
+test "no run of random steps makes the page panic" {
+  set_time_limit(240s)
+  tab = open_worked_example()
+  tab.run_random_steps(120)
 }

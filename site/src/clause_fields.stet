@@ -192,6 +192,9 @@ view MonthSelect(label: Str, month: Month, on.change: Month) {
 pub view ReferenceFields(side: Side, definition: Definition) {
   fn set(reference: Years) { reword(side, Definition { ..definition, reference }) }
 
+  // A half-typed year may have moved the other end in what was last drawn, so this reads it anew.
+  fn current() -> Years { workbench.setup.definition(side).reference }
+
   years = definition.reference
 
   <NumberField
@@ -199,7 +202,7 @@ pub view ReferenceFields(side: Side, definition: Definition) {
     number={years.first}
     least={0}
     most={9999}
-    on.change={set(Years { first: value, last: max(value, years.last) })}
+    on.change={set(Years { first: value, last: max(value, current().last) })}
   />
   <span>"to"</span>
   <NumberField
@@ -207,6 +210,6 @@ pub view ReferenceFields(side: Side, definition: Definition) {
     number={years.last}
     least={0}
     most={9999}
-    on.change={set(Years { first: min(value, years.first), last: value })}
+    on.change={set(Years { first: min(value, current().first), last: value })}
   />
 }

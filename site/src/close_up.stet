@@ -36,7 +36,7 @@ view Details(span: Span) {
 
   fn close() {
     focus.close()
-    Window.focus("walk")
+    if not focus.route.is_empty() { Window.focus("walk") }
   }
 
   <section

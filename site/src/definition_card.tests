@@ -116,3 +116,27 @@ test "a clause that the series can't support says so, and offers a way out" {
   tab.click("Use 2000–2001")
   expect tab.count(css(".side-a .remark.warning")) == 0
 }
+
+test "a number takes effect key by key, and is one step to undo" {
+  tab = open_short()
+  for (label, keys) in [("B's last reference year", "2010"), ("A's high threshold", "-2.05")] {
+    tab.focus(label)
+    tab.press("ctrl+a")
+    for key in keys.chars { tab.press("{key}") }
+    expect tab.value(label) == keys
+  }
+
+  expect saved(tab).b.reference == Years { first: 1991, last: 2010 }
+  expect saved(tab).a.hot_days?.threshold == :fixed(-205)
+  tab.click("Undo")
+  tab.click("Undo")
+  expect saved(tab) == short_setup() and tab.is_disabled("Undo")
+}
+
+test "an entry that goes out of range as it's typed leaves no trace" {
+  tab = open_short()
+  tab.type("A's minimum duration", "36")
+  tab.press("6")
+  tab.press("tab")
+  expect tab.value("A's minimum duration") == "3" and saved(tab) == short_setup()
+}
