@@ -32,7 +32,7 @@ const missing_codes = [
 const least_fill_value = 1.0e19
 
 pub fn read_cell(text: Str, measure: Measure, unit: Unit) -> Cell {
-  // Archives' codes for a missing day, such as -999 or 1e20, would otherwise be very hot or dry.
+  // So even a code for a missing day that isn't listed above can't pass for extreme weather.
   claim if result is :reading(reading) { measure.least <= reading <= measure.most }
 
   if missing_words.has(text.lower_ascii()) { return :missing }

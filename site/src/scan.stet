@@ -62,6 +62,16 @@ pub fn Scan.new(series: Series, definition: Definition) -> Scan {
     }
   }
 
+  // These are the verdicts that can end a spell, so they're claimed exactly too.
+  claim every at, day in series.days {
+    if definition.is_in_season(day.date.month) {
+      result.verdicts[at] is not :out_of_season
+        and (result.verdicts[at] is :missing) == lacks_data(series, definition, day)
+    } else {
+      result.verdicts[at] is :out_of_season
+    }
+  }
+
   // No spell that lasts long enough is left out.
   claim result.events == find_spells(result.verdicts, definition.breaks)
     .filter(spell => lasts_long_enough(result.verdicts, spell, definition.minimum))
@@ -83,6 +93,16 @@ spec fn meets_every_clause(series: Series, definition: Definition, day: Weather)
         and ((condition.includes_tie and reading == limit)
           or if measure is :rain { reading < limit } else { reading > limit })
     }
+  }
+}
+
+spec fn lacks_data(series: Series, definition: Definition, day: Weather) -> Bool {
+  any measure: Measure {
+    definition.condition(measure) is some(condition)
+      and (day.reading(measure) is none
+        or limits_for(series, measure, condition.threshold, definition.reference)
+            .get(series.calendar.place(day.date))
+          is some(none))
   }
 }
 
