@@ -1,14 +1,14 @@
 import widgets/toasts
 import widgets/tooltips
-import ./close_up { CloseUp }
-import ./definition_card { DefinitionCard }
-import ./event_table { EventTable }
-import ./method_notes { MethodNotes }
-import ./scoreboard { Scoreboard }
-import ./series_card { SeriesCard }
-import ./toolbar { Toolbar }
-import ./trial_list { TrialList }
-import ./year_chart { YearChart }
+import ./views/close_up { CloseUp }
+import ./views/definition_card { DefinitionCard }
+import ./views/event_table { EventTable }
+import ./views/method_notes { MethodNotes }
+import ./views/scoreboard { Scoreboard }
+import ./views/series_card { SeriesCard }
+import ./views/toolbar { Toolbar }
+import ./views/trial_list { TrialList }
+import ./views/year_chart { YearChart }
 
 view Page() {
   <div class="page">

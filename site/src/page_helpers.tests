@@ -1,14 +1,14 @@
 // A small series with answers that were worked out by hand, for the page tests.
 import json
 import test_tabs { BrowserTab, open_blank_tab }
-import ./calendar { Calendar, Date }
-import ./definition { Condition, Definition }
-import ./examples { Example }
-import ./helpers { hot_for }
-import ./invent { Recipe }
-import ./pasted { Pasted }
-import ./setup { Setup }
-import ./spells { Breaks }
+import ./rules/calendar { Calendar, Date }
+import ./rules/definition { Condition, Definition }
+import ./rules/helpers { hot_for }
+import ./rules/spells { Breaks }
+import ./sources/invent { Recipe }
+import ./sources/pasted { Pasted }
+import ./state/examples { Example }
+import ./state/setup { Setup }
 
 // The days run from 1 December 2000, in thirty-day months. "#" is a hot day with a warm night, "h"
 // is a hot day with a cool night, "w" is only warm by day, "." is cool and "?" is missing.

@@ -1,72 +1,0 @@
-// Reads the dates and numbers in the cells of a pasted table.
-import json { Json }
-import ./calendar { Date, Day, Month }
-import ./series { Measure, Reading }
-
-// A number becomes °C or mm by adding `offset` and then multiplying by `factor`.
-pub table Unit      | label: Str     | offset: F64 | factor: F64 {
-  celsius           | "°C"           | 0.0         | 1.0
-  fahrenheit        | "°F"           | -32.0       | 5.0 / 9.0
-  kelvin            | "Kelvin"       | -273.15     | 1.0
-  tenths_celsius    | "Tenths of °C" | 0.0         | 0.1
-  millimeters       | "mm"           | 0.0         | 1.0
-  inches            | "Inches"       | 0.0         | 25.4
-  tenths_millimeter | "Tenths of mm" | 0.0         | 0.1
-  flux              | "kg/m²/s"      | 0.0         | 86_400.0
-}
-
-pub Unit is Json
-
-pub const temperature_units = [Unit.celsius, :fahrenheit, :kelvin, :tenths_celsius]
-pub const rain_units = [Unit.millimeters, :inches, :tenths_millimeter, :flux]
-
-pub type Cell = reading(Reading) | missing | not_a_number | implausible
-
-const missing_words: List<Text> = ["", "na", "n/a", "nan", "null", "none", "m", "-", "--", "_"]
-
-const missing_codes = [
-  -99.0, -99.9, -99.99, -999.0, -999.9, -9999.0, -9999.9, 999.9, 9999.0, 9999.9,
-]
-
-// Model output marks a missing value with 1e20, or with something larger still.
-const least_fill_value = 1.0e19
-
-pub fn read_cell(text: Str, measure: Measure, unit: Unit) -> Cell {
-  // So even a code for a missing day that isn't listed above can't pass for extreme weather.
-  claim if result is :reading(reading) { measure.least <= reading <= measure.most }
-
-  if missing_words.has(text.lower_ascii()) { return :missing }
-  number = text.replace(",", ".").replace("−", "-").to_float() else return :not_a_number
-  if is_missing_code(number, unit) { return :missing }
-  hundredths = ((number + unit.offset) * unit.factor * 100.0).round()
-  :reading(hundredths.to_int(measure.least, measure.most) else return :implausible)
-}
-
-fn is_missing_code(number: F64, unit: Unit) -> Bool {
-  // In tenths, -99 is an ordinary frost.
-  if unit is :tenths_celsius and number > -999.0 and number < 0.0 { return false }
-  missing_codes.has(number) or number.abs() >= least_fill_value
-}
-
-// Reads 2003-08-01, 2003/8/1 or 20030801, and ignores a time of day after it. Whether the date
-// exists depends on the calendar, which isn't known yet.
-pub fn read_date(text: Str) -> Date? {
-  date = if text.has(':') { text.cut('T').0.cut(' ').0 } else { text }
-  if date.size == 8 and date.parse_digits(10) is not none {
-    return date_from(date[..4], date[4..6], date[6..])
-  }
-
-  [year, month, day] = date.replace("/", "-").split('-').list() else return none
-
-  // A shorter year could be a day, as in 01/08/03.
-  if year.size == 4 { date_from(year, month, day) } else { none }
-}
-
-pub fn date_from(year: Str, month: Str, day: Str) -> Date? {
-  if year.size > 4 { return none }
-  Date {
-    year: try year.parse_digits(10),
-    month: try Month.of(try month.parse_digits(10)),
-    day: try Day.of(try day.parse_digits(10)),
-  }
-}

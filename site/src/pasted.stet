@@ -1,195 +1,0 @@
-// Turns a pasted table into a series, or says what's wrong with it and where.
-import csv
-import json { Json }
-import ./calendar { Calendar, Date }
-import ./cells { Unit, date_from, read_cell, read_date }
-import ./series { Measure, Reading, Series, Weather }
-
-// With no `calendar`, it's worked out from the dates.
-pub data Pasted is Json {
-  text: Text = "",
-  calendar: Calendar? = none,
-  temperature_unit: Unit = :celsius,
-  rain_unit: Unit = :millimeters,
-}
-
-pub data Unreadable { reason: Text }
-
-// This is room for any station's record or a long model run, and it catches most mistyped years.
-const max_years = 300
-
-data Row { line: Int, cells: List<Text> }
-data Entry { line: Int, weather: Weather }
-
-pub fn read_series(pasted: Pasted) -> Series fails Unreadable {
-  entries = read_entries(pasted)
-  dates = entries.map(entry => entry.weather.date).sorted()
-  first = dates.first() else fail Unreadable { reason: "There are no days to read yet." }
-  last = dates[dates.size - 1]
-  if last.year - first.year >= max_years {
-    fail Unreadable {
-      reason: "The dates run from {first.iso()} to {last.iso()}, and the page takes {max_years} years at most.",
-    }
-  }
-
-  calendar = pasted.calendar else guess_calendar(dates)
-  var known = Map<Date, Weather>()
-  for entry in entries {
-    date = entry.weather.date
-    if not calendar.has(date) {
-      fail at_line(entry.line, "{date.iso()} isn't a date in the {calendar.label.lower_ascii()}.")
-    }
-
-    if known.has(date) { fail at_line(entry.line, "{date.iso()} is there twice.") }
-    known[date] = entry.weather
-  }
-
-  series = Series(calendar, first, last, known)
-  if not Measure.all.any(measure => series.has(measure)) {
-    fail Unreadable { reason: "Every reading is missing." }
-  }
-
-  series
-}
-
-fn at_line(line: Int, reason: Str) -> Unreadable { Unreadable { reason: "Line {line}: {reason}" } }
-
-// A station may lose one 29 February, so it takes two skipped dates to suggest a model's calendar.
-fn guess_calendar(sorted_dates: [Date]) -> Calendar {
-  possible = Calendar.all.filter(calendar => sorted_dates.all(date => calendar.has(date)))
-  possible.last_where(calendar => skips_explained(calendar, sorted_dates) >= 2)
-    else possible.first()
-    else :standard
-}
-
-// Counts the neighboring dates that follow each other in this calendar, and not in the real one.
-fn skips_explained(calendar: Calendar, sorted_dates: [Date]) -> Int {
-  var count = 0
-  for at in 1..sorted_dates.size {
-    (before, date) = (sorted_dates[at - 1], sorted_dates[at])
-    if date == calendar.next(before) and date != Calendar.standard.next(before) { count += 1 }
-  }
-
-  count
-}
-
-fn read_entries(pasted: Pasted) -> List<Entry> fails Unreadable {
-  rows = read_rows(pasted.text)
-  top = rows.first() else return []
-  has_header = read_date(top.cells[0]) is none
-  columns = if has_header { named_columns(top) } else { usual_columns(top) }
-  rows[if has_header { 1 } else { 0 }..].map(row => Entry {
-    line: row.line,
-    weather: read_weather(row, columns, pasted),
-  })
-}
-
-// Lines that begin with # are comments. They're blanked, so that the others keep their numbers.
-fn read_rows(text: Str) -> List<Row> fails Unreadable {
-  var lines: List<Text> = text.lines()
-    .map(line => if line.trim().starts_with("#") or line.is_blank() { "" } else { line })
-  top = lines.first_where(line => not line.is_empty()) else return []
-  is_spaced = not [",", ";", "\t", "|"].any(mark => top.contains(mark))
-  if is_spaced { lines = lines.map(line => line.words().list().join("\t")) }
-  table_text = lines.join("\n")
-
-  var reader = csv.reader(table_text, csv.guess_separator(table_text)), rows = List<Row>()
-  while (reader.next() catch error {
-    fail at_line(error.line, "this can't be split into cells. Check its quotes.")
-  }) {
-    row = Row { line: reader.line, cells: reader.row.map(cell => cell.trim()) }
-    if row.cells.all(cell => cell.is_empty()) { continue }
-
-    // With only spaces between cells, there's no telling which one a short row has left out.
-    width = rows.first()?.cells.size else row.cells.size
-    if row.cells.size > width or (is_spaced and row.cells.size < width) {
-      fail at_line(row.line, "this has {row.cells.size} cells, and the first row has {width}.")
-    }
-
-    rows.push(row)
-  }
-
-  rows
-}
-
-type Column = date | year | month | day | reading(Measure) | ignored
-
-fn usual_columns(top: Row) -> List<Column> fails Unreadable {
-  if top.cells.size > 4 {
-    fail at_line(top.line, "with more than four columns, the table needs a header.")
-  }
-
-  [:date, :reading(:high), :reading(:low), :reading(:rain)]
-}
-
-fn named_columns(header: Row) -> List<Column> fails Unreadable {
-  columns = header.cells.map(name => column_named(name))
-  if not columns.has(:date) and not [Column.year, :month, :day].all(part => columns.has(part)) {
-    fail at_line(
-      header.line,
-      "this should be a header with a “date” column, or begin with a date such as 2003-08-01.",
-    )
-  }
-
-  if not columns.any(column => column is :reading(_)) {
-    fail at_line(header.line, "no column is called tmax, tmin or rain.")
-  }
-
-  for at, column in columns {
-    if column is :reading(measure) and columns[..at].has(column) {
-      fail at_line(
-        header.line,
-        "two columns could be the {measure.label.lower_ascii()}. Rename one.",
-      )
-    }
-  }
-
-  columns
-}
-
-// A unit in brackets is ignored, and so are capitals and punctuation.
-fn column_named(name: Str) -> Column {
-  letters =
-    name.cut('(').0.cut('[').0.lower_ascii().bytes.filter(byte => byte is 'a'..='z' | '0'..='9')
-  match letters.utf8_lossy() {
-    "date" | "time" => :date
-    "year" => :year
-    "month" => :month
-    "day" => :day
-    "tmax" | "tasmax" | "tx" | "high" | "max" | "maxtemp" | "temperature2mmax" => :reading(:high)
-    "tmin" | "tasmin" | "tn" | "low" | "min" | "mintemp" | "temperature2mmin" => :reading(:low)
-    "rain" | "rainfall" | "pr" | "prcp" | "rr" | "precip" | "precipitation" | "precipitationsum" =>
-      :reading(:rain)
-    else => :ignored
-  }
-}
-
-fn Row.cell(self, columns: [Column], column: Column) -> Str {
-  @cells.get(columns.find(column) else return "") else ""
-}
-
-fn read_weather(row: Row, columns: [Column], pasted: Pasted) -> Weather fails Unreadable {
-  date = read_date(row.cell(columns, :date))
-    else date_from(row.cell(columns, :year), row.cell(columns, :month), row.cell(columns, :day))
-    else fail at_line(row.line, "there's no date here. Write one as 2003-08-01.")
-  Weather {
-    date,
-    high: read_reading(row, columns, :high, pasted.temperature_unit),
-    low: read_reading(row, columns, :low, pasted.temperature_unit),
-    rain: read_reading(row, columns, :rain, pasted.rain_unit),
-  }
-}
-
-fn read_reading(row: Row, columns: [Column], measure: Measure, unit: Unit) -> Reading?
-    fails Unreadable {
-  text = row.cell(columns, :reading(measure))
-  match read_cell(text, measure, unit) {
-    :reading(reading) => reading
-    :missing => none
-    :not_a_number => fail at_line(row.line, "“{text.first_bytes(30)}” isn't a number.")
-    :implausible => fail at_line(
-      row.line,
-      "{text.first_bytes(30)} is out of range for {measure.label.lower_ascii()} ({unit.label}). Check the unit.",
-    )
-  }
-}

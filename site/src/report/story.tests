@@ -1,0 +1,55 @@
+import ../page_helpers { worked_setup, worked_table }
+import ../rules/calendar { Date }
+import ../rules/definition { Definition, Minimum, Season }
+import ../rules/helpers { hot_for, series_from }
+import ../rules/spells { Breaks }
+import ../sources/pasted { Pasted, read_series }
+
+fn stories(series: Series, a: Definition, b: Definition) -> List<Text> {
+  comparison = Comparison(Scan(series, a), Scan(series, b))
+  comparison.events.filter(event => event.side is :a).map(event => story(series, comparison, event))
+}
+
+fn stories_in(picture: Str, a: Definition, b: Definition) -> List<Text> {
+  stories(series_from(:standard, Date { year: 2003, month: 7, day: 28 }, picture), a, b)
+}
+
+test "each fate has its story" {
+  series = read_series(Pasted { text: worked_table(), calendar: :thirty_day })
+  expect stories(series, worked_setup().a, worked_setup().b) == [
+    "B finds an event with the same first and last day.",
+    "B splits it into 2 events. B counts 6 of its 8 days (2 too cool at night).",
+    "B misses it. B counts 0 of its 3 days (3 too cool at night).",
+    "B finds an event with the same first and last day.",
+    "B merges it with 1 other, into one event of 6–13 Jan 2001. B tolerates the 1 day in between.",
+    "B merges it with 1 other, into one event of 6–13 Jan 2001. B tolerates the 1 day in between.",
+    "B dates it 24–26 Jan 2001. B counts 3 of its 4 days (1 too cool at night).",
+  ]
+}
+
+test "a miss says how near the rival came" {
+  lenient = Definition { ..hot_for(3), breaks: Breaks { days: 1, spans_missing: true } }
+  in_a_row = Definition { ..lenient, minimum: Minimum { days: 4, is_in_a_row: true } }
+  expect stories_in("###", hot_for(3), hot_for(5)) == [
+    "B misses it. Each of its days counts for B. B needs at least 5 days, and its best spell here has 3.",
+  ]
+  expect stories_in("##?#.#", lenient, in_a_row) == [
+    "B misses it. B counts 4 of its 6 days (1 without data, 1 too cool by day). "
+      + "B needs at least 4 days in a row, and its best spell here has 2.",
+  ]
+}
+
+test "a season and a counted day are given as reasons" {
+  august = Definition { ..hot_for(3), season: Season { first: 8, last: 8 } }
+  lenient = Definition { ..hot_for(3), breaks: Breaks { days: 1 } }
+  expect stories_in("###", hot_for(3), august)
+    == ["B misses it. B counts 0 of its 3 days (3 out of season)."]
+  expect stories_in("###.#.###", hot_for(3), lenient)[0]
+    .ends_with("Of the 3 days in between, B counts 1 and tolerates the rest.")
+}
+
+test "a day that fails twice is counted once" {
+  lenient = Definition { ..hot_for(2), breaks: Breaks { days: 1 } }
+  expect stories_in("##.##", lenient, hot_for(2).adding(:warm_nights))
+    == ["B splits it into 2 events. B counts 4 of its 5 days (1 too cool by day and night)."]
+}

@@ -1,0 +1,96 @@
+// Lays a comparison out in rows, one for each year. Everything is measured in positions in the
+// series, so a row is just a window on it.
+import ../rules/calendar { Calendar, Date, Month }
+import ../rules/comparison { Comparison, Event, Outcome, Side }
+import ../rules/definition { Definition, Season }
+import ../rules/scan { Scan, count_by_year }
+import ../rules/series { Series }
+import ../rules/spells { Span, Verdict, find_spells }
+
+// The part of an event that's in one row.
+pub data Piece { event: Event, shown: Span }
+
+// One definition's half of a row. `counting` has every run of days that count, in an event or not.
+pub data Lane {
+  side: Side,
+  pieces: List<Piece>,
+  counting: List<Span>,
+  missing: List<Span>,
+  count: Int,
+}
+
+// `start` is negative if the series begins partway through the row, and `recorded` is the part of
+// the row that the series covers.
+pub data YearRow {
+  key year: Int,
+  start: Int,
+  width: Int,
+  month_starts: List<Int>,
+  recorded: Span?,
+  lanes: List<Lane>,
+}
+
+// Whether a piece has this outcome, or shares a day with one that has.
+pub fn YearRow.involves(self, piece: Piece, outcome: Outcome) -> Bool {
+  @lanes.any(
+    lane => lane.pieces.any(
+      other => other.event.outcome() == outcome and other.shown.overlaps(piece.shown)
+    )
+  )
+}
+
+// The rows leave out any months at the ends of the year that both definitions ignore.
+pub fn months_shown(a: Definition, b: Definition) -> Season {
+  claim result.first <= result.last
+  claim every month: Month {
+    if a.is_in_season(month) or b.is_in_season(month) { result.has(month) }
+  }
+
+  whole_year = Season { first: 1, last: 12 }
+  (one, other) = (a.season else whole_year, b.season else whole_year)
+  if one.first > one.last or other.first > other.last { return whole_year }
+  Season { first: min(one.first, other.first), last: max(one.last, other.last) }
+}
+
+pub fn year_rows(series: Series, comparison: Comparison, months: Season) -> List<YearRow> {
+  var rows = empty_rows(series, months)
+  for side in Side.all { add_lanes(edit rows, series, comparison, side) }
+  rows
+}
+
+fn empty_rows(series: Series, months: Season) -> List<YearRow> {
+  (calendar, years) = (series.calendar, series.years())
+  var rows = List<YearRow>(), new_year = 0 - calendar.day_of_year(series.days[0].date)
+  for year in years.first..=years.last {
+    var month_starts = List<Int>(), end = 0
+    for month in months.first..=months.last {
+      month_starts.push(new_year + calendar.day_of_year(Date { year, month, day: 1 }))
+      end = month_starts[month_starts.size - 1] + calendar.days_in_month(year, month)
+    }
+
+    start = month_starts[0]
+    recorded = series.span_within(start, end - 1)
+    rows.push(YearRow { year, start, width: end - start, month_starts, recorded, lanes: [] })
+    new_year += calendar.days_in_year(year)
+  }
+
+  rows
+}
+
+fn add_lanes(edit rows: List<YearRow>, series: Series, comparison: Comparison, side: Side) {
+  scan = comparison.scan(side)
+  events = comparison.events.filter(event => event.side == side)
+  counts = count_by_year(series, scan.events)
+  (counting, missing) = (scan.runs_of(:counts), scan.runs_of(:missing))
+  for at, edit row in rows {
+    var lane = Lane { side, pieces: [], counting: [], missing: [], count: counts[at] }
+    if row.recorded is some(window) {
+      lane.pieces =
+        events.filter_map(event => event.span.within(window).map(shown => Piece { event, shown }))
+      lane.counting = counting.filter_map(run => run.within(window))
+      lane.missing = missing.filter_map(run => run.within(window))
+    }
+
+    row.lanes.push(lane)
+  }
+}

@@ -1,0 +1,25 @@
+import ../rules/helpers { hot_for, series_from }
+import ../rules/scan { Scan }
+
+fn rows_of(series: Series, months: Season) -> List<YearRow> {
+  year_rows(series, Comparison(Scan(series, hot_for(3)), Scan(series, hot_for(9))), months)
+}
+
+test "an event that crosses New Year has a piece in each row, and is counted in the first" {
+  series = series_from(:thirty_day, Date { year: 2000, month: 12, day: 28 }, ".#####.#??")
+  [before, after] = rows_of(series, Season { first: 1, last: 12 }) else panic("there are two years")
+  expect (before.start, before.width, after.start) == (-357, 360, 3)
+  expect before.lanes[0].pieces.map(it => it.shown) == [Span { first: 1, last: 2 }]
+  expect after.lanes[0].pieces.map(it => it.shown) == [Span { first: 3, last: 5 }]
+  expect (before.lanes[0].count, after.lanes[0].count) == (1, 0)
+  expect after.lanes[1].pieces.is_empty()
+  expect after.lanes[1].counting == [Span { first: 3, last: 5 }, Span { first: 7, last: 7 }]
+  expect after.lanes[1].missing == [Span { first: 8, last: 9 }]
+}
+
+test "a row can show just some months, which the series needn't reach" {
+  series = series_from(:standard, Date { year: 2004, month: 1, day: 1 }, "###")
+  [row] = rows_of(series, Season { first: 2, last: 3 }) else panic("there's one year")
+  expect (row.start, row.width) == (31, 60) and row.month_starts == [31, 60]
+  expect row.recorded is none
+}

@@ -1,45 +1,0 @@
-import test_tabs { css, open_tab }
-import ./page_helpers { enter, open_worked_example }
-
-with test_tabs
-
-test "each clause's effect is the one that was worked out by hand" {
-  tab = open_worked_example()
-  expect tab.texts(css(".trials .words b")) == ["Hot days", "Breaks", "Warm nights"]
-  expect tab.texts(css(".trials .words p")) == [
-    "high above 30 °C → high above 28 °C",
-    "no breaks → breaks of up to 1 day",
-    "any low → low above 20 °C",
-  ]
-  expect tab.texts(css(".trials .figures")) == ["+1 7 → 8", "−1 7 → 6", "±0 7 → 7"]
-  expect tab.texts(css(".trials .words small"))
-    == ["It adds 1.", "It merges 2.", "It redates 1, splits 1 and drops 1."]
-}
-
-test "adopting every clause makes the two agree" {
-  tab = open_worked_example()
-  tab.click("Adopt B's Breaks")
-  expect tab.texts(css(".total strong")) == ["6", "7"]
-  tab.click("Adopt B's Hot days")
-  tab.click("Adopt B's Warm nights")
-  expect tab.is_visible("The two definitions say the same thing. Reword one to see what changes.")
-  expect tab.is_visible("7 Same in B")
-}
-
-test "a clause can't be adopted if A would have nothing left to test" {
-  tab = open_worked_example()
-  tab.click("Remove Hot days from B")
-  expect tab.is_visible("On its own, this would leave A with nothing to test.")
-  expect not tab.is_visible("Adopt B's Hot days")
-  tab.click("Adopt B's Warm nights")
-  expect tab.is_visible("Adopt B's Hot days")
-}
-
-test "reference years are only tried when both definitions have percentiles" {
-  tab = open_worked_example()
-  tab.type("B's high kind of threshold", "percentile of the year")
-  enter(tab, "B's first reference year", "2001")
-  expect not tab.is_visible("Adopt B's Reference years")
-  tab.type("A's high kind of threshold", "percentile of the year")
-  expect tab.is_visible("percentiles from 1991–2020 → percentiles from 2001–2020")
-}

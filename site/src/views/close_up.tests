@@ -1,0 +1,134 @@
+import test_tabs { BrowserTab, css, role, wait }
+import ../page_helpers { enter, open_short, open_worked_example }
+
+with test_tabs
+
+fn title(tab: BrowserTab) -> Text { tab.texts(css(".close-up .title > *")).join(" | ") }
+
+// Reads a lane back as a picture, in which "#" and "-" are the days of events, "o" is another day
+// that counts, and "?" is missing.
+fn lane(tab: BrowserTab, side: Str) -> Text {
+  days = ".verdicts.side-{side} .verdict"
+  List
+    .filled_by(tab.count(css(days)), at => {
+      classes = tab.attribute(css("{days}:nth-of-type({at + 1})"), "class") else ""
+      match classes.replace("verdict ", "") {
+        "counts in-event" => "#"
+        "falls_short in-event" => "-"
+        "counts" => "o"
+        "missing" => "?"
+        else => "."
+      }
+    })
+    .join("")
+}
+
+test "a walk visits each event of A, and the one that only B finds" {
+  tab = open_worked_example()
+  tab.click("Walk through the events")
+  var seen: List<Text> = [title(tab)]
+  while tab.attribute("Next event", "aria-disabled") != "true" {
+    tab.press("right")
+    seen.push(title(tab))
+  }
+
+  expect seen == [
+    "A | 2–4 Dec 2000 | 3-day heat wave | Same in B",
+    "A | 7–14 Dec 2000 | 8-day heat wave | Split by B",
+    "A | 17–19 Dec 2000 | 3-day heat wave | Missed by B",
+    "B | 22–24 Dec 2000 | 3-day heat wave | Missed by A",
+    "A | 28 Dec 2000 – 3 Jan 2001 | 6-day heat wave | Same in B",
+    "A | 6–8 Jan 2001 | 3-day heat wave | Merged by B",
+    "A | 10–13 Jan 2001 | 4-day heat wave | Merged by B",
+    "A | 23–26 Jan 2001 | 4-day heat wave | Redated by B",
+  ]
+
+  tab.click("Previous event")
+  expect tab.texts(css(".place")) == ["7 of 8"]
+  tab.press("escape")
+  expect not tab.is_visible("Next event") and tab.is_focused("Walk through the events")
+}
+
+test "the close-up draws each day's weather, thresholds and verdicts" {
+  tab = open_worked_example()
+  tab.click("2 Merged by B")
+  tab.click("Walk through these")
+
+  // These are the days from 25 December to 24 January.
+  expect lane(tab, "a") == "...######..###.####..o??oo..##"
+  expect lane(tab, "b") == "...######..###-####..o??oo...#"
+
+  // The scale runs from 14 to 36 °C, and the days begin with highs of 25, 25, 25 and 34.
+  drawn = [
+    ".measure-high .line",
+    ".measure-low .line",
+    ".measure-high .side-a",
+    ".measure-high .side-b",
+    ".measure-low .side-b",
+  ].map(selector => tab.attribute(css(".plot {selector}"), "d") else "")
+  expect drawn[0].starts_with("M0.5 50L1.5 50L2.5 50L3.5 9.1")
+  expect drawn[0].contains("L21.5 9.1M24.5 9.1")
+  expect drawn[1].starts_with("M0.5 95.5L1.5 95.5L2.5 95.5L3.5 63.6")
+  expect drawn[2..].map(path => path.cut('h').0) == ["M0 27.3", "M0 36.4", "M0 72.7"]
+  expect tab.texts(css(".dates span"))[..2] == ["27 Dec", "2 Jan"]
+  expect tab.attribute(css(".hover-days span:nth-child(4)"), "data-tip") == """
+    28 Dec 2000
+    Daily high 34 °C (A's threshold 30, B's threshold 28)
+    Nightly low 22 °C (B's threshold 20)
+    A: counts
+    B: counts
+    """
+}
+
+test "the close-up stays on its days while a definition is reworded" {
+  tab = open_worked_example()
+  tab.click("1 Missed by B")
+  tab.click("Walk through these")
+  tab.click("Remove Warm nights from B")
+  expect title(tab) == "A | 17–19 Dec 2000 | 3-day heat wave | Same in B"
+  enter(tab, "A's minimum duration", "4")
+  expect title(tab) == "B | 17–19 Dec 2000 | 3-day heat wave | Missed by A"
+  enter(tab, "B's minimum duration", "4")
+  expect tab.is_visible("Neither definition finds an event on these days now.")
+  tab.click("Next event")
+  expect title(tab).contains("28 Dec 2000")
+}
+
+test "the close-up goes when the series no longer has its days" {
+  tab = open_worked_example()
+  tab.click("Walk through the events")
+  expect tab.is_visible("Next event")
+  tab.click("Change data")
+  tab.click("Invent a series")
+  tab.type("First year", "2050")
+  tab.type("Number of years", "1")
+  tab.click("Invent it")
+  expect not tab.is_visible("Next event")
+}
+
+test "a press near a bar opens it, in the lane that was pressed" {
+  tab = open_worked_example()
+  row = css("#year-2001 svg")
+  for (day, y, expected) in [
+    (40.5, 4.0, "A | 10–13 Jan"), (40.5, 12.0, "B | 6–13 Jan"), (200.0, 4.0, "A | 23–26 Jan"),
+  ] {
+    tab.point_at(row, day, y)
+    tab.pointer_down()
+    tab.pointer_up()
+    expect title(tab).starts_with(expected)
+  }
+}
+
+test "an event that lasts for years is drawn in part, and says so" {
+  tab = open_short()
+  tab.click("Remove Season from A")
+  tab.click("Add Breaks to A")
+  enter(tab, "A's high threshold", "-50")
+  tab.click("Walk through the events")
+  expect tab.count(css(".hover-days span")) <= 240
+  tab.type("A's missing days", "even if missing")
+  enter(tab, "A's longest break", "30")
+  expect title(tab).contains("731-day heat wave")
+  expect tab.count(css(".hover-days span")) == 240
+  expect tab.has_text(css(".close-up"), "It goes on past the days shown.")
+}

@@ -1,0 +1,41 @@
+import test_tabs { BrowserTab, css }
+import ../page_helpers { open_worked_example, worked_setup }
+import ../rules/definition { Definition }
+import ../rules/helpers { hot_for }
+import ../rules/spells { Breaks }
+import ../state/setup { Setup }
+
+with test_tabs
+
+fn row(tab: BrowserTab, number: Int) -> Text {
+  tab.texts(css(".events tbody tr:nth-child({number}) > *")).join(" | ")
+}
+
+test "the table gives each event's figures, and opens it" {
+  tab = open_worked_example()
+  expect row(tab, 3) == "2000-12-07 | 2000-12-14 | A | 8 | 8 | 35 | – | Split by B"
+  expect row(tab, 7) == "2000-12-22 | 2000-12-24 | B | 3 | 3 | 29 | – | Missed by A"
+  tab.click("Open A's event of 2000-12-17")
+  expect tab.texts(css(".close-up h2")) == ["17–19 Dec 2000"]
+}
+
+test "the download has every page of the table, in its order" {
+  tab = open_worked_example()
+  tab.click("Download CSV")
+  lines = tab.downloads()[0].text().lines().map(line => "{line}")
+  expect lines.size == 15
+  expect lines[0]
+    == "definition,first_day,last_day,days,days_that_count,peak_high_c,total_rain_mm,outcome,may_be_longer"
+  expect lines[11] == "B,2001-01-06,2001-01-13,8,7,35.00,,Split by A,false"
+}
+
+test "an event with a missing day has no total of rain" {
+  lenient = Definition { ..hot_for(2), breaks: Breaks { days: 1, spans_missing: true } }
+  table = "2001-07-01,31,20,0.25\n2001-07-02,32.5,20,1\n2001-07-04,33,20,0"
+  tab = open_worked_example(
+    setup: Setup { ..worked_setup(), a: hot_for(2), b: lenient },
+    table: table,
+  )
+  expect row(tab, 1) == "2001-07-01 | 2001-07-02 | A | 2+ | 2 | 32.5 | 1.25 | Redated by B"
+  expect row(tab, 2) == "2001-07-01 | 2001-07-04 | B | 4+ | 3 | 33 | – | Redated by A"
+}

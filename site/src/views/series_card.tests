@@ -1,0 +1,76 @@
+import test_tabs { BrowserTab, css }
+import ../page_helpers { open_short }
+
+with test_tabs
+
+const model_run = "date,tasmax\n2050-02-29,303.15\n2050-02-30,304.65\n2050-03-02,305.15"
+
+fn series_shown(tab: BrowserTab) -> List<Text> { tab.texts(css(".series > div > *")) }
+
+fn open_paste_form(tab: BrowserTab) {
+  tab.click("Change data")
+  tab.click("Paste your own")
+}
+
+test "a series can be invented in a model's calendar" {
+  tab = open_short()
+  tab.click("Change data")
+  tab.type("Climate", "Maritime port")
+  tab.type("Calendar", "360-day calendar")
+  tab.type("First year", "2071")
+  tab.type("Number of years", "2")
+  tab.type("Missing days", "0")
+  tab.click("Invent it")
+  expect series_shown(tab)
+    == ["Maritime port (invented)", "2071–2072 · 360-day calendar · 720 days, 0 with missing data"]
+  expect tab.texts(css(".year")) == ["2071", "2072"]
+}
+
+test "a recipe that's out of range isn't used, and Cancel drops the draft" {
+  tab = open_short()
+  before = series_shown(tab)
+  tab.click("Change data")
+  tab.type("Climate", "Maritime port")
+  tab.type("Number of years", each("0", "151", "many", ""))
+  tab.click("Invent it")
+  tab.click("Cancel")
+  expect series_shown(tab) == before
+  tab.click("Change data")
+  expect tab.value("Number of years") == "2"
+}
+
+test "a pasted table is refused until its unit is right, and then outlasts a reload" {
+  tab = open_short()
+  open_paste_form(tab)
+  expect tab.is_disabled("Use this series")
+  tab.type("Daily table", model_run)
+  expect tab.is_visible("Line 2: 303.15 is out of range for daily high (°C). Check the unit.")
+  expect tab.is_disabled("Use this series")
+  tab.type("Temperatures in", "Kelvin")
+  expect tab.texts(css(".summary li"))
+    == ["Daily high: 30 to 32 °C", "Nightly low: none", "Rain: none"]
+  tab.click("Use this series")
+  tab.reload()
+  expect series_shown(tab)
+    == ["Your own series", "2050 · 360-day calendar · 4 days, 1 with missing data"]
+}
+
+test "a look at the other tab keeps what was pasted" {
+  tab = open_short()
+  open_paste_form(tab)
+  tab.type("Daily table", model_run)
+  tab.click("Invent a series")
+  tab.click("Paste your own")
+  expect tab.value("Daily table") == model_run
+}
+
+test "a dropped file fills the field, unless it isn't text" {
+  tab = open_short()
+  tab.add_file("run.csv", "text/csv", model_run.bytes)
+  tab.add_file("run.nc", "application/octet-stream", [0x89, 0xff, 0xfe])
+  open_paste_form(tab)
+  tab.drop_files("Daily table", ["run.csv"])
+  expect tab.value("Daily table") == model_run
+  tab.drop_files("Daily table", ["run.nc"])
+  expect tab.is_visible("That file isn't plain text. Save it as CSV first.")
+}

@@ -1,0 +1,53 @@
+import test_tabs { css, open_tab }
+import ../page_helpers { enter, open_short, open_worked_example }
+
+with test_tabs
+
+test "Undo and Redo go through rewordings, and skip one that changed nothing" {
+  tab = open_worked_example()
+  expect tab.is_disabled("Undo")
+  enter(tab, "A's minimum duration", "4")
+  enter(tab, "A's high threshold", "30.00")
+  tab.click("Swap A and B")
+  expect tab.texts(css(".total strong")) == ["7", "4"]
+  tab.click("Undo")
+  expect tab.texts(css(".total strong")) == ["4", "7"]
+  tab.click("Undo")
+  expect tab.value("A's minimum duration") == "3" and tab.is_disabled("Undo")
+  tab.click("Redo")
+  expect tab.texts(css(".total strong")) == ["4", "7"]
+}
+
+test "Undo brings back a table that was pasted over" {
+  tab = open_worked_example()
+  tab.click("Change data")
+  tab.type("Daily table", "1980-07-01,31")
+  tab.click("Use this series")
+  expect tab.texts(css(".year")) == ["1980"]
+  tab.click("Undo")
+  tab.reload()
+  expect tab.texts(css(".year")) == ["2000", "2001"]
+}
+
+test "two tabs keep each other's changes, and neither can undo the other's" {
+  first = open_short()
+  second = open_tab("/")
+  enter(first, "A's minimum duration", "7")
+  enter(second, "B's minimum duration", "8")
+  for tab in [first, second] {
+    expect tab.value("A's minimum duration") == "7" and tab.value("B's minimum duration") == "8"
+  }
+
+  expect first.is_disabled("Undo") and second.is_enabled("Undo")
+}
+
+test "an example replaces the series and the definitions, until it's undone" {
+  set_time_limit(120s)
+  tab = open_worked_example()
+  tab.click("Examples")
+  tab.click("Summer at New Year")
+  expect tab.has_text(css(".series"), "2041–2075 · 360-day calendar")
+  expect tab.value("A's high threshold") == "32"
+  tab.click("Undo")
+  expect tab.is_visible("Your own series") and tab.texts(css(".total strong")) == ["7", "7"]
+}

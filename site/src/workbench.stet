@@ -1,80 +1,0 @@
-// The page's state, which is saved in the browser, and what follows from it.
-import storage
-import extra/undo
-import ./comparison { Comparison, Side }
-import ./definition { Definition }
-import ./examples { Example }
-import ./invent { Recipe, invent }
-import ./pasted { Pasted, read_series }
-import ./scan { Scan }
-import ./series { Series }
-import ./setup { Setup }
-
-// The steps of the history share one copy of a pasted table.
-data Snapshot { setup: Setup, pasted: Frozen<Pasted> }
-
-var history = undo.History<Snapshot>.new()
-
-// An undo after another tab's change would erase that change, so the history ends there.
-live store =
-  storage.slot("setup", Example.two_scientists.setup(), on.outside_change: @history.clear())
-
-live pasted_store = storage.slot("pasted", Pasted {}, on.outside_change: @history.clear())
-
-pub live setup = @store.value
-pub live pasted = @pasted_store.value
-pub live can_undo = @history.can_undo()
-pub live can_redo = @history.can_redo()
-
-live shared_pasted = Frozen.of(@pasted)
-live snapshot = Snapshot { setup: @setup, pasted: @shared_pasted }
-
-// Each of these is worked out again only when its own part of the setup changes.
-live recipe = @setup.recipe
-live definition_a = @setup.a
-live definition_b = @setup.b
-live own_series: Series? = read_series(@pasted) catch _ { none }
-pub live is_pasted = @setup.uses_pasted and @own_series is not none
-pub live series = if @is_pasted and @own_series is some(own) { own } else { invent(@recipe) }
-live scan_a = Scan(@series, @definition_a)
-live scan_b = Scan(@series, @definition_b)
-pub live compared = Comparison(@scan_a, @scan_b)
-
-pub fn reword(side: Side, definition: Definition) {
-  var changed = copy @setup
-  changed.definition(side) = definition
-  use_setup(changed)
-}
-
-pub fn swap_sides() { use_setup(Setup { ..@setup, a: @setup.b, b: @setup.a }) }
-
-pub fn use_invented(new_recipe: Recipe) {
-  use_setup(Setup { ..@setup, recipe: new_recipe, uses_pasted: false })
-}
-
-pub fn use_pasted(table: Pasted) {
-  commit(Snapshot { setup: Setup { ..@setup, uses_pasted: true }, pasted: Frozen.of(table) })
-}
-
-pub fn use_setup(changed: Setup) { commit(Snapshot { ..@snapshot, setup: changed }) }
-
-pub fn undo_change() {
-  var restored = copy @snapshot
-  if @history.undo(edit restored) { save(restored) }
-}
-
-pub fn redo_change() {
-  var restored = copy @snapshot
-  if @history.redo(edit restored) { save(restored) }
-}
-
-fn commit(changed: Snapshot) {
-  if changed == @snapshot { return }
-  @history.record(@snapshot)
-  save(changed)
-}
-
-fn save(changed: Snapshot) {
-  if changed.pasted != @snapshot.pasted { @pasted_store.set(changed.pasted.value) }
-  @store.set(changed.setup)
-}

@@ -1,42 +1,0 @@
-import test_tabs { BrowserTab, css }
-import ./page_helpers { open_short, open_worked_example }
-
-with test_tabs
-
-// Returns each bar in a lane as its first day, its length and its fate.
-fn bars(tab: BrowserTab, year: Int, side: Str) -> List<Text> {
-  selector = "#year-{year} .side-{side} rect.event"
-  List.filled_by(tab.count(css(selector)), at => {
-    bar = css("{selector}:nth-of-type({at + 1})")
-    ["x", "width", "class"]
-      .map(name => tab.attribute(bar, name) else "")
-      .join(" ")
-      .replace("event fate-", "")
-  })
-}
-
-test "each event is drawn on its own days, in the color of its fate" {
-  tab = open_worked_example()
-  expect tab.attribute(css("#year-2000 svg"), "viewBox") == "-330 0 360 16"
-  expect tab.attribute(css("#year-2001 svg"), "viewBox") == "30 0 360 16"
-  expect bars(tab, 2000, "a") == ["1 3 same", "6 8 split", "16 3 missed", "27 3 same"]
-  expect bars(tab, 2001, "a") == ["30 3 same", "35 3 merged", "39 4 merged", "52 4 shifted"]
-  expect bars(tab, 2000, "b")
-    == ["1 3 same", "6 3 merged", "11 3 merged", "21 3 missed", "27 3 same"]
-  expect bars(tab, 2001, "b") == ["30 3 same", "35 8 split", "53 3 shifted"]
-  expect tab.attribute(css("#year-2001 .side-a .missing-days"), "d") == "M46 2h2v6H46z"
-}
-
-test "the event at New Year is counted in the year that it begins in" {
-  tab = open_worked_example()
-  expect tab.texts(css(".count.side-a")) == ["4", "3"]
-  expect tab.texts(css(".count.side-b")) == ["5", "2"]
-  expect tab.count(css("#year-2000 .runs-on")) == 2 and tab.count(css("#year-2001 .runs-on")) == 0
-}
-
-test "months that neither definition looks at are left out" {
-  tab = open_short()
-  expect tab.texts(css(".months span")) == ["May", "Jun", "Jul", "Aug", "Sep"]
-  tab.click("Remove Season from B")
-  expect tab.count(css(".months span")) == 12
-}
