@@ -1,6 +1,6 @@
 // A small series with answers that were worked out by hand, for the page tests.
 import json
-import test_tabs { BrowserTab, open_blank_tab }
+import test_tabs { BrowserTab, css, open_blank_tab }
 import ./rules/calendar { Calendar, Date }
 import ./rules/definition { Condition, Definition }
 import ./rules/helpers { hot_for }
@@ -71,4 +71,9 @@ pub fn open_short() -> BrowserTab { open_worked_example(setup: short_setup(), ta
 pub fn enter(tab: BrowserTab, label: Str, text: Str) {
   tab.type(label, text)
   tab.press("enter")
+}
+
+// Returns an element's own style, with no spaces and no last semicolon.
+pub fn style_of(tab: BrowserTab, selector: Str) -> Text {
+  (tab.attribute(css(selector), "style") else "").replace(" ", "").trim_end_chars(";")
 }

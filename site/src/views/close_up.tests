@@ -1,5 +1,5 @@
 import test_tabs { BrowserTab, css, role, wait }
-import ../page_helpers { enter, open_short, open_worked_example }
+import ../page_helpers { enter, open_short, open_worked_example, style_of }
 
 with test_tabs
 
@@ -131,4 +131,24 @@ test "an event that lasts for years is drawn in part, and says so" {
   expect title(tab).contains("731-day heat wave")
   expect tab.count(css(".hover-days span")) == 240
   expect tab.has_text(css(".close-up"), "It goes on past the days shown.")
+}
+
+test "a seasonal threshold, the rain and the bands are each drawn on their own days" {
+  tab = open_worked_example(
+    table: "2001-07-01,21,15,0\n2001-07-02,31,22,0.11\n2001-07-03,39,22,9.9\n2001-07-04,31,22,0\n2001-07-05,21,15,10"
+  )
+  tab.click("Add Dry days to B")
+
+  // With one year and a one-day window, each day's threshold is its own high.
+  tab.type("B's high kind of threshold", "percentile for the date")
+  tab.type("B's high window", "1-day window")
+  tab.click("Remove Warm nights from B")
+  tab.click("Walk through the events")
+
+  // The scales run from 20 to 40 °C, and by square roots from 0 to 11 mm.
+  expect tab.attribute(css(".measure-high .side-b"), "d") == "M0 95h1L1 45h1L2 5h1L3 45h1L4 95h1"
+  expect tab.attribute(css(".measure-rain .bars"), "d")
+      ?.contains("M1.2 100V90h0.6V100zM2.2 100V5.1h")
+    == true
+  expect style_of(tab, ".side-a .band") == "left:20%;width:60%"
 }

@@ -1,4 +1,4 @@
-import test_tabs { BrowserTab, css }
+import test_tabs { BrowserTab, css, wait }
 import ../page_helpers { open_worked_example, worked_setup }
 import ../rules/definition { Definition }
 import ../rules/helpers { hot_for }
@@ -38,4 +38,13 @@ test "an event with a missing day has no total of rain" {
   )
   expect row(tab, 1) == "2001-07-01 | 2001-07-02 | A | 2+ | 2 | 32.5 | 1.25 | Redated by B"
   expect row(tab, 2) == "2001-07-01 | 2001-07-04 | B | 4+ | 3 | 33 | – | Redated by A"
+}
+
+test "the download has only the events that a search finds" {
+  tab = open_worked_example()
+  tab.type("Search", "missed")
+  wait(1s)
+  tab.click("Download CSV")
+  expect tab.downloads()[0].text().lines()[1..].map(line => "{line.first_bytes(12)}")
+    == ["A,2000-12-17", "B,2000-12-22"]
 }

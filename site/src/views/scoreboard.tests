@@ -1,5 +1,5 @@
 import test_tabs { css }
-import ../page_helpers { enter, open_worked_example }
+import ../page_helpers { enter, open_worked_example, style_of }
 
 with test_tabs
 
@@ -19,6 +19,7 @@ test "swapping the sides turns merges into splits" {
   enter(tab, "B's longest break", "2")
   expect tab.texts(css(".total strong")) == ["7", "4"]
   expect tab.texts(css(".outcomes b")) == ["0", "1", "0", "5", "1", "1"]
+  expect style_of(tab, ".shares .fate-merged") == "flex-grow:5"
   tab.click("Swap A and B")
   expect tab.texts(css(".total strong")) == ["4", "7"]
   expect tab.texts(css(".outcomes b")) == ["0", "1", "2", "0", "1", "1"]

@@ -1,5 +1,5 @@
 import test_tabs { css, open_tab }
-import ../page_helpers { enter, open_worked_example }
+import ../page_helpers { enter, open_worked_example, style_of }
 
 with test_tabs
 
@@ -12,6 +12,8 @@ test "each clause's effect is the one that was worked out by hand" {
     "any low → low above 20 °C",
   ]
   expect tab.texts(css(".trials .figures")) == ["+1 7 → 8", "−1 7 → 6", "±0 7 → 7"]
+  expect tab.count(css(".fewer")) == 1
+    and style_of(tab, ".trials li:nth-child(2) .fewer") == "width:50%"
   expect tab.texts(css(".trials .words small"))
     == ["It adds 1.", "It merges 2.", "It redates 1, splits 1 and drops 1."]
 }

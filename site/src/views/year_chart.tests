@@ -1,5 +1,5 @@
 import test_tabs { BrowserTab, css }
-import ../page_helpers { open_short, open_worked_example }
+import ../page_helpers { open_short, open_worked_example, style_of }
 
 with test_tabs
 
@@ -31,6 +31,7 @@ test "the event at New Year is counted in the year that it begins in" {
   tab = open_worked_example()
   expect tab.texts(css(".count.side-a")) == ["4", "3"]
   expect tab.texts(css(".count.side-b")) == ["5", "2"]
+  expect style_of(tab, "#year-2001 .count.side-a i") == "width:60%"
   expect tab.count(css("#year-2000 .runs-on")) == 2 and tab.count(css("#year-2001 .runs-on")) == 0
 }
 
