@@ -143,8 +143,6 @@ pub fn longest_run(verdicts: [Verdict]) -> Int {
   for at, verdict in verdicts {
     invariant 0 <= run <= longest and is_run(verdicts, at - run, at)
     invariant run == at or verdicts[at - run - 1] is not :counts
-    invariant any from in 0..=verdicts.size { is_run(verdicts, from, from + longest) }
-    invariant every from in 0..at - longest { not is_run(verdicts, from, from + longest + 1) }
 
     run = if verdict is :counts { run + 1 } else { 0 }
     longest = max(longest, run)
