@@ -23,7 +23,7 @@ It's written in Stet, whose pages are experimental. It has only been tried in Ch
 4. **Find the words that matter.** The page gives A each of B's clauses alone, and counts again.
 
 The table of events downloads as CSV. Share copies a link, or the definitions as sentences. Your
-work is saved in the browser, and Undo takes back any change since the page was loaded.
+work is saved in the browser, and Undo takes back your changes.
 
 A pasted table has a row for each day, in any order, over at most 300 years:
 
@@ -51,7 +51,7 @@ These are proved for every series and definition, in site/src/rules:
   that its definition doesn't tolerate.
 - **Split, merged and missed mean what the page says.** An event is missed if it shares no day with
   one of the rival's, split if it shares days with several, and merged if one of those also shares a
-  day with another event of its own definition.
+  day with another event of its own definition. It can be both split and merged.
 
 The rest is only tested: the lengths of the calendars' months, reading a pasted table (including
 which cells are missing), inventing a series, the explanations and the trials of single clauses, and

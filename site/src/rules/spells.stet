@@ -15,7 +15,12 @@ pub data Span { first: Size, last: Size } where first <= last
 
 pub fn Span.length(self) -> Int { @last - @first + 1 }
 pub fn Span.has(self, at: Int) -> Bool { @first <= at <= @last }
-pub fn Span.overlaps(self, other: Span) -> Bool { @first <= other.last and other.first <= @last }
+
+pub fn Span.overlaps(self, other: Span) -> Bool {
+  claim result == any day in @first..=@last { other.first <= day <= other.last }
+
+  @first <= other.last and other.first <= @last
+}
 
 // Returns the days that are in both.
 pub fn Span.within(self, window: Span) -> Span? {
