@@ -10,17 +10,20 @@ pub fn story(series: Series, comparison: Comparison, event: Event) -> Text {
   rival = comparison.scan(event.side.other())
   letter = event.side.other().letter
   partners = overlapping(rival.events, event.span)
+  counted = tally(series, rival, letter, event.span)
   match event.fate {
     :same => "{letter} finds an event with the same first and last day."
-    :shifted => "{letter} dates it {span_text(series, partners[0])}. {tally(series, rival, letter, event.span)}"
-    :split =>
-      "{letter} splits it into {partners.size} events. {tally(series, rival, letter, event.span)}"
+    :shifted => "{letter} dates it {span_text(series, partners[0])}. {counted}"
+    :split => "{letter} splits it into {partners.size} events. {counted}"
     :merged => {
       others = overlapping(comparison.scan(event.side).events, partners[0]).size - 1
-      "{letter} merges it with {others.with_noun("other", "others")}, into one event of {span_text(series, partners[0])}. {bridge(comparison, event, partners[0])}"
+      dates = span_text(series, partners[0])
+      "{letter} merges it with {others.with_noun("other", "others")}, into one event of {dates}. "
+        + bridge(comparison, event, partners[0])
     }
-    :regrouped => "{letter} splits it among {partners.size} events, which take in others too. {tally(series, rival, letter, event.span)}"
-    :missed => "{letter} misses it. {tally(series, rival, letter, event.span)}{shortfall(rival, letter, event.span)}"
+    :regrouped =>
+      "{letter} splits it among {partners.size} events, which take in others too. {counted}"
+    :missed => "{letter} misses it. {counted}{shortfall(rival, letter, event.span)}"
   }
 }
 

@@ -74,3 +74,13 @@ test "a dropped file fills the field, unless it isn't text" {
   tab.drop_files("Daily table", ["run.nc"])
   expect tab.is_visible("That file isn't plain text. Save it as CSV first.")
 }
+
+test "a table that the browser has no room to save is still scanned" {
+  tab = open_short()
+  tab.set_storage_full(true)
+  open_paste_form(tab)
+  tab.type("Daily table", "1980-07-01,31")
+  tab.click("Use this series")
+  tab.click("Remove Season from A")
+  expect tab.texts(css(".year")) == ["1980"]
+}
