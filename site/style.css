@@ -57,6 +57,7 @@ html, body { background: light-dark(#faf7f2, #171412); }
 
 .two-lines { display: grid; text-align: start; }
 .two-lines small { color: var(--muted-foreground); }
+[role="menuitem"] .two-lines { padding-block: 0.35rem; line-height: 1.25; }
 
 dialog form { max-width: none; }
 .field-grid { display: grid; grid-template-columns: repeat(auto-fill, minmax(var(--field-width, 14rem), 1fr)); align-items: start; gap: 1rem; }
