@@ -53,12 +53,24 @@ pub fn worked_table() -> Text {
 pub fn open_worked_example(
   setup: Setup = worked_setup(),
   table: Text = worked_table(),
+  calendar: Calendar = :thirty_day,
 ) -> BrowserTab {
   tab = open_blank_tab()
-  tab.store(:local, "pasted", json.encode(Pasted { text: table, calendar: :thirty_day }))
+  tab.store(:local, "pasted", json.encode(Pasted { text: table, calendar }))
   tab.store(:local, "setup", json.encode(setup))
   tab.visit("/")
   tab
+}
+
+// Writes a row for every real day of these years, each with the same "high,low,rain".
+pub fn rows_for(first_year: Int, last_year: Int, readings: Str) -> Text {
+  var text = "", date = Date { year: first_year, month: 1, day: 1 }
+  while date.year <= last_year {
+    text.add("{date.iso()},{readings}\n")
+    date = Calendar.standard.next(date)
+  }
+
+  text
 }
 
 // This is the first visit's setup on a series of two years, which is quick to scan.

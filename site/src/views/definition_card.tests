@@ -1,9 +1,12 @@
 import json
 import test_tabs { BrowserTab, css }
-import ../page_helpers { enter, open_short, open_worked_example, short_setup }
+import ../page_helpers {
+  enter, open_short, open_worked_example, rows_for, short_setup, worked_setup,
+}
 import ../rules/definition { Condition, Minimum, Season }
 import ../rules/series { Years }
 import ../rules/spells { Breaks }
+import ../state/presets { Preset }
 import ../state/setup { Setup }
 
 with test_tabs
@@ -115,6 +118,24 @@ test "a clause that the series can't support says so, and offers a way out" {
   expect tab.texts(css(".total strong")) == ["0", "0"]
   tab.click("Use 2000–2001")
   expect tab.count(css(".side-a .remark.warning")) == 0
+}
+
+test "a gap in the reference years is warned of, and the years that are offered mend it" {
+  set_time_limit(120s)
+  tab = open_worked_example(
+    setup: Setup {
+      ..worked_setup(),
+      a: Preset.ctx90.definition(Years { first: 1961, last: 1990 }),
+    },
+    table: rows_for(1950, 1960, "25") + rows_for(1990, 2020, "25"),
+    calendar: :standard,
+  )
+
+  expect tab.texts(css(".side-a [data-clause=reference] .warning"))
+    == ["Daily high: readings in only 1 of these 30 years. Use 1990–2019"]
+  tab.click("Use 1990–2019")
+  expect saved(tab).a.reference == Years { first: 1990, last: 2019 }
+  expect tab.count(css(".side-a [data-clause=reference] .remark")) == 0
 }
 
 test "a number takes effect key by key, and is one step to undo" {
