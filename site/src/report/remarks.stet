@@ -1,5 +1,5 @@
 // What a clause comes to in this series, and a warning where the data can't support it.
-import ../rules/definition { Clause }
+import ../rules/definition { Clause, Definition }
 import ../rules/scan { Scan }
 import ../rules/series { Measure, Reading, Series, Years }
 import ./wording { range_text, years_text }
@@ -12,8 +12,45 @@ const usual_reference_years = 30
 const few_years = 10
 
 pub fn remark_on(series: Series, scan: Scan, clause: Clause) -> Remark? {
+  // Whenever a percentile rests on fewer years than were chosen, there's a clause that warns.
+  claim if clause is :reference and not rests_on_every_year(series, scan.definition) {
+    scan.definition.has(:reference) and warns(result)
+  }
+
+  // There's no false alarm.
+  claim if clause is :reference and scan.definition.has(:reference) and warns(result) {
+    not rests_on_every_year(series, scan.definition)
+  }
+
   if clause is :reference { return on_reference(series, scan.definition.reference) }
   on_condition(series, scan, try clause.measure)
+}
+
+// Taking the years that are offered never leaves a warning on that clause.
+pub proof fn offered_years_end_the_warning(
+  series: Series,
+  before: Scan,
+  after: Scan,
+  offer: Years,
+) {
+  require before.definition.has(:reference)
+  require remark_on(series, before, :reference) is some(remark) and remark.better_years == offer
+  require after.definition == Definition { ..before.definition, reference: offer }
+
+  claim not warns(remark_on(series, after, :reference))
+}
+
+spec fn warns(remark: Remark?) -> Bool { remark is some(it) and it.is_warning }
+
+// Each reference year gives at least one reading to each of the definition's percentiles.
+spec fn rests_on_every_year(series: Series, definition: Definition) -> Bool {
+  every measure: Measure {
+    if definition.condition(measure) is some(condition) and condition.threshold is not :fixed(_) {
+      every year in definition.reference.first..=definition.reference.last {
+        any day in series.days { day.date.year == year and day.reading(measure) is not none }
+      }
+    }
+  }
 }
 
 fn on_condition(series: Series, scan: Scan, measure: Measure) -> Remark? {
