@@ -36,7 +36,7 @@ left out are missing days. Units are chosen in the dialog, and never guessed.
 
 ## The rules that it keeps
 
-These are proved for every series and definition, in site/src/rules:
+These are proved for every series and definition, in site/src/rules and report/remarks.stet:
 
 - **Events under one definition never overlap.**
 - **An event that crosses New Year is counted once.** An event is always a whole spell, and never a
@@ -47,6 +47,12 @@ These are proved for every series and definition, in site/src/rules:
 - **Percentile thresholds come only from the reference years.** Two series that agree in those years
   get the same thresholds, and days are judged by those thresholds. A percentile is the nearest rank
   of the readings that were pooled for it. Which dates are pooled is only tested.
+- **A percentile that rests on fewer years than you chose gets a warning,** on the Reference years
+  clause, and there's no warning there otherwise. The limit is that a year has a measure if at least
+  one of its days has that reading. So a year with a single reading gets no warning, though most
+  dates' percentiles take nothing from it.
+- **Taking the years that are offered never leaves a warning on that clause.** The warning's words,
+  its counts, and which years it offers are only tested.
 - **No event is left out.** Every spell that lasts long enough is an event, and no event has a break
   that its definition doesn't tolerate.
 - **Split, merged and missed mean what the page says.** An event is missed if it shares no day with
@@ -65,8 +71,13 @@ definitions. Page tests read the figures and drawings back against an example wo
 - A window wraps round the year within the reference years, and a real 29 February shares the
   threshold of the 28th. There's no bootstrap for days inside the reference years, so presets named
   after published indices follow their wording, and may not match their software's counts.
-- If the series has only some of the reference years, those are used and the page says so. A date
-  that has no reference readings has no threshold, and is treated as missing.
+- A percentile uses whichever reference years have its measure. If one between the series' first and
+  last years lacks it, the warning says how many of all the chosen years have it, in a sentence for
+  each such measure. Otherwise it says which of the years the series has. A measure with a fixed
+  threshold isn't judged.
+- Each of those warnings offers the longest run of years that have every measure that's tested by a
+  percentile, the earliest on a tie, cut to its first 30. With no such year, it offers nothing.
+- A date that has no reference readings has no threshold, and is treated as missing.
 - A day's night is the low of the same date. Readings are rounded to a hundredth of °C or mm.
 - It takes two skipped dates, or one that isn't real, for a table to be taken as a model's. The
   calendar can also be chosen.

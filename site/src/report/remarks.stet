@@ -1,4 +1,5 @@
 // What a clause comes to in this series, and a warning where the data can't support it.
+import ../rules/coverage { has_gap, is_unbroken, longest_unbroken, year_has, years_with }
 import ../rules/definition { Clause, Definition }
 import ../rules/scan { Scan }
 import ../rules/series { Measure, Reading, Series, Years }
@@ -22,7 +23,7 @@ pub fn remark_on(series: Series, scan: Scan, clause: Clause) -> Remark? {
     not rests_on_every_year(series, scan.definition)
   }
 
-  if clause is :reference { return on_reference(series, scan.definition.reference) }
+  if clause is :reference { return on_reference(series, scan.definition) }
   on_condition(series, scan, try clause.measure)
 }
 
@@ -47,7 +48,7 @@ spec fn rests_on_every_year(series: Series, definition: Definition) -> Bool {
   every measure: Measure {
     if definition.condition(measure) is some(condition) and condition.threshold is not :fixed(_) {
       every year in definition.reference.first..=definition.reference.last {
-        any day in series.days { day.date.year == year and day.reading(measure) is not none }
+        year_has(series, year, measure)
       }
     }
   }
@@ -83,31 +84,48 @@ fn on_condition(series: Series, scan: Scan, measure: Measure) -> Remark? {
   Remark { text: "Here that's {try range_text(limits, measure)}." }
 }
 
-fn on_reference(series: Series, reference: Years) -> Remark? {
-  years = series.years()
-  usual = Years {
-    first: years.first,
-    last: min(years.last, years.first + usual_reference_years - 1),
+fn on_reference(series: Series, definition: Definition) -> Remark? {
+  measures = definition.percentile_measures()
+  if shortfall_text(series, measures, definition.reference) is some(text) {
+    return Remark { text, is_warning: true, better_years: years_to_offer(series, measures) }
   }
 
-  (first, last) = (max(years.first, reference.first), min(years.last, reference.last))
-  if first > last {
-    return Remark {
-      text: "The series has none of these years.",
-      is_warning: true,
-      better_years: usual,
-    }
-  }
-
-  covered = Years { first, last }
-  if covered != reference {
-    text = "The series has only {years_text(covered)} of these years."
-    return Remark { text, is_warning: true, better_years: usual }
-  }
-
-  if covered.count() < few_years {
+  if definition.reference.count() < few_years {
     Remark { text: "So few years give rough percentiles." }
   } else {
     none
   }
+}
+
+// Returns none if every reference year has all the measures.
+fn shortfall_text(series: Series, measures: [Measure], reference: Years) -> Text? {
+  claim if not measures.is_empty() {
+    (result is none) == is_unbroken(series, measures, reference.first, reference.last)
+  }
+
+  lacking = measures.filter(measure => has_gap(series, measure, reference))
+  if not lacking.is_empty() {
+    return lacking.map(measure => gap_text(series, measure, reference)).join(" ")
+  }
+
+  years = series.years()
+  (first, last) = (max(years.first, reference.first), min(years.last, reference.last))
+  if first > last { return "The series has none of these years." }
+  covered = Years { first, last }
+  if covered == reference { return none }
+  "The series has only {years_text(covered)} of these years."
+}
+
+fn gap_text(series: Series, measure: Measure, reference: Years) -> Text {
+  count = years_with(series, measure, reference).size
+  if count == 0 { return "{measure.label}: no readings in these years." }
+
+  // A link can choose more years than an Int can count.
+  chosen = i128(reference.last) - reference.first + 1
+  "{measure.label}: readings in only {count} of these {chosen} years."
+}
+
+fn years_to_offer(series: Series, measures: [Measure]) -> Years? {
+  run = try longest_unbroken(series, measures)
+  Years { first: run.first, last: min(run.last, run.first + usual_reference_years - 1) }
 }

@@ -11,9 +11,11 @@ pub table Clause | label: Str        | measure: Measure? {
   reference      | "Reference years" | none
 }
 
-pub fn Definition.uses_percentile(self) -> Bool {
-  Measure.all.any(measure => @condition(measure) is some(it) and it.threshold is not :fixed(_))
+pub fn Definition.percentile_measures(self) -> List<Measure> {
+  Measure.all.filter(measure => @condition(measure) is some(it) and it.threshold is not :fixed(_))
 }
+
+pub fn Definition.uses_percentile(self) -> Bool { not @percentile_measures().is_empty() }
 
 // The reference years are only part of a definition that has a percentile.
 pub fn Definition.has(self, clause: Clause) -> Bool {

@@ -39,6 +39,10 @@ pub type Series { pub readonly calendar: Calendar, pub readonly days: List<Weath
   // Days that are next to each other in the list are next to each other in time. So a date that
   // has no data is a missing day, and never a gap that closes up.
   claim every i in 1..@days.size { @days[i].date == @calendar.next(@days[i - 1].date) }
+  // No day lies outside the years of the first and the last.
+  claim every day in @days {
+    @days[0].date.year <= day.date.year <= @days[@days.size - 1].date.year
+  }
 
 // Builds the series from `first` to `last`. A date that isn't in `known` has no readings.
 pub fn Series.new(
@@ -57,6 +61,9 @@ pub fn Series.new(
 
   var days = List<Weather>(), date = first
   loop {
+    invariant first.year <= date.year
+      and every day in days { first.year <= day.date.year <= date.year }
+
     days.push(if known.get(date) is some(day) { Weather { ..day, date } } else { Weather { date } })
     if date >= last { return Series { calendar, days } }
     date = calendar.next(date)
