@@ -1,11 +1,19 @@
+import sim { Sim }
 import ../page_helpers { rows_for }
+import ../rules/calendar { Calendar }
 import ../rules/definition { Condition }
+import ../rules/helpers { series_of }
+import ../rules/series { Weather }
 import ../sources/pasted { Pasted, read_series }
 import ../state/presets { Preset }
 
-// Returns the remark on the reference years as the card shows it, with "!" before a warning.
 fn shown(table: Text, definition: Definition) -> Text {
   series = read_series(Pasted { text: table }) catch error { panic("{error.reason}") }
+  shown_for(series, definition)
+}
+
+// Returns the remark on the reference years as the card shows it, with "!" before a warning.
+fn shown_for(series: Series, definition: Definition) -> Text {
   remark = remark_on(series, Scan(series, definition), :reference) else return ""
   mark = if remark.is_warning { "! " } else { "" }
   offer = remark.better_years.map(years => " Use {years_text(years)}") else ""
@@ -75,4 +83,85 @@ test "a series that's only too short says which years it has" {
 test "a link may have any reference years" {
   expect shown(gapped(), ctx90(first: Int.min_value(), last: Int.max_value()))
     == "! Daily high: readings in only 42 of these 18446744073709551616 years. Use 1990–2019"
+}
+
+// Picks whether a year has a high, a low and rain.
+fn pick_year(gaps_in_100: Int) -> List<Bool> {
+  List.filled_by(3, _ => Sim.below(100) >= gaps_in_100)
+}
+
+// A slow, plain reading of the rule, for a series that has `held[0]` in 2000, and so on.
+fn plain_remark(held: [List<Bool>], judged: [Int], first: Int, last: Int) -> Text {
+  end = 1999 + held.size
+  inside = List.filled_by(held.size, at => 2000 + at).filter(year => first <= year <= last)
+  var sentences = List<Text>()
+  for measure in judged {
+    label = ["Daily high", "Nightly low", "Rain"][measure]
+    count = inside.count(year => held[year - 2000][measure])
+    if count == inside.size { continue }
+    amount = if count == 0 {
+      "no readings in these"
+    } else {
+      "readings in only {count} of these {last - first + 1}"
+    }
+
+    sentences.push("{label}: {amount} years.")
+  }
+
+  if inside.is_empty() { sentences.push("The series has none of these years.") }
+  if sentences.is_empty() and (first < 2000 or last > end) {
+    sentences.push("The series has only {plain_years(inside[0], inside.size)} of these years.")
+  }
+
+  if sentences.is_empty() {
+    return if inside.size < 10 { "So few years give rough percentiles." } else { "" }
+  }
+
+  for length in reverse 1..=held.size {
+    for from in 0..=held.size - length {
+      if held[from..from + length].all(year => judged.all(measure => year[measure])) {
+        return "! {sentences.join(" ")} Use {plain_years(2000 + from, min(length, 30))}"
+      }
+    }
+  }
+
+  "! {sentences.join(" ")}"
+}
+
+fn plain_years(first: Int, count: Int) -> Text {
+  if count == 1 { "{first}" } else { "{first}–{first + count - 1}" }
+}
+
+test "the remark agrees with a plain reading of the rule" (calendar: Calendar) {
+  set_time_limit(120s)
+  gaps_in_100 = [0, 2, 20, 70][Sim.below(4)]
+  held = List.filled_by(1 + Sim.below([4, 45][Sim.below(2)]), _ => pick_year(gaps_in_100))
+  month = 1 + Sim.below(12)
+  series = series_of(calendar, 2000, 1999 + held.size, date => {
+    [high, low, rain] = held[date.year - 2000].map(
+      is_held => if is_held and date.month == month and date.day == 1 { some(100) } else { none }
+    ) else panic("there are three measures")
+    Weather { date, high, low, rain }
+  })
+
+  // One measure has a percentile, and each of the others has any kind of condition, or none.
+  kinds = [
+    some(Condition { threshold: :year_round(900) }),
+    Condition { threshold: :seasonal(900, 2) },
+    Condition { threshold: :fixed(0) },
+    none,
+  ]
+  sure = Sim.below(3)
+  picked = List.filled_by(3, measure => Sim.below(if measure == sure { 2 } else { 4 }))
+  first = 1997 + Sim.below(held.size + 5)
+  last = first + Sim.below(held.size + 3)
+  definition = Definition {
+    ..ctx90(first: first, last: last),
+    hot_days: kinds[picked[0]],
+    warm_nights: kinds[picked[1]],
+    dry_days: kinds[picked[2]],
+  }
+
+  judged = [0, 1, 2].filter(measure => picked[measure] < 2)
+  expect shown_for(series, definition) == plain_remark(held, judged, first, last)
 }
