@@ -1,5 +1,8 @@
 import test_tabs { css, open_tab }
-import ../page_helpers { enter, open_worked_example, style_of }
+import ../page_helpers { enter, open_worked_example, rows_for, style_of, worked_setup }
+import ../rules/series { Years }
+import ../state/presets { Preset }
+import ../state/setup { Setup }
 
 with test_tabs
 
@@ -44,4 +47,31 @@ test "reference years are only tried when both definitions have percentiles" {
   expect not tab.is_visible("Adopt B's Reference years")
   tab.type("A's high kind of threshold", "percentile of the year")
   expect tab.is_visible("percentiles from 1991–2020 → percentiles from 2001–2020")
+}
+
+test "a trial warns if its percentile rests on fewer years, unless a card already says so" {
+  tab = open_worked_example(
+    setup: Setup {
+      ..worked_setup(),
+      a: Preset.ctx90.definition(Years { first: 2000, last: 2002 }),
+      b: Preset.no_relief.definition(Years { first: 2002, last: 2002 }),
+    },
+    table: rows_for(2000, 2001, "25,NA") + rows_for(2002, 2002, "25,15"),
+    calendar: :standard,
+  )
+
+  // Each card's own years are whole, but B's nights would be tried on A's years.
+  expect tab.count(css(".definition .warning")) == 0
+  expect tab.texts(css(".trials .warning"))
+    == ["Percentiles from 2000–2002. Nightly low: readings in only 1 of these 3 years."]
+
+  if each(true, false) {
+    tab.click("Adopt B's Warm nights")
+    tab.click("Add Breaks to B")
+  } else {
+    enter(tab, "B's first reference year", "2000")
+  }
+
+  expect tab.count(css("[data-clause=reference] .warning")) == 1
+  expect tab.count(css(".trials .warning")) == 0
 }
