@@ -77,6 +77,8 @@ definitions. Page tests read the figures and drawings back against an example wo
   threshold isn't judged.
 - Each of those warnings offers the longest run of years that have every measure that's tested by a
   percentile, the earliest on a tie, cut to its first 30. With no such year, it offers nothing.
+- A trial of one of B's clauses can pair a percentile with the other side's reference years. Its line
+  has the warning too, unless a card already gives the same one.
 - A date that has no reference readings has no threshold, and is treated as missing.
 - A day's night is the low of the same date. Readings are rounded to a hundredth of °C or mm.
 - It takes two skipped dates, or one that isn't real, for a table to be taken as a model's. The

@@ -27,6 +27,15 @@ pub fn remark_on(series: Series, scan: Scan, clause: Clause) -> Remark? {
   on_condition(series, scan, try clause.measure)
 }
 
+// Words the warning on the reference years for a definition that has no card to show them.
+pub fn reference_warning(series: Series, definition: Definition) -> Text? {
+  claim (result is none) == rests_on_every_year(series, definition)
+
+  if not definition.uses_percentile() { return none }
+  text = try shortfall_text(series, definition.percentile_measures(), definition.reference)
+  "Percentiles from {years_text(definition.reference)}. {text}"
+}
+
 // Taking the years that are offered never leaves a warning on that clause.
 pub proof fn offered_years_end_the_warning(
   series: Series,

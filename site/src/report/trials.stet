@@ -4,10 +4,11 @@ import ../rules/definition { Clause, Definition }
 import ../rules/fates { Fate }
 import ../rules/scan { Scan }
 import ../rules/series { Series }
+import ./remarks { reference_warning }
 import ./wording { clause_text, listed }
 
 // `count` is how many events A would find, and `changes` says what would become of its own.
-pub data Effect { definition: Definition, count: Int, changes: Text }
+pub data Effect { definition: Definition, count: Int, changes: Text, warning: Text? }
 
 // There's no effect if the change would leave A with nothing to test.
 pub data Trial { key clause: Clause, own_words: Text, rival_words: Text, effect: Effect? }
@@ -20,7 +21,7 @@ pub fn trials(series: Series, own: Scan, rival: Definition) -> List<Trial> {
       own_words: clause_text(own.definition, clause),
       rival_words: clause_text(rival, clause),
       effect: own.definition.borrowing(clause, rival)
-        .map(changed => effect_of(series, own, changed)),
+        .map(changed => effect_of(series, own, rival, changed)),
     })
     .sorted_by(trial => trial.effect.map(effect => -(effect.count - own.events.size).abs()) else 1)
 }
@@ -33,9 +34,15 @@ fn differing_clauses(one: Definition, other: Definition) -> List<Clause> {
   )
 }
 
-fn effect_of(series: Series, own: Scan, definition: Definition) -> Effect {
+fn effect_of(series: Series, own: Scan, rival: Definition, definition: Definition) -> Effect {
   comparison = Comparison(own, Scan(series, definition))
-  Effect { definition, count: comparison.scan(:b).events.size, changes: changes_text(comparison) }
+  Effect { definition, count: comparison.scan(:b).events.size, changes: changes_text(comparison), warning: new_warning(series, definition, [own.definition, rival]) }
+}
+
+// One side's percentile on the other's reference years can fall short where neither card does.
+fn new_warning(series: Series, tried: Definition, cards: [Definition]) -> Text? {
+  warning = try reference_warning(series, tried)
+  if cards.any(card => reference_warning(series, card) == warning) { none } else { warning }
 }
 
 fn changes_text(comparison: Comparison) -> Text {

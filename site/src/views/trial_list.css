@@ -13,7 +13,8 @@ li {
 .words { font-size: 0.875rem; line-height: 1.35; }
 .words p { margin: 0; }
 .words span { color: var(--side-text); }
-small { color: var(--muted-foreground); }
+small:not(.warning) { color: var(--muted-foreground); }
+small.warning { display: block; }
 
 .change { display: grid; gap: 0.2rem; text-align: center; }
 .figures b { font-size: 1.15rem; }

@@ -51,6 +51,7 @@ view Words(trial: Trial) {
     <small>
       {trial.effect?.changes else "On its own, this would leave A with nothing to test."}
     </small>
+    if trial.effect?.warning is some(warning) { <small class="warning">{warning}</small> }
   </div>
 }
 
