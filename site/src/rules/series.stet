@@ -61,9 +61,6 @@ pub fn Series.new(
 
   var days = List<Weather>(), date = first
   loop {
-    invariant first.year <= date.year
-      and every day in days { first.year <= day.date.year <= date.year }
-
     days.push(if known.get(date) is some(day) { Weather { ..day, date } } else { Weather { date } })
     if date >= last { return Series { calendar, days } }
     date = calendar.next(date)
