@@ -36,7 +36,12 @@ fn differing_clauses(one: Definition, other: Definition) -> List<Clause> {
 
 fn effect_of(series: Series, own: Scan, rival: Definition, definition: Definition) -> Effect {
   comparison = Comparison(own, Scan(series, definition))
-  Effect { definition, count: comparison.scan(:b).events.size, changes: changes_text(comparison), warning: new_warning(series, definition, [own.definition, rival]) }
+  Effect {
+    definition,
+    count: comparison.scan(:b).events.size,
+    changes: changes_text(comparison),
+    warning: new_warning(series, definition, [own.definition, rival]),
+  }
 }
 
 // One side's percentile on the other's reference years can fall short where neither card does.
