@@ -39,6 +39,10 @@ pub type Series { pub readonly calendar: Calendar, pub readonly days: List<Weath
   // Days that are next to each other in the list are next to each other in time. So a date that
   // has no data is a missing day, and never a gap that closes up.
   claim every i in 1..@days.size { @days[i].date == @calendar.next(@days[i - 1].date) }
+  // No date is there twice.
+  claim every later in 0..@days.size {
+    every earlier in 0..later { @days[earlier].date < @days[later].date }
+  }
   // No day lies outside the years of the first and the last.
   claim every day in @days {
     @days[0].date.year <= day.date.year <= @days[@days.size - 1].date.year
@@ -51,8 +55,17 @@ pub fn Series.new(
   last: Date,
   known: Map<Date, Weather>,
 ) -> Series {
-  require calendar.has(first)
+  require calendar.has(first) and calendar.has(last) and first <= last
   claim result.calendar == calendar and result.days[0].date == first
+  claim result.days[result.days.size - 1].date == last
+
+  // No part of a record is dropped.
+  claim every date: Date {
+    if calendar.has(date) and first <= date <= last {
+      any day in result.days { day.date == date }
+    }
+  }
+
   claim every day in result.days {
     every measure: Measure {
       day.reading(measure) == known.get(day.date)?.reading(measure)
@@ -61,6 +74,18 @@ pub fn Series.new(
 
   var days = List<Weather>(), date = first
   loop {
+    invariant every day in days {
+      every measure: Measure {
+        day.reading(measure) == known.get(day.date)?.reading(measure)
+      }
+    }
+
+    invariant every earlier: Date {
+      if calendar.has(earlier) and first <= earlier < date {
+        any day in days { day.date == earlier }
+      }
+    }
+
     days.push(if known.get(date) is some(day) { Weather { ..day, date } } else { Weather { date } })
     if date >= last { return Series { calendar, days } }
     date = calendar.next(date)
@@ -83,6 +108,10 @@ pub fn Series.span_within(self, first: Int, last: Int) -> Span? {
 
 // Returns the days from one date to another, if the series has any of them.
 pub fn Series.span_between(self, first: Date, last: Date) -> Span? {
+  claim every at, day in @days {
+    (result is some(span) and span.first <= at <= span.last) == (first <= day.date <= last)
+  }
+
   @span_within(
     @days.partition_point(day => day.date < first),
     @days.partition_point(day => day.date <= last) - 1,

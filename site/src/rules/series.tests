@@ -14,3 +14,12 @@ test "a series knows its years" {
   expect series.days.size == 368
   expect series.years() == Years { first: 1999, last: 2001 }
 }
+
+test "a series runs to its last date, even if that has no data" {
+  first = Date { year: 2001, month: 12, day: 30 }
+  known = Map.of([first], date => (date, Weather { date, high: 3100 }))
+  expect Series(:standard, first, first, known).days.size == 1
+  expect Series(:standard, first, Date { year: 2002, month: 1, day: 1 }, known).days
+      .map(day => day.date.iso())
+    == ["2001-12-30", "2001-12-31", "2002-01-01"]
+}
