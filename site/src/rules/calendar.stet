@@ -79,6 +79,36 @@ pub fn Calendar.place(self, date: Date) -> Size {
   days_before[date.month - 1] + day - 1
 }
 
+// The places go round the year in step with the dates, so a window of places is a window of days.
+pub proof fn places_follow_the_dates(calendar: Calendar, date: Date) {
+  require calendar.has(date) and date.year < Int.max_value()
+
+  spec next = calendar.next(date)
+  spec is_real_leap_day = calendar is :standard and next.month == 2 and next.day == 29
+
+  claim (calendar.place(date) == 0) == (date.month == 1 and date.day == 1)
+  claim calendar.place(next)
+    == if is_real_leap_day {
+      calendar.place(date)
+    } else {
+      (calendar.place(date) + 1) % calendar.places
+    }
+}
+
+// The chart lays its rows out by these two, so they have to agree with the dates of a series.
+pub proof fn days_are_numbered_in_order(calendar: Calendar, date: Date) {
+  require calendar.has(date) and date.year < Int.max_value()
+
+  spec next = calendar.next(date)
+
+  claim if next.year == date.year {
+    calendar.day_of_year(next) == calendar.day_of_year(date) + 1
+  } else {
+    calendar.day_of_year(next) == 0
+      and calendar.days_in_year(date.year) == calendar.day_of_year(date) + 1
+  }
+}
+
 const month_names: List<Text> = [
   "January", "February", "March", "April", "May", "June", "July", "August", "September", "October",
   "November", "December",
