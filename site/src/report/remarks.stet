@@ -3,6 +3,7 @@ import ../rules/coverage { has_gap, is_unbroken, longest_unbroken, year_has, yea
 import ../rules/definition { Clause, Definition }
 import ../rules/scan { Scan }
 import ../rules/series { Measure, Reading, Series, Years }
+import ../rules/thresholds { uses_each_reference_year, uses_year }
 import ./wording { range_text, years_text }
 
 // `better_years` are reference years to offer in place of the present ones.
@@ -48,6 +49,36 @@ pub proof fn offered_years_end_the_warning(
   require after.definition == Definition { ..before.definition, reference: offer }
 
   claim not warns(remark_on(series, after, :reference))
+}
+
+// The warning is about the years that the thresholds really use.
+pub proof fn warns_of_unused_years(series: Series, scan: Scan) {
+  require scan.definition.has(:reference)
+
+  spec reference = scan.definition.reference
+
+  claim if remark_on(series, scan, :reference) returns remark {
+    warns(remark) == any measure: Measure {
+      scan.definition.condition(measure) is some(condition)
+        and condition.threshold is not :fixed(_)
+        and any year in reference.first..=reference.last {
+          not uses_year(series, measure, condition.threshold, reference, year)
+        }
+    }
+  }
+
+  prove every measure: Measure {
+    if scan.definition.condition(measure) is some(condition) {
+      every year in reference.first..=reference.last {
+        uses_year(series, measure, condition.threshold, reference, year)
+          == year_has(series, year, measure)
+      }
+    }
+  } by {
+    if scan.definition.condition(measure) is some(tested) {
+      uses_each_reference_year(series, measure, tested.threshold, reference)
+    }
+  }
 }
 
 spec fn warns(remark: Remark?) -> Bool { remark is some(it) and it.is_warning }

@@ -1,8 +1,11 @@
 // Works out what a threshold comes to on each day of the year.
 import json { Json }
 import sorted
-import ./calendar { Calendar }
+import ./calendar { Calendar, Date }
+import ./coverage { year_has }
 import ./series { Measure, Reading, Series, Weather, Years }
+
+part pools
 
 // A percentile in tenths, so that 975 is the 97.5th.
 pub type Percentile = Int where 1 <= it <= 999
@@ -33,6 +36,14 @@ pub fn limits_for(
     every limit in result { limit == value }
   }
 
+  // A percentile is of just the readings that belong in its pool, from every reference year.
+  claim if threshold.percentile() is some(percentile) {
+    every place, limit in result {
+      is_percentile(limit, pool_at(series, measure, threshold, reference, place), percentile)
+    }
+  }
+
+  proof pools_are_of_reference_days(series, measure, threshold, reference)
   limits_from(series.calendar, reference_days(series, reference), measure, threshold)
 }
 
@@ -63,9 +74,16 @@ fn limits_from(
   measure: Measure,
   threshold: Threshold,
 ) -> List<Reading?> {
+  proved require every day in days { calendar.has(day.date) }
   claim result.size == calendar.places
   claim if threshold is :fixed(value) {
     every limit in result { limit == value }
+  }
+
+  claim if threshold.percentile() is some(percentile) {
+    every place, limit in result {
+      is_percentile(limit, readings_near(calendar, days, measure, threshold, place), percentile)
+    }
   }
 
   match threshold {
@@ -76,6 +94,15 @@ fn limits_from(
     }
     :seasonal(percentile, reach) => {
       by_place = readings_by_place(calendar, days, measure)
+      prove every place in 0..calendar.places {
+        is_permutation(
+          joined(by_place, place - reach, place + reach + 1),
+          readings_near(calendar, days, measure, threshold, place),
+        )
+      } by {
+        window_is_pooled(calendar, days, measure, by_place, percentile, reach, place)
+      }
+
       List.filled_by(
         calendar.places,
         place => percentile_of(pool(by_place, place, reach), percentile),
@@ -85,8 +112,12 @@ fn limits_from(
 }
 
 fn readings_by_place(calendar: Calendar, days: [Weather], measure: Measure) -> List<List<Reading>> {
+  claim is_by_place(result, calendar, days, measure)
+
   var by_place = List.filled(calendar.places, List<Reading>())
-  for day in days {
+  for at, day in days {
+    invariant is_by_place(by_place, calendar, days[..at], measure)
+
     if day.reading(measure) is some(reading) { by_place[calendar.place(day.date)].push(reading) }
   }
 
@@ -95,8 +126,12 @@ fn readings_by_place(calendar: Calendar, days: [Weather], measure: Measure) -> L
 
 // The window wraps round the year, so that late December is pooled with early January.
 fn pool(by_place: [List<Reading>], place: Int, reach: Reach) -> List<Reading> {
+  claim result == joined(by_place, place - reach, place + reach + 1)
+
   var pooled = List<Reading>()
   for nearby in place - reach..=place + reach {
+    invariant pooled == joined(by_place, place - reach, nearby)
+
     pooled.extend(by_place[nearby.floor_mod(by_place.size)])
   }
 
