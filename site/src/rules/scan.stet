@@ -46,6 +46,13 @@ pub type Scan {
     @verdicts[event.first..event.last + 1].count(verdict => verdict is :counts)
       >= @definition.minimum.days
   }
+  // The events are exactly the whole spells that last as long as the definition asks.
+  claim every span: Span {
+    @events.has(span)
+      == (is_spell(@verdicts, @definition.breaks, span)
+        and is_whole(@verdicts, @definition.breaks, span)
+        and meets_minimum(@verdicts, span, @definition.minimum))
+  }
 
 pub fn Scan.new(series: Series, definition: Definition) -> Scan {
   claim result.definition == definition and result.verdicts.size == series.days.size
@@ -69,6 +76,20 @@ pub fn Scan.new(series: Series, definition: Definition) -> Scan {
         and (result.verdicts[at] is :missing) == lacks_data(series, definition, day)
     } else {
       result.verdicts[at] is :out_of_season
+    }
+  }
+
+  // The thresholds that the page shows are those that the days were judged by.
+  claim every at, day in series.days {
+    every measure: Measure {
+      result.limit_at(series, at, measure)
+        == if definition.condition(measure) is some(condition) {
+          limits_for(
+            series, measure, condition.threshold, definition.reference,
+          )[series.calendar.place(day.date)]
+        } else {
+          none
+        }
     }
   }
 
@@ -125,13 +146,40 @@ fn passes(measure: Measure, reading: Reading, limit: Reading, includes_tie: Bool
 }
 
 fn lasts_long_enough(verdicts: [Verdict], spell: Span, minimum: Minimum) -> Bool {
+  claim result == meets_minimum(verdicts, spell, minimum)
+
   days = verdicts[spell.first..spell.last + 1]
+  prove every from in 0..days.size {
+    if is_run(days, from, from + minimum.days) {
+      days.count(verdict => verdict is :counts) >= minimum.days
+    }
+  } by {
+    run_is_counted(days, from, from + minimum.days)
+  }
+
   days.count(verdict => verdict is :counts) >= minimum.days
     and (not minimum.is_in_a_row or longest_run(days) >= minimum.days)
 }
 
+spec fn meets_minimum(verdicts: [Verdict], spell: Span, minimum: Minimum) -> Bool {
+  if spell.last >= verdicts.size { return false }
+  days = verdicts[spell.first..spell.last + 1]
+  if minimum.is_in_a_row {
+    any from in 0..days.size { is_run(days, from, from + minimum.days) }
+  } else {
+    days.count(verdict => verdict is :counts) >= minimum.days
+  }
+}
+
 spec fn is_run(verdicts: [Verdict], from: Int, to: Int) -> Bool {
   0 <= from <= to <= verdicts.size and every at in from..to { verdicts[at] is :counts }
+}
+
+proof fn run_is_counted(verdicts: [Verdict], from: Int, to: Int) {
+  require is_run(verdicts, from, to)
+  claim verdicts.count(verdict => verdict is :counts) >= to - from
+
+  prove verdicts[from..to].count(verdict => verdict is :counts) == to - from
 }
 
 // Returns the most days in a row that count.
@@ -188,6 +236,16 @@ fn Scan.meets_a_gap(self, edge: Int, direction: Int) -> Bool {
 
 // Returns each unbroken run of the days that have this verdict.
 pub fn Scan.runs_of(self, wanted: Verdict) -> List<Span> {
+  claim every run in result {
+    every at in run.first..=run.last { @verdicts.get(at) == wanted }
+  }
+
+  claim every at, verdict in @verdicts {
+    if verdict == wanted {
+      any run in result { run.has(at) }
+    }
+  }
+
   find_spells(@verdicts.map(it => if it == wanted { Verdict.counts } else { :falls_short }), none)
 }
 

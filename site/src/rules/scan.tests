@@ -89,3 +89,24 @@ test "an event may be longer if a gap in the data is within its reach" {
   scan = Scan(series_from(:standard, july, picture), Definition { ..hot_for(3), breaks })
   expect scan.may_be_longer(scan.events[0]) == expected
 }
+
+type Mark = hot | cool | unknown
+type FewDays = Int where 1 <= it <= 3
+
+test "an event may be longer just if hot weather in the gaps would lengthen it" (
+  marks: List<Mark>,
+  break_days: FewDays?,
+  spans_missing: Bool,
+) {
+  picture = ".{marks.map(mark => "{["#", ".", "?"][Int(mark)]}").join("")}"
+  breaks = break_days.map(days => Breaks { days, spans_missing })
+  definition = Definition { ..hot_for(1), breaks }
+  scan = Scan(series_from(:standard, july, picture), definition)
+
+  // The days on either side of the series are unknown too.
+  filled = Scan(series_from(:standard, july, "#{picture.replace("?", "#")}#"), definition)
+  for event in scan.events {
+    unchanged = Span { first: event.first + 1, last: event.last + 1 }
+    expect scan.may_be_longer(event) == not filled.events.has(unchanged)
+  }
+}

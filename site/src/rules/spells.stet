@@ -28,7 +28,11 @@ pub fn Span.within(self, window: Span) -> Span? {
   Span { first: max(@first, window.first), last: min(@last, window.last) }
 }
 
-pub fn longest_break(breaks: Breaks?) -> Size { breaks?.days else 0 }
+pub fn longest_break(breaks: Breaks?) -> Size {
+  claim if breaks is some(tolerated) { result == tolerated.days } else { result == 0 }
+
+  breaks?.days else 0
+}
 
 // Whether a day ends a spell, however short the break is.
 pub fn ends_spell(verdict: Verdict, breaks: Breaks?) -> Bool {
@@ -91,6 +95,10 @@ pub fn find_spells(verdicts: [Verdict], breaks: Breaks?) -> List<Span> {
     }
   }
 
+  claim every span: Span {
+    if is_spell(verdicts, breaks, span) and is_whole(verdicts, breaks, span) { result.has(span) }
+  }
+
   var spells = List<Span>(), at: Size = 0
   while at < verdicts.size {
     if verdicts[at] is :counts {
@@ -102,7 +110,32 @@ pub fn find_spells(verdicts: [Verdict], breaks: Breaks?) -> List<Span> {
     at += 1
   }
 
+  prove every span: Span {
+    if is_spell(verdicts, breaks, span) and is_whole(verdicts, breaks, span) { spells.has(span) }
+  } by {
+    if spells.first_where(spell => spell.has(span.first)) is some(spell) {
+      whole_spells_are_apart(verdicts, breaks, spell, span)
+    }
+  }
+
   spells
+}
+
+// Two whole spells that share a day are the same spell.
+proof fn whole_spells_are_apart(verdicts: [Verdict], breaks: Breaks?, one: Span, other: Span) {
+  require is_spell(verdicts, breaks, one) and is_whole(verdicts, breaks, one)
+  require is_spell(verdicts, breaks, other) and is_whole(verdicts, breaks, other)
+  require one.first <= other.first <= one.last
+  claim one == other
+
+  // If `one` began earlier, its last day that counts before `other` would be within reach.
+  if one.first < other.first {
+    prove verdicts[..other.first][one.first] is :counts
+    if verdicts[..other.first].find_last_where(verdict => verdict is :counts) is some(before) {
+      prove every at in before + 1..other.first { verdicts[at] is not :counts }
+      prove is_tolerated(verdicts, breaks, before + 1, other.first)
+    }
+  }
 }
 
 // Follows the spell that begins at `first` for as long as it lasts.
