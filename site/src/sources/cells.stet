@@ -45,6 +45,9 @@ pub fn read_cell(text: Str, measure: Measure, unit: Unit) -> Cell {
 fn is_missing_code(number: F64, unit: Unit) -> Bool {
   // In tenths, -99 is an ordinary frost.
   if unit is :tenths_celsius and number > -999.0 and number < 0.0 { return false }
+
+  // This is NOAA's code, and more than has ever fallen in a day. In other units it's ordinary.
+  if unit is :inches and number == 99.99 { return true }
   missing_codes.has(number) or number.abs() >= least_fill_value
 }
 

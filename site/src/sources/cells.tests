@@ -19,6 +19,9 @@ test "a code for a missing day is never a reading" {
 expect read_cell("-99", :low, :fahrenheit) == :missing
 expect read_cell("-99", :low, :tenths_celsius) == :reading(-990)
 expect read_cell("-99.9", :rain, :millimeters) == :missing
+expect read_cell("99.99", :rain, :inches) == :missing
+expect read_cell("99.99", :rain, :millimeters) == :reading(9999)
+expect read_cell("99.99", :high, :fahrenheit) == :reading(3777)
 expect read_cell("-1e-12", :rain, :flux) == :reading(0)
 expect read_cell("-1", :rain, :millimeters) == :implausible
 expect read_cell("303.15", :high, :celsius) == :implausible

@@ -76,3 +76,9 @@ test "no text makes the reader panic" (text: Text, more: Text) {
   _ = complaint(text)
   _ = complaint("date,tmax\n{text},{more}\n2003-08-01,{more}")
 }
+
+test "a summary of the day from NOAA has no downpour on its missing days" {
+  text = "DATE,MAX,MIN,PRCP\n2003-08-01,95.0,68.0,0.00\n2003-08-02,9999.9,9999.9,99.99"
+  series = read_series(Pasted { text, temperature_unit: :fahrenheit, rain_unit: :inches })
+  expect series.days[1] == Weather { date: Date { year: 2003, month: 8, day: 2 } }
+}
