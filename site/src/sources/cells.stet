@@ -35,11 +35,76 @@ pub fn read_cell(text: Str, measure: Measure, unit: Unit) -> Cell {
   // So even a code for a missing day that isn't listed above can't pass for extreme weather.
   claim if result is :reading(reading) { measure.least <= reading <= measure.most }
 
+  // Every mark for a missing day is read as one, and nothing else is.
+  claim (result is :missing) == marks_missing(text, unit)
+
+  // A reading is the cell's own number, to the nearest hundredth. So no word is taken for a zero.
+  claim if result is :reading(reading) {
+    hundredths_in(text, unit) is some(exact) and is_nearest(reading, exact)
+  }
+
+  // A plausible number is never refused.
+  claim if hundredths_in(text, unit) is some(exact)
+      and F64(measure.least) <= exact <= F64(measure.most) {
+    result is :reading(_) | :missing
+  }
+
   if missing_words.has(text.lower_ascii()) { return :missing }
   number = text.replace(",", ".").replace("−", "-").to_float() else return :not_a_number
   if is_missing_code(number, unit) { return :missing }
-  hundredths = ((number + unit.offset) * unit.factor * 100.0).round()
-  :reading(hundredths.to_int(measure.least, measure.most) else return :implausible)
+  hundredths = (number + unit.offset) * unit.factor * 100.0
+  :reading(nearest_reading(hundredths, measure) else return :implausible)
+}
+
+fn nearest_reading(hundredths: F64, measure: Measure) -> Reading? {
+  claim if result is some(reading) {
+    measure.least <= reading <= measure.most and is_nearest(reading, hundredths)
+  }
+
+  claim if F64(measure.least) <= hundredths <= F64(measure.most) { result is not none }
+
+  prove if hundredths.abs() >= 1.0e6 { hundredths.round().abs() >= 999_999.0 }
+  try hundredths.round().to_int(measure.least, measure.most)
+}
+
+spec fn is_nearest(reading: Reading, hundredths: F64) -> Bool {
+  (F64(reading) - hundredths).abs() <= 0.501
+}
+
+spec fn number_in(text: Str) -> F64? { text.replace(",", ".").replace("−", "-").to_float() }
+
+spec fn hundredths_in(text: Str, unit: Unit) -> F64? {
+  number = number_in(text) else return none
+  (number + unit.offset) * unit.factor * 100.0
+}
+
+// The marks are listed again here, so that one that's dropped from the code is noticed.
+pub spec fn marks_missing(text: Str, unit: Unit) -> Bool {
+  word = text.lower_ascii()
+  if word == ""
+      or word == "na"
+      or word == "n/a"
+      or word == "nan"
+      or word == "null"
+      or word == "none"
+      or word == "m"
+      or word == "-"
+      or word == "--"
+      or word == "_" {
+    return true
+  }
+
+  number = number_in(text) else return false
+  number == -999.0
+    or number == -999.9
+    or number == -9999.0
+    or number == -9999.9
+    or number == 999.9
+    or number == 9999.0
+    or number == 9999.9
+    or number.abs() >= 1.0e19
+    or (unit is not :tenths_celsius and (number == -99.0 or number == -99.9 or number == -99.99))
+    or (unit is :inches and number == 99.99)
 }
 
 fn is_missing_code(number: F64, unit: Unit) -> Bool {
