@@ -2,8 +2,12 @@
 import csv
 import json { Json }
 import ../rules/calendar { Calendar, Date }
+import ../rules/definition { Definition }
+import ../rules/scan { Scan }
 import ../rules/series { Measure, Reading, Series, Weather }
-import ./cells { Unit, date_from, read_cell, read_date }
+import ./cells { Unit, date_from, marks_missing, read_cell, read_date }
+
+part provenance
 
 // With no `calendar`, it's worked out from the dates.
 pub data Pasted is Json {
@@ -21,8 +25,27 @@ const max_years = 300
 data Row { line: Int, cells: List<Text> }
 data Entry { line: Int, weather: Weather }
 
+// `rows` leaves out the header.
+data Table { columns: List<Column> = [], rows: List<Row> = [] }
+
 pub fn read_series(pasted: Pasted) -> Series fails Unreadable {
-  entries = read_entries(pasted)
+  claim if succeeds {
+    read_table(pasted.text) returns table and is_read_from(result, table, pasted)
+  }
+
+  series_from(read_table(pasted.text), pasted)
+}
+
+fn series_from(table: Table, pasted: Pasted) -> Series fails Unreadable {
+  claim if succeeds { is_read_from(result, table, pasted) }
+
+  series_of(read_entries(table, pasted), pasted.calendar)
+}
+
+fn series_of(entries: [Entry], chosen: Calendar?) -> Series fails Unreadable {
+  claim if succeeds { holds_just(result, entries) }
+  claim if succeeds and chosen is some(calendar) { result.calendar == calendar }
+
   dates = entries.map(entry => entry.weather.date).sorted()
   first = dates.first() else fail Unreadable { reason: "There are no days to read yet." }
   last = dates[dates.size - 1]
@@ -32,9 +55,23 @@ pub fn read_series(pasted: Pasted) -> Series fails Unreadable {
     }
   }
 
-  calendar = pasted.calendar else guess_calendar(dates)
+  calendar = chosen else guess_calendar(dates)
+  series = Series(calendar, first, last, by_date(entries, calendar))
+  if not Measure.all.any(measure => series.has(measure)) {
+    fail Unreadable { reason: "Every reading is missing." }
+  }
+
+  series
+}
+
+fn by_date(entries: [Entry], calendar: Calendar) -> Map<Date, Weather> fails Unreadable {
+  claim succeeds == can_be_dated(entries, calendar)
+  claim if succeeds { is_by_date(result, entries) }
+
   var known = Map<Date, Weather>()
-  for entry in entries {
+  for at, entry in entries {
+    invariant can_be_dated(entries[..at], calendar) and is_by_date(known, entries[..at])
+
     date = entry.weather.date
     if not calendar.has(date) {
       fail at_line(entry.line, "{date.iso()} isn't a date in the {calendar.label.lower_ascii()}.")
@@ -44,12 +81,7 @@ pub fn read_series(pasted: Pasted) -> Series fails Unreadable {
     known[date] = entry.weather
   }
 
-  series = Series(calendar, first, last, known)
-  if not Measure.all.any(measure => series.has(measure)) {
-    fail Unreadable { reason: "Every reading is missing." }
-  }
-
-  series
+  known
 }
 
 fn at_line(line: Int, reason: Str) -> Unreadable { Unreadable { reason: "Line {line}: {reason}" } }
@@ -73,15 +105,22 @@ fn skips_explained(calendar: Calendar, sorted_dates: [Date]) -> Int {
   count
 }
 
-fn read_entries(pasted: Pasted) -> List<Entry> fails Unreadable {
-  rows = read_rows(pasted.text)
-  top = rows.first() else return []
+fn read_entries(table: Table, pasted: Pasted) -> List<Entry> fails Unreadable {
+  claim if succeeds {
+    result.size == table.rows.size
+      and every at, entry in result { is_row(entry.weather, table.rows[at], table.columns, pasted) }
+  }
+
+  table.rows.map(row => Entry { line: row.line, weather: read_weather(row, table.columns, pasted) })
+}
+
+fn read_table(text: Str) -> Table fails Unreadable {
+  var rows = read_rows(text)
+  top = rows.first() else return Table {}
   has_header = read_date(top.cells[0]) is none
   columns = if has_header { named_columns(top) } else { usual_columns(top) }
-  rows[if has_header { 1 } else { 0 }..].map(row => Entry {
-    line: row.line,
-    weather: read_weather(row, columns, pasted),
-  })
+  if has_header { _ = rows.remove(0) }
+  Table { columns, rows }
 }
 
 // Lines that begin with # are comments. They're blanked, so that the others keep their numbers.
@@ -165,10 +204,18 @@ fn column_named(name: Str) -> Column {
 }
 
 fn Row.cell(self, columns: [Column], column: Column) -> Str {
+  // A cell that a short row leaves out is blank, and so is one of a column that the table lacks.
+  claim result == "" or any at, cell in @cells { columns.get(at) == column and cell == result }
+  claim every at, cell in @cells {
+    if columns.get(at) == column and not columns[..at].has(column) { result == cell }
+  }
+
   @cells.get(columns.find(column) else return "") else ""
 }
 
 fn read_weather(row: Row, columns: [Column], pasted: Pasted) -> Weather fails Unreadable {
+  claim if succeeds { is_row(result, row, columns, pasted) }
+
   date = read_date(row.cell(columns, :date))
     else date_from(row.cell(columns, :year), row.cell(columns, :month), row.cell(columns, :day))
     else fail at_line(row.line, "there's no date here. Write one as 2003-08-01.")

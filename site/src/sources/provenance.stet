@@ -1,0 +1,78 @@
+// Says where each reading of a pasted series comes from, and proves that a missing cell never makes
+// a day count. Nothing here is built.
+part of pasted
+
+// A day counts only if the table has a row for its date, with a number for each measure that's
+// tested. So a date that's left out never counts, and nor does one with a mark for missing data.
+pub proof fn missing_cells_never_count(pasted: Pasted, definition: Definition) {
+  claim if read_table(pasted.text) returns table
+      and read_series(pasted) returns series
+      and Scan(series, definition) returns scan {
+    every at, day in series.days {
+      if scan.verdicts[at] is :counts {
+        (any row in table.rows { date_in(row, table.columns) == day.date })
+          and every row in table.rows {
+            if date_in(row, table.columns) == day.date {
+              has_data(row, table.columns, pasted, definition)
+            }
+          }
+      }
+    }
+  }
+}
+
+spec fn has_data(row: Row, columns: [Column], pasted: Pasted, definition: Definition) -> Bool {
+  every measure: Measure {
+    definition.condition(measure) is none
+      or not marks_missing(row.cell(columns, :reading(measure)), unit_of(pasted, measure))
+  }
+}
+
+// Each row is a day of the series, and every other day is missing.
+spec fn is_read_from(series: Series, table: Table, pasted: Pasted) -> Bool {
+  (every row in table.rows {
+    any day in series.days { is_row(day, row, table.columns, pasted) }
+  })
+    and every day in series.days {
+      day == Weather { date: day.date }
+        or any row in table.rows { is_row(day, row, table.columns, pasted) }
+    }
+}
+
+// The day has the row's date, and each of its readings is what that measure's own cell says.
+spec fn is_row(day: Weather, row: Row, columns: [Column], pasted: Pasted) -> Bool {
+  date_in(row, columns) == day.date and every measure: Measure {
+    read_cell(row.cell(columns, :reading(measure)), measure, unit_of(pasted, measure))
+      == if day.reading(measure) is some(reading) { :reading(reading) } else { :missing }
+  }
+}
+
+spec fn date_in(row: Row, columns: [Column]) -> Date? {
+  if read_date(row.cell(columns, :date)) is some(date) { return date }
+  date_from(row.cell(columns, :year), row.cell(columns, :month), row.cell(columns, :day))
+}
+
+spec fn unit_of(pasted: Pasted, measure: Measure) -> Unit {
+  if measure is :rain { pasted.rain_unit } else { pasted.temperature_unit }
+}
+
+spec fn holds_just(series: Series, entries: [Entry]) -> Bool {
+  (every entry in entries { series.days.has(entry.weather) }) and every day in series.days {
+    day == Weather { date: day.date } or any entry in entries { entry.weather == day }
+  }
+}
+
+// The calendar has each date, and no date is there twice.
+spec fn can_be_dated(entries: [Entry], calendar: Calendar) -> Bool {
+  every later, entry in entries {
+    calendar.has(entry.weather.date)
+      and every earlier in 0..later { entries[earlier].weather.date != entry.weather.date }
+  }
+}
+
+spec fn is_by_date(known: Map<Date, Weather>, entries: [Entry]) -> Bool {
+  (every entry in entries { known.get(entry.weather.date) == entry.weather })
+    and every date, weather in known {
+      weather.date == date and any entry in entries { entry.weather == weather }
+    }
+}
