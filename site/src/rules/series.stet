@@ -55,7 +55,7 @@ pub fn Series.new(
   last: Date,
   known: Map<Date, Weather>,
 ) -> Series {
-  require calendar.has(first) and calendar.has(last) and first <= last
+  proved require calendar.has(first) and calendar.has(last) and first <= last
   claim result.calendar == calendar and result.days[0].date == first
   claim result.days[result.days.size - 1].date == last
 

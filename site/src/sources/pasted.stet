@@ -43,6 +43,7 @@ fn series_from(table: Table, pasted: Pasted) -> Series fails Unreadable {
 }
 
 fn series_of(entries: [Entry], chosen: Calendar?) -> Series fails Unreadable {
+  claim succeeds == is_usable(entries, chosen)
   claim if succeeds { holds_just(result, entries) }
   claim if succeeds and chosen is some(calendar) { result.calendar == calendar }
 
@@ -88,6 +89,12 @@ fn at_line(line: Int, reason: Str) -> Unreadable { Unreadable { reason: "Line {l
 
 // A station may lose one 29 February, so it takes two skipped dates to suggest a model's calendar.
 fn guess_calendar(sorted_dates: [Date]) -> Calendar {
+  claim every calendar: Calendar {
+    if every date in sorted_dates { calendar.has(date) } {
+      every date in sorted_dates { result.has(date) }
+    }
+  }
+
   possible = Calendar.all.filter(calendar => sorted_dates.all(date => calendar.has(date)))
   possible.last_where(calendar => skips_explained(calendar, sorted_dates) >= 2)
     else possible.first()

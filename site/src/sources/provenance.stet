@@ -62,6 +62,20 @@ spec fn holds_just(series: Series, entries: [Entry]) -> Bool {
   }
 }
 
+// Rows that could be read are refused only if they have no reading at all, run over more than 300
+// years, or have dates that don't fit a calendar.
+spec fn is_usable(entries: [Entry], chosen: Calendar?) -> Bool {
+  (any entry in entries {
+    any measure: Measure { entry.weather.reading(measure) is not none }
+  })
+    and (every one in entries {
+      every other in entries { one.weather.date.year - other.weather.date.year < 300 }
+    })
+    and any calendar: Calendar {
+      (chosen is none or chosen == calendar) and can_be_dated(entries, calendar)
+    }
+}
+
 // The calendar has each date, and no date is there twice.
 spec fn can_be_dated(entries: [Entry], calendar: Calendar) -> Bool {
   every later, entry in entries {
