@@ -135,7 +135,7 @@ fn read_rows(text: Str) -> List<Row> fails Unreadable {
   var lines: List<Text> = text.lines()
     .map(line => if line.trim().starts_with("#") or line.is_blank() { "" } else { line })
   top = lines.first_where(line => not line.is_empty()) else return []
-  is_spaced = not [",", ";", "\t", "|"].any(mark => top.contains(mark))
+  is_spaced = has_only_spaces_between_cells(top)
   if is_spaced { lines = lines.map(line => line.words().list().join("\t")) }
   table_text = lines.join("\n")
 
@@ -156,6 +156,20 @@ fn read_rows(text: Str) -> List<Row> fails Unreadable {
   }
 
   rows
+}
+
+// A comma is a decimal one if the row is plainly a date and then cells with spaces between them.
+fn has_only_spaces_between_cells(line: Str) -> Bool {
+  if [";", "\t", "|"].any(mark => line.contains(mark)) { return false }
+  if not line.has(',') { return true }
+  words = line.replace("\"", "").words().list().map(word => "{word}")
+  read_date(words[0]) is not none
+    and words.all(word => not word.has(',') or is_decimal_with_comma(word))
+}
+
+fn is_decimal_with_comma(word: Str) -> Bool {
+  (whole, some(fraction)) = word.replace("−", "-").cut(',') else return false
+  whole.to_int() is not none and fraction.parse_digits(10) is not none
 }
 
 type Column = date | year | month | day | reading(Measure) | ignored

@@ -82,3 +82,16 @@ test "a summary of the day from NOAA has no downpour on its missing days" {
   series = read_series(Pasted { text, temperature_unit: :fahrenheit, rain_unit: :inches })
   expect series.days[1] == Weather { date: Date { year: 2003, month: 8, day: 2 } }
 }
+
+test "a comma in the first row is a decimal one only if spaces plainly separate the cells" {
+  text = each(
+    "2003-08-01 30,5 −2,5",
+    "2003-08-01, 30.5, -2.5",
+    "2003-08-01 , 30.5 , -2.5",
+    "2003-08-01 ,30.5 ,-2.5",
+    "2003-08-01 12:00,30.5,-2.5",
+  )
+
+  expect read(text).days
+    == [Weather { date: Date { year: 2003, month: 8, day: 1 }, high: 3050, low: -250 }]
+}

@@ -1,0 +1,120 @@
+// Splitting a table into cells and naming its columns isn't proved. So this writes drawn days out
+// in drawn layouts, and reads them back.
+import sim { Sim }
+import ../rules/calendar { Calendar, Date }
+import ../rules/series { Measure, Reading, Weather }
+import ./pasted { Pasted, read_series }
+
+table Separator | mark: Str {
+  comma         | ","
+  semicolon     | ";"
+  tab           | "\t"
+  bar           | "|"
+  spaces        | "  "
+}
+
+type Field = date | year | month | day | reading(Measure) | other
+
+data Layout {
+  separator: Separator,
+  has_header: Bool,
+  splits_date: Bool,
+  has_decimal_comma: Bool,
+  is_quoted: Bool,
+  ends_in_crlf: Bool,
+}
+
+const missing_marks: List<Text> = [
+  "NA", "n/a", "NaN", "null", "M", "--", "-99", "−999", "-9999.0", "9999.9", "1e20", "9.96921e+36",
+]
+
+fn one_of(choices: [Text]) -> Text { choices[Sim.below(choices.size)] }
+
+fn shuffled<T: Copy>(items: [T]) -> List<T> {
+  var mixed = items.list()
+  for at in 1..mixed.size { mixed.swap(at, Sim.below(at + 1)) }
+  mixed
+}
+
+fn pick_reading(least: Int) -> Reading? {
+  if Sim.below(3) == 0 { none } else { least + 25 * Sim.below(200) }
+}
+
+fn pick_fields(layout: Layout) -> List<Field> {
+  readings = Measure.all.map(measure => Field.reading(measure))
+  if not layout.has_header { return [Field.date].list() + readings }
+  dates: List<Field> = if layout.splits_date { [:year, :month, :day] } else { [:date] }
+  shuffled(dates + readings + [Field.other])
+}
+
+fn name_of(field: Field) -> Text {
+  one_of(match field {
+    :date => ["date", "DATE", "time"]
+    :year => ["year", "Year"]
+    :month => ["month", "Month"]
+    :day => ["day", "Day"]
+    :reading(:high) => ["tmax", "tasmax", "TX", "High", "MAX", "max_temp", "temperature_2m_max(°C)"]
+    :reading(:low) => ["tmin", "tasmin", "TN", "Low", "MIN", "min_temp", "temperature_2m_min[°C]"]
+    :reading(:rain) => [
+      "rain", "Rainfall", "pr", "PRCP", "RR", "precip", "precipitation", "precipitation_sum",
+    ]
+    :other => ["wind", "tmean", "Q_TX"]
+  })
+}
+
+fn cell_of(day: Weather, field: Field, layout: Layout) -> Text {
+  match field {
+    :date => day.date.iso().replace("-", one_of(["-", "/", ""]))
+    :year => "{day.date.year}"
+    :month => "{day.date.month}"
+    :day => "{day.date.day}"
+    :other => "45"
+    :reading(measure) => {
+      can_be_blank = layout.separator is not :spaces
+      reading = day.reading(measure)
+        else return if can_be_blank and Sim.below(2) == 0 { "" } else { one_of(missing_marks) }
+      number = (F64(reading) / 100.0).to_fixed(2)
+      can_have_comma = layout.separator is not :comma or layout.is_quoted
+      if layout.has_decimal_comma and can_have_comma { number.replace(".", ",") } else { number }
+    }
+  }
+}
+
+fn write_table(days: [Weather], layout: Layout) -> Text {
+  fields = pick_fields(layout)
+  var rows = shuffled(days).map(day => fields.map(field => cell_of(day, field, layout)))
+  if layout.has_header { rows.insert(0, fields.map(field => name_of(field))) }
+  var text = ""
+  for cells in rows {
+    if Sim.below(8) == 0 { text.add(one_of(["\n", "# A note, with; marks\n"])) }
+    written = cells.map(cell => if layout.is_quoted { "\"{cell}\"" } else { cell })
+    text.add(written.join(layout.separator.mark))
+    text.add(if layout.ends_in_crlf { "\r\n" } else { "\n" })
+  }
+
+  text
+}
+
+test "a table reads back in any layout, with its missing days still missing" (
+  calendar: Calendar,
+  layout: Layout,
+) {
+  // The days run over New Year or the end of February, and the first has a reading.
+  var date = Date { year: 2003, month: [12, 2][Sim.below(2)], day: 25 }
+  var days = [Weather { date, high: 3000 }].list()
+  for _ in 0..Sim.below(12) {
+    date = calendar.next(date)
+    (high, low, rain) = (pick_reading(-500), pick_reading(-2000), pick_reading(0))
+    days.push(if Sim.below(4) == 0 { Weather { date } } else { Weather { date, high, low, rain } })
+  }
+
+  // A day with no readings may be left out, unless it's the last.
+  written =
+    days.filter(day => day != Weather { date: day.date } or day.date == date or Sim.below(2) == 0)
+  text = write_table(written, layout)
+  series = read_series(Pasted { text, calendar }) catch problem {
+    panic("{problem.reason}\n{text}")
+  }
+
+  expect series.days == days
+}
