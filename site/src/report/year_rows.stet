@@ -53,12 +53,38 @@ pub fn months_shown(a: Definition, b: Definition) -> Season {
 }
 
 pub fn year_rows(series: Series, comparison: Comparison, months: Season) -> List<YearRow> {
+  // There's a row for each year, and it counts just the events that begin in that year.
+  claim result.size == series.years().count()
+  claim every at, row in result {
+    row.year == series.years().first + at
+      and row.lanes.size == 2
+      and counts_its_own(row.lanes[0], :a, row.year, series, comparison)
+      and counts_its_own(row.lanes[1], :b, row.year, series, comparison)
+  }
+
   var rows = empty_rows(series, months)
   for side in Side.all { add_lanes(edit rows, series, comparison, side) }
   rows
 }
 
+spec fn counts_its_own(
+  lane: Lane,
+  side: Side,
+  year: Int,
+  series: Series,
+  comparison: Comparison,
+) -> Bool {
+  lane.side == side
+    and lane.count == comparison.scan(side).events
+      .count(event => series.days.get(event.first)?.date.year == year)
+}
+
 fn empty_rows(series: Series, months: Season) -> List<YearRow> {
+  claim result.size == series.years().count()
+  claim every at, row in result {
+    row.year == series.years().first + at and row.lanes.is_empty()
+  }
+
   (calendar, years) = (series.calendar, series.years())
   var rows = List<YearRow>(), new_year = 0 - calendar.day_of_year(series.days[0].date)
   for year in years.first..=years.last {
@@ -78,6 +104,20 @@ fn empty_rows(series: Series, months: Season) -> List<YearRow> {
 }
 
 fn add_lanes(edit rows: List<YearRow>, series: Series, comparison: Comparison, side: Side) {
+  claim rows.size == old rows.size
+  claim every at, row in rows {
+    row.year == (old rows)[at].year
+      and row.lanes.size == (old rows)[at].lanes.size + 1
+      and (every lane in 0..row.lanes.size - 1 { row.lanes[lane] == (old rows)[at].lanes[lane] })
+      and counts_its_own(
+        row.lanes[row.lanes.size - 1],
+        side,
+        series.years().first + at,
+        series,
+        comparison,
+      )
+  }
+
   scan = comparison.scan(side)
   events = comparison.events.filter(event => event.side == side)
   counts = count_by_year(series, scan.events)

@@ -1,3 +1,4 @@
+import sim { Sim }
 import ../rules/helpers { hot_for, series_from }
 import ../rules/scan { Scan }
 
@@ -22,4 +23,50 @@ test "a row can show just some months, which the series needn't reach" {
   [row] = rows_of(series, Season { first: 2, last: 3 }) else panic("there's one year")
   expect (row.start, row.width) == (31, 60) and row.month_starts == [31, 60]
   expect row.recorded is none
+}
+
+// Returns the days that these spans of a row cover.
+fn days_in(spans: [Span]) -> List<Int> {
+  spans.flat_map(span => List.filled_by(span.length(), at => span.first + at))
+}
+
+test "each day is drawn once, in its own year and month" (
+  calendar: Calendar,
+  seasons: (Season?, Season?),
+) {
+  picture =
+    List.filled_by(1 + Sim.below(250), _ => "{["###", "##.", "#?#", "..."][Sim.below(4)]}").join("")
+  series = series_from(
+    calendar,
+    Date { year: 2003, month: 1 + Sim.below(12), day: 1 + Sim.below(28) },
+    picture,
+  )
+  a = Definition { ..hot_for(3), season: seasons.0 }
+  b = Definition { ..hot_for(2), season: seasons.1 }
+  comparison = Comparison(Scan(series, a), Scan(series, b))
+  months = months_shown(a, b)
+  rows = year_rows(series, comparison, months)
+
+  for row in rows {
+    for at in days_in(if row.recorded is some(span) { [span].list() } else { [] }) {
+      date = series.days[at].date
+      expect date.year == row.year
+        and row.month_starts[date.month - months.first] + date.day - 1 == at
+    }
+  }
+
+  for side in Side.all {
+    scan = comparison.scan(side)
+    lanes = rows.map(row => row.lanes[Int(side)])
+    expect days_in(lanes.flat_map(lane => lane.pieces.map(piece => piece.shown)))
+      == days_in(scan.events)
+
+    in_season = List
+      .filled_by(picture.size, at => at)
+      .filter(at => scan.definition.is_in_season(series.days[at].date.month))
+    expect days_in(lanes.flat_map(lane => lane.counting))
+      == in_season.filter(at => picture[at] == '#')
+    expect days_in(lanes.flat_map(lane => lane.missing))
+      == in_season.filter(at => picture[at] == '?')
+  }
 }
