@@ -3,6 +3,7 @@ import csv
 import fields
 import ../rules/comparison { Comparison, Event }
 import ../rules/series { Measure, Reading, Series }
+import ../rules/spells { Span }
 import ./wording { outcome_text }
 
 pub type Amount = Decimal(2)
@@ -25,14 +26,29 @@ pub data EventRow {
 pub EventRow is fields.Fields
 
 pub fn event_rows(series: Series, comparison: Comparison) -> List<EventRow> {
+  // Each event has one row, and no missing day is added up as a dry one.
+  claim result.size == comparison.events.size
+  claim every position, row in result {
+    row.position == position
+      and (row.total_rain is none) == lacks_rain(series, comparison.events[position].span)
+  }
+
   List.filled_by(comparison.events.size, position => row_for(series, comparison, position))
 }
 
+spec fn lacks_rain(series: Series, span: Span) -> Bool {
+  any at in span.first..=span.last { series.days.get(at)?.rain is none }
+}
+
 fn row_for(series: Series, comparison: Comparison, position: Int) -> EventRow {
+  claim result.position == position
+  claim (result.total_rain is none) == lacks_rain(series, comparison.events[position].span)
+
   event = comparison.events[position]
   scan = comparison.scan(event.side)
   days = series.days[event.span.first..event.span.last + 1]
   rain = days.filter_map(day => day.rain)
+  prove (rain.size == days.size) == every day in days { day.rain is not none }
   EventRow {
     position,
     definition: event.side.letter,
