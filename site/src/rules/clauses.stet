@@ -48,6 +48,23 @@ pub fn Definition.with_condition(self, measure: Measure, condition: Condition?) 
 // Returns this definition with one clause worded as `other` has it. A first percentile brings its
 // reference years along, since it would mean something else without them.
 pub fn Definition.borrowing(self, clause: Clause, other: Definition) -> Definition? {
+  // So a trial shows the effect of that clause alone.
+  claim if result is some(changed) {
+    every kept: Clause {
+      kept is :reference
+        or are_worded_alike(kept, changed, if kept == clause { other } else { self })
+    }
+  }
+
+  claim if result is some(changed) and changed.uses_percentile() {
+    changed.reference
+      == if clause is not :reference and @uses_percentile() { @reference } else { other.reference }
+  }
+
+  claim (result is none) == every measure: Measure {
+    (if clause.measure == measure { other } else { self }).condition(measure) is none
+  }
+
   reference = if @uses_percentile() { @reference } else { other.reference }
   match clause {
     :hot_days => Definition { ..self, reference }.with_condition(:high, other.hot_days)
@@ -57,6 +74,18 @@ pub fn Definition.borrowing(self, clause: Clause, other: Definition) -> Definiti
     :breaks => Definition { ..self, breaks: other.breaks }
     :season => Definition { ..self, season: other.season }
     :reference => Definition { ..self, reference: other.reference }
+  }
+}
+
+spec fn are_worded_alike(clause: Clause, one: Definition, other: Definition) -> Bool {
+  match clause {
+    :hot_days => one.hot_days == other.hot_days
+    :warm_nights => one.warm_nights == other.warm_nights
+    :dry_days => one.dry_days == other.dry_days
+    :minimum => one.minimum == other.minimum
+    :breaks => one.breaks == other.breaks
+    :season => one.season == other.season
+    :reference => one.reference == other.reference
   }
 }
 
