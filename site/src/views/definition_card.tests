@@ -161,3 +161,28 @@ test "an entry that goes out of range as it's typed leaves no trace" {
   tab.press("tab")
   expect tab.value("A's minimum duration") == "3" and saved(tab) == short_setup()
 }
+
+test "a percentile follows the card's reference years, from the first to the last" {
+  // Each year has one high all year, and the hottest and coolest are those on either side.
+  table = rows_for(2000, 2000, "10")
+    + rows_for(2001, 2001, "21")
+    + rows_for(2002, 2002, "22")
+    + rows_for(2003, 2003, "40")
+  tab = open_worked_example(
+    setup: Setup {
+      ..worked_setup(),
+      a: Preset.ctx90.definition(Years { first: 2001, last: 2002 }),
+    },
+    table: table,
+    calendar: :standard,
+  )
+  tab.type("A's high kind of threshold", each("percentile for the date", "percentile of the year"))
+  expect tab.value("A's high percentile") == "90"
+
+  enter(tab, "A's high percentile", "99.9")
+  expect tab.is_visible("Here that's 22 °C.")
+  expect tab.texts(css(".count.side-a")) == ["0", "0", "0", "1"]
+  enter(tab, "A's high percentile", "0.1")
+  expect tab.is_visible("Here that's 21 °C.")
+  expect tab.texts(css(".count.side-a")) == ["0", "0", "1", "0"]
+}

@@ -1,6 +1,6 @@
 import test_tabs { BrowserTab, css, wait }
 import ../page_helpers { open_worked_example, worked_setup }
-import ../rules/definition { Definition }
+import ../rules/definition { Condition, Definition }
 import ../rules/helpers { hot_for }
 import ../rules/spells { Breaks }
 import ../state/setup { Setup }
@@ -47,4 +47,20 @@ test "the download has only the events that a search finds" {
   tab.click("Download CSV")
   expect tab.downloads()[0].text().lines()[1..].map(line => "{line.first_bytes(12)}")
     == ["A,2000-12-17", "B,2000-12-22"]
+}
+
+test "no kind of missing day is counted as dry, or as no rain" {
+  dry = Definition { ..hot_for(2), hot_days: none, dry_days: Condition { threshold: :fixed(100) } }
+  lenient = Definition { ..dry, breaks: Breaks { days: 1, spans_missing: true } }
+  gap = each("2001-07-03,\n", "2001-07-03\n", "2001-07-03,NA\n", "2001-07-03,-999\n", "")
+  tab = open_worked_example(
+    setup: Setup { ..worked_setup(), a: dry, b: lenient },
+    table: "date,rain\n2001-07-01,0\n2001-07-02,0.2\n{gap}2001-07-04,0\n2001-07-05,5",
+  )
+  expect tab.texts(css(".total .noun")) == ["dry spell", "dry spell"]
+  tab.click("Download CSV")
+  expect tab.downloads()[0].text().lines()[1..].map(line => "{line}") == [
+    "A,2001-07-01,2001-07-02,2,2,,0.20,Redated by B,true",
+    "B,2001-07-01,2001-07-04,4,3,,,Redated by A,true",
+  ]
 }

@@ -1,5 +1,8 @@
 import test_tabs { css }
-import ../page_helpers { enter, open_worked_example, style_of }
+import ../page_helpers { enter, open_worked_example, style_of, worked_setup }
+import ../rules/definition { Condition, Definition }
+import ../rules/helpers { hot_for }
+import ../state/setup { Setup }
 
 with test_tabs
 
@@ -43,4 +46,30 @@ test "an outcome picks out its events and their counterparts, for as long as it 
   tab.click("1 Split by B")
   tab.click("Remove Warm nights from B")
   expect tab.count(css(".dimmed")) == 0 and tab.is_disabled("0 Split by B")
+}
+
+test "an event that's both split and merged is counted once, as that" {
+  // A finds 1–3 and 5–7 July by day, and B finds 1 and 3–5 July by night.
+  by_night = Definition {
+    ..hot_for(1),
+    hot_days: none,
+    warm_nights: Condition { threshold: :fixed(2000) },
+  }
+
+  days = ["35,22", "35,15", "35,22", "25,22", "35,22", "35,15", "35,15"]
+  tab = open_worked_example(
+    setup: Setup { ..worked_setup(), b: by_night },
+    table: List.filled_by(days.size, at => "2001-07-0{at + 1},{days[at]}").join("\n"),
+  )
+  expect tab.texts(css(".outcomes button")) == [
+    "0 Same in B", "0 Redated by B", "0 Split by B", "1 Merged by B", "1 Split and merged by B",
+    "0 Missed by B", "0 Missed by A",
+  ]
+  tab.click("Walk through the events")
+  expect tab.texts(css(".story")) == [
+    "B splits it among 2 events, which take in others too. B counts 2 of its 3 days (1 too cool at night).",
+  ]
+  tab.click("Next event")
+  expect tab.texts(css(".story"))
+    == ["B merges it with 1 other, into one event of 3–5 Jul 2001. B counts the 1 day in between."]
 }

@@ -51,3 +51,14 @@ test "an example replaces the series and the definitions, until it's undone" {
   tab.click("Undo")
   expect tab.is_visible("Your own series") and tab.texts(css(".total strong")) == ["7", "7"]
 }
+
+test "a table that's pasted in one tab is scanned in the other, which can't undo it" {
+  first = open_worked_example()
+  second = open_tab("/")
+  enter(first, "A's minimum duration", "1")
+  second.click("Change data")
+  second.type("Daily table", "1980-07-01,31")
+  second.click("Use this series")
+  expect first.texts(css(".year")) == ["1980"] and first.texts(css(".total strong")) == ["1", "0"]
+  expect first.is_disabled("Undo")
+}
