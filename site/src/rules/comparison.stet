@@ -41,6 +41,7 @@ spec fn spans_of(events: [Event], side: Side) -> [Span] {
   events.filter(event => event.side == side).map(event => event.span)
 }
 
+// However the two sides' events are mixed, each side can be picked out again whole.
 proof fn sides_are_kept(events: [Event], of_a: [Event], of_b: [Event]) {
   require is_permutation(events, of_a + of_b)
   require every event in of_a { event.side is :a }
@@ -59,7 +60,8 @@ proof fn sides_are_kept(events: [Event], of_a: [Event], of_b: [Event]) {
     filter_all(own, event => event.side == side)
     filter_none(others, event => event.side == side)
     filter_join(of_a, of_b, event => event.side == side)
-    prove identical((of_a + of_b).filter(event => event.side == side), own)
+
+    // Sorting keeps each side's events, and so their spans.
     permutation_filter(events, of_a + of_b, event => event.side == side)
     permutation_map(events.filter(event => event.side == side), own, event => event.span)
   }

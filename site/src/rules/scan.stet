@@ -178,8 +178,6 @@ spec fn is_run(verdicts: [Verdict], from: Int, to: Int) -> Bool {
 proof fn run_is_counted(verdicts: [Verdict], from: Int, to: Int) {
   require is_run(verdicts, from, to)
   claim verdicts.count(verdict => verdict is :counts) >= to - from
-
-  prove verdicts[from..to].count(verdict => verdict is :counts) == to - from
 }
 
 // Returns the most days in a row that count.

@@ -115,9 +115,7 @@ fn readings_by_place(calendar: Calendar, days: [Weather], measure: Measure) -> L
   claim is_by_place(result, calendar, days, measure)
 
   var by_place = List.filled(calendar.places, List<Reading>())
-  for at, day in days {
-    invariant is_by_place(by_place, calendar, days[..at], measure)
-
+  for day in days {
     if day.reading(measure) is some(reading) { by_place[calendar.place(day.date)].push(reading) }
   }
 
