@@ -163,7 +163,10 @@ fn has_only_spaces_between_cells(line: Str) -> Bool {
   if [";", "\t", "|"].any(mark => line.contains(mark)) { return false }
   if not line.has(',') { return true }
   words = line.replace("\"", "").words().list().map(word => "{word}")
-  read_date(words[0]) is not none
+
+  // "2003-08-01 12,30" could as well be an hour and a reading.
+  words.size > 2
+    and read_date(words[0]) is not none
     and words.all(word => not word.has(',') or is_decimal_with_comma(word))
 }
 

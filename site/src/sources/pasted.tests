@@ -95,3 +95,5 @@ test "a comma in the first row is a decimal one only if spaces plainly separate 
   expect read(text).days
     == [Weather { date: Date { year: 2003, month: 8, day: 1 }, high: 3050, low: -250 }]
 }
+
+expect complaint("2003-08-01 12,30").starts_with("Line 1: this should be a header")
