@@ -32,7 +32,7 @@ const missing_codes = [
 const least_fill_value = 1.0e19
 
 pub fn read_cell(text: Str, measure: Measure, unit: Unit) -> Cell {
-  // So even a code for a missing day that isn't listed above can't pass for extreme weather.
+  // So a code for a missing day that isn't listed above is refused, unless it could be weather.
   claim if result is :reading(reading) { measure.least <= reading <= measure.most }
 
   // Every mark for a missing day is read as one, and nothing else is.

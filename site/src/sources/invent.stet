@@ -39,6 +39,9 @@ const persistence = 0.78
 const longest_outage = 9
 
 pub fn invent(recipe: Recipe) -> Series {
+  claim result.calendar == recipe.calendar
+  claim result.years().first == recipe.first_year and result.years().count() == recipe.years
+
   calendar = recipe.calendar
   last_year = recipe.first_year + recipe.years - 1
   first = Date { year: recipe.first_year, month: 1, day: 1 }

@@ -33,11 +33,14 @@ pub fn read_series(pasted: Pasted) -> Series fails Unreadable {
     read_table(pasted.text) returns table and is_read_from(result, table, pasted)
   }
 
+  claim if succeeds and pasted.calendar is some(calendar) { result.calendar == calendar }
+
   series_from(read_table(pasted.text), pasted)
 }
 
 fn series_from(table: Table, pasted: Pasted) -> Series fails Unreadable {
   claim if succeeds { is_read_from(result, table, pasted) }
+  claim if succeeds and pasted.calendar is some(calendar) { result.calendar == calendar }
 
   series_of(read_entries(table, pasted), pasted.calendar)
 }

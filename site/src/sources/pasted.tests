@@ -1,3 +1,4 @@
+import ../page_helpers { rows_for }
 import ./invent { Recipe, invent }
 
 fn read(text: Str, calendar: Calendar? = none) -> Series { read_series(Pasted { text, calendar }) }
@@ -97,3 +98,10 @@ test "a comma in the first row is a decimal one only if spaces plainly separate 
 }
 
 expect complaint("2003-08-01 12,30").starts_with("Line 1: this should be a header")
+
+test "the longest table that's allowed is read to its last day" {
+  set_time_limit(120s)
+  series = read(rows_for(1701, 2000, "31.5,NA,0"))
+  expect series.days.size == 300 * 365 + 73
+  expect series.days.all(day => day == Weather { date: day.date, high: 3150, rain: 0 })
+}
