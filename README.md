@@ -36,33 +36,58 @@ left out are missing days. Units are chosen in the dialog, and never guessed.
 
 ## The rules that it keeps
 
-These are proved for every series and definition, in site/src/rules and report/remarks.stet:
+These are proved for every series and definition, by the claims in site/src/rules, sources and
+report. A proof says nothing of a call that panics or never ends.
 
 - **Events under one definition never overlap.**
 - **An event that crosses New Year is counted once.** An event is always a whole spell, and never a
-  piece of one. The yearly counts put it in the year that it begins in, and add up to the total.
+  piece of one. The chart's yearly counts put it in the year that it begins in, and add up to the
+  total. Where its bars go is only tested.
 - **Missing days never count as hot or dry.** A day counts exactly when it's in season and has
   every reading that the definition tests, on the right side of its threshold. Only such days begin
-  or end an event, or go toward its minimum. A series skips no date, so a gap can't close up.
-- **Percentile thresholds come only from the reference years.** Two series that agree in those years
-  get the same thresholds, and days are judged by those thresholds. A percentile is the nearest rank
-  of the readings that were pooled for it. Which dates are pooled is only tested.
+  or end an event, or go toward its minimum. An event has a total of rain just if none is missing.
+- **A series has each date from its first to its last, once.** So a gap can't close up, and the end
+  of a record can't be dropped. How long each calendar's months are is only tested.
+- **A pasted table's missing days stay missing.** Each row becomes the day of its date, and each
+  reading is its own cell's number, in the chosen unit and calendar. A cell is missing just if it's
+  blank, left off its row, or one of the marks listed in sources/cells.stet. Neither such a cell nor
+  a date that's left out can make a day count for a definition that tests it. A code that isn't
+  listed is refused if it couldn't be weather, and is otherwise taken as a reading.
+  The proof starts from the cells. Splitting the text into them, naming the columns, reading a date,
+  the units' factors and which calendar is guessed are only tested.
+- **Rows that could be read aren't refused without cause.** That takes no reading at all, more than
+  300 years, a date that's there twice, or dates that don't fit the calendar.
+- **Percentile thresholds come only from the reference years, and from all of them.** A percentile
+  is the nearest rank of exactly those years' readings, each taken once: all of them for the whole
+  year, or those in a date's window. Two series that agree in those years get the same thresholds.
+  Days are judged by those thresholds, and the close-up is given the same ones to draw.
 - **A percentile that rests on fewer years than you chose gets a warning,** on the Reference years
-  clause, and there's no warning there otherwise. The limit is that a year has a measure if at least
-  one of its days has that reading. So a year with a single reading gets no warning, though most
-  dates' percentiles take nothing from it.
+  clause, and there's no warning there otherwise. It rests on a year if a reading of that year is
+  pooled for at least one date. So a year with a single reading gets no warning, though most dates'
+  percentiles take nothing from it.
 - **Taking the years that are offered never leaves a warning on that clause.** The warning's words,
   its counts, and which years it offers are only tested.
-- **No event is left out.** Every spell that lasts long enough is an event, and no event has a break
-  that its definition doesn't tolerate.
+- **No event is left out, and none is made up.** The events are exactly the whole spells that meet
+  the minimum, in all or in a row, and have no break that the definition doesn't tolerate.
 - **Split, merged and missed mean what the page says.** An event is missed if it shares no day with
   one of the rival's, split if it shares days with several, and merged if one of those also shares a
   day with another event of its own definition. It can be both split and merged.
+- **A comparison lists each event of each side once,** in order of their first days, and its count
+  of each outcome is exact.
+- **Giving A one of B's clauses changes no other,** except that a first percentile brings B's
+  reference years. Which clauses are tried, and what's said of each, is only tested.
 
-The rest is only tested: the lengths of the calendars' months, reading a pasted table (including
-which cells are missing), inventing a series, the explanations and the trials of single clauses, and
-all that the page draws. The scan is compared with a slow, plain model on generated series and
-definitions. Page tests read the figures and drawings back against an example worked out by hand.
+The rest is only tested: an invented series' weather and outages, the explanations, the + on an
+event that may be longer, the table's other figures, saving, Undo and links, and all that the page
+draws, including that it draws the series and definitions that you chose. So are the look-ups that
+the claims share with the code, such as which reading and which clause belong to a measure.
+
+The scan is compared with a slow, plain model on generated series and definitions. Generated tables
+are written out in many layouts and read back, and the chart's rows are checked against generated
+series. Page tests read the figures and drawings back against examples worked out by hand.
+
+The limits on a definition's and a recipe's numbers are checked at run time, when one is typed or is
+loaded from a link or from the browser's storage.
 
 ## Choices that the brief left open
 
@@ -81,6 +106,7 @@ definitions. Page tests read the figures and drawings back against an example wo
   has the warning too, unless a card already gives the same one.
 - A date that has no reference readings has no threshold, and is treated as missing.
 - A day's night is the low of the same date. Readings are rounded to a hundredth of °C or mm.
+- 99.99 is a missing day only in inches, where it's NOAA's code. In tenths of °C, −99 is a frost.
 - It takes two skipped dates, or one that isn't real, for a table to be taken as a model's. The
   calendar can also be chosen.
 - A link has the definitions and an invented series' recipe, and never a pasted table.
@@ -92,7 +118,8 @@ saves about 5 MB, so a larger table has to be opened again after a reload.
 
 In site/src, `rules` finds and compares events, `sources` reads or invents a series, and `report`
 works out the words and the geometry. None of those has vars or views. `state` has what's saved and
-what's picked, and `views` draws it.
+what's picked, and `views` draws it. rules/pools.stet and sources/provenance.stet hold only
+specifications and proofs.
 
 It uses Stet's look, data table, dialog, tabs, menus, toasts, tooltips, uploads, icons and undo. It
 leaves out range_slider, since reference years are typed exactly and may lie outside the series;
