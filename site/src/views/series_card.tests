@@ -1,5 +1,5 @@
 import test_tabs { BrowserTab, css }
-import ../page_helpers { open_short }
+import ../page_helpers { open_short, open_worked_example }
 
 with test_tabs
 
@@ -83,4 +83,17 @@ test "a table that the browser has no room to save is still scanned" {
   tab.click("Use this series")
   tab.click("Remove Season from A")
   expect tab.texts(css(".year")) == ["1980"]
+}
+
+test "an earlier table doesn't stand in for one that was too large to save" {
+  set_time_limit(120s)
+  tab = open_worked_example()
+  tab.add_file("long.csv", "text/csv", "# {"padding ".repeat(750_000)}\n1980-07-01,31".bytes)
+  tab.click("Change data")
+  tab.drop_files("Daily table", ["long.csv"])
+  tab.click("Use this series")
+  expect tab.texts(css(".year")) == ["1980"]
+  tab.reload()
+  expect series_shown(tab)[0] == "Continental city (invented)"
+  expect tab.has_text(css(".series .warning"), "Your own table couldn't be loaded")
 }
