@@ -112,7 +112,8 @@ loaded from a link or from the browser's storage.
 - A link has the definitions and an invented series' recipe, and never a pasted table.
 
 A rewording takes a tenth or two of a second on 35 years, and one to three seconds on 300. A browser
-saves about 5 MB, so a larger table has to be opened again after a reload.
+saves about 5 MB, so a larger table has to be opened again after a reload or in another tab. Until
+then the page says so, and shows an invented series.
 
 ## The code
 

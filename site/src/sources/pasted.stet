@@ -1,4 +1,5 @@
 // Turns a pasted table into a series, or says what's wrong with it and where.
+import crc
 import csv
 import json { Json }
 import ../rules/calendar { Calendar, Date }
@@ -15,6 +16,12 @@ pub data Pasted is Json {
   calendar: Calendar? = none,
   temperature_unit: Unit = :celsius,
   rain_unit: Unit = :millimeters,
+}
+
+// This is saved, so it mustn't change from one release to the next.
+pub fn Pasted.checksum(self) -> u32 {
+  choices = "{@calendar?.name else ""} {@temperature_unit.name} {@rain_unit.name}"
+  crc.crc32(crc.crc32(0, @text), choices)
 }
 
 pub data Unreadable { reason: Text }

@@ -10,8 +10,8 @@ import ./workbench
 
 // A link holds an invented series' recipe, and never a pasted table.
 pub fn copy_link() {
-  encoded =
-    json.encode(Setup { ..workbench.setup, uses_pasted: workbench.is_pasted }).percent_encode()
+  shared = Setup { ..workbench.setup, uses_pasted: workbench.is_pasted, table_checksum: none }
+  encoded = json.encode(shared).percent_encode()
   notice = if workbench.is_pasted {
     "Link copied. It has the definitions, but not your data."
   } else {

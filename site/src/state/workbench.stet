@@ -34,7 +34,10 @@ live recipe = @setup.recipe
 live definition_a = @setup.a
 live definition_b = @setup.b
 live own_series: Series? = read_series(@pasted) catch _ { none }
-pub live is_pasted = @setup.uses_pasted and @own_series is not none
+live checksum = @pasted.checksum()
+live is_table_meant = @setup.table_checksum is none or @setup.table_checksum == @checksum
+pub live is_pasted = @setup.uses_pasted and @is_table_meant and @own_series is not none
+pub live lacks_table = @setup.uses_pasted and not @is_pasted
 pub live series = if @is_pasted and @own_series is some(own) { own } else { invent(@recipe) }
 live scan_a = Scan(@series, @definition_a)
 live scan_b = Scan(@series, @definition_b)
@@ -53,7 +56,8 @@ pub fn use_invented(new_recipe: Recipe) {
 }
 
 pub fn use_pasted(table: Pasted) {
-  commit(Snapshot { setup: Setup { ..@setup, uses_pasted: true }, pasted: Frozen.of(table) })
+  changed = Setup { ..@setup, uses_pasted: true, table_checksum: table.checksum() }
+  commit(Snapshot { setup: changed, pasted: Frozen.of(table) })
 }
 
 pub fn use_setup(changed: Setup) { commit(Snapshot { ..@snapshot, setup: changed }) }
@@ -76,5 +80,10 @@ fn commit(changed: Snapshot) {
 
 fn save(changed: Snapshot) {
   if changed.pasted != @snapshot.pasted { @pasted_store.set(changed.pasted.value) }
-  @store.set(changed.setup)
+  var saved = copy changed.setup
+  if saved.uses_pasted and saved.table_checksum is none {
+    saved.table_checksum = changed.pasted.value.checksum()
+  }
+
+  @store.set(saved)
 }

@@ -1,5 +1,5 @@
 import test_tabs { BrowserTab, css, open_tab }
-import ../page_helpers { enter, open_short }
+import ../page_helpers { enter, open_worked_example, worked_setup }
 
 with test_tabs
 
@@ -7,7 +7,6 @@ type Step = paste | paste_without_room | undo | undo_without_room | redo
 
 fn paste_year(tab: BrowserTab, year: Int) {
   tab.click("Change data")
-  tab.click("Paste your own")
   tab.type("Daily table", "{year}-07-01,31")
   tab.click("Use this series")
 }
@@ -19,7 +18,7 @@ fn press_if_enabled(tab: BrowserTab, label: Str) {
 test "the next visit scans the table that was in use, or says that it can't" {
   set_time_limit(120s)
   steps = [each(Step.all), each(Step.all)]
-  tab = open_short()
+  tab = open_worked_example(setup: Setup { ..worked_setup(), recipe: Recipe { years: 1 } })
   paste_year(tab, 1970)
   paste_year(tab, 1971)
   for at, step in steps {

@@ -2,5 +2,6 @@
 .series > div { flex: 1; }
 .series > button { flex: none; }
 h2 { margin: 0; font-size: 1rem; }
-p { margin: 0; font-size: 0.75rem; color: var(--muted-foreground); }
+p { margin: 0; font-size: 0.75rem; }
+p:not(.warning) { color: var(--muted-foreground); }
 .series-dialog { width: min(42rem, 100%); max-width: calc(100vw - 1rem); }

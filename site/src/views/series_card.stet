@@ -26,6 +26,11 @@ pub view SeriesCard() {
         }
       </h2>
       <p>{@facts.join(" · ")}</p>
+      if workbench.lacks_table {
+        <p class="warning" role="status">
+          "Your own table couldn't be loaded, so this series is invented. It may have been too large to save. Open it again with Change data."
+        </p>
+      }
     </div>
     <button class="small" on.click={@is_choosing = true}>
       <Icon name={icons.database}/>"Change data"
