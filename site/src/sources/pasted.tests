@@ -105,3 +105,9 @@ test "the longest table that's allowed is read to its last day" {
   expect series.days.size == 300 * 365 + 73
   expect series.days.all(day => day == Weather { date: day.date, high: 3150, rain: 0 })
 }
+
+test "a reading that follows a time of day isn't taken for part of it" {
+  expect complaint("2003-08-01T12:00 30,5").starts_with("Line 1: this should be a header")
+  expect complaint("date,tmax\n2003-08-01 12:00,30\n2003-08-02 12:00;31,5")
+    == "Line 3: there's no date here. Write one as 2003-08-01."
+}
