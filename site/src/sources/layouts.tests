@@ -118,3 +118,33 @@ test "a table reads back in any layout, with its missing days still missing" (
 
   expect series.days == days
 }
+
+const times_of_day: List<Text> = [
+  "",
+  "T12:00",
+  "T00:00:00.000Z",
+  "T12:00:00+01:00",
+  " 12:00",
+  " 9:00 AM",
+  " 12:00:00 -0500 EST",
+]
+
+test "a row in any layout, under a header in any other, is read right or refused" {
+  (of_header, of_row) = (each(Separator.all), each(Separator.all))
+  time = each(times_of_day)
+  (number, high) = each(("31", 3100), ("31.5", 3150), ("31,5", 3150), ("-3,5", -350), ("−3", -300))
+  header = each("", "date{of_header.mark}tmax\n")
+
+  // With no header, these would be a high and a low.
+  if header.is_empty() and of_row is :comma and number.has(',') { return }
+
+  text = "{header}2003-08-01{time}{of_row.mark}{number}\n2003-08-02{time}{of_row.mark}{number}"
+  series = read_series(Pasted { text }) catch _ {
+    is_plain = of_row is not :spaces and of_row == of_header and not number.has(',')
+    expect not is_plain
+    return
+  }
+
+  expect series.days.size == 2
+  for day in series.days { expect day == Weather { date: day.date, high } }
+}
