@@ -120,6 +120,7 @@ fn is_missing_code(number: F64, unit: Unit) -> Bool {
 // exists depends on the calendar, which isn't known yet.
 pub fn read_date(text: Str) -> Date? {
   date = if text.has(':') { text.cut('T').0.cut(' ').0 } else { text }
+  if date.size < text.size and not is_time_of_day(text[date.size..]) { return none }
   if date.size == 8 and date.parse_digits(10) is not none {
     return date_from(date[..4], date[4..6], date[6..])
   }
@@ -128,6 +129,20 @@ pub fn read_date(text: Str) -> Date? {
 
   // A shorter year could be a day, as in 01/08/03.
   if year.size == 4 { date_from(year, month, day) } else { none }
+}
+
+// Whether this is just a time and its zone. A row that's split in the wrong place leaves a reading
+// after them, which mustn't be ignored too.
+fn is_time_of_day(text: Str) -> Bool {
+  if [",", ";", "\t", "|"].any(mark => text.contains(mark)) { return false }
+  words = text.words().list()
+  time = words.first() else return false
+  time.has(':') and words[1..].all(word => word[0] is 'A'..='Z' | 'a'..='z' or is_utc_offset(word))
+}
+
+fn is_utc_offset(word: Str) -> Bool {
+  digits = word.strip_prefix("+") else word.strip_prefix("-") else return false
+  digits.replace(":", "").size == 4 and digits.replace(":", "").parse_digits(10) is not none
 }
 
 pub fn date_from(year: Str, month: Str, day: Str) -> Date? {
