@@ -111,3 +111,8 @@ test "a reading that follows a time of day isn't taken for part of it" {
   expect complaint("date,tmax\n2003-08-01 12:00,30\n2003-08-02 12:00;31,5")
     == "Line 3: there's no date here. Write one as 2003-08-01."
 }
+
+test "a header that's written as a comment isn't passed over" {
+  expect complaint("# A station\n# date tmin tmax\n2003-08-01 19 33")
+    == "Line 2: this looks like the header. Take out its # so that it's read."
+}
