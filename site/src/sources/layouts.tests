@@ -148,3 +148,31 @@ test "a row in any layout, under a header in any other, is read right or refused
   expect series.days.size == 2
   for day in series.days { expect day == Weather { date: day.date, high } }
 }
+
+test "under a header that's a comment, no reading is taken from another's column" (
+  of_header: Separator,
+  of_row: Separator,
+) {
+  usual = Measure.all.map(measure => Field.reading(measure))
+  after_date = shuffled(usual + [Field.other])[..1 + Sim.below(3)].list()
+
+  day = Weather { date: Date { year: 2003, month: 8, day: 1 }, high: 3300, low: 1900, rain: 200 }
+  names = after_date.map(field => name_of(field) + one_of(["", " (unit)"]))
+  cells = after_date.map(field => match field {
+    :reading(measure) => "{(day.reading(measure) else 0) / 100}"
+    else => "45"
+  })
+
+  text = "{one_of(["", "# A note\n\n"])}{one_of(["#", "# "])}"
+    + "{one_of(["date", "TIME", "YYYYMMDD"])}{of_header.mark}{names.join(of_header.mark)}\n"
+    + "{one_of(["", "# ----\n"])}2003-08-01{of_row.mark}{cells.join(of_row.mark)}"
+  series = read_series(Pasted { text }) catch _ {
+    expect after_date != usual[..after_date.size]
+    return
+  }
+
+  for measure in Measure.all {
+    expect series.days[0].reading(measure)
+      == if after_date.has(:reading(measure)) { day.reading(measure) } else { none }
+  }
+}
