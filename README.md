@@ -34,6 +34,9 @@ Commas, semicolons, tabs and spaces all work, and so do names such as `tasmax`, 
 columns for the year, month and day. Blanks, `NA`, codes such as −999 and 1e20, and dates that are
 left out are missing days. Units are chosen in the dialog, and never guessed.
 
+A line that begins with `#` is a comment. A table with no header is read in the order above, and is
+refused if a comment at its top looks like a header that says otherwise.
+
 ## The rules that it keeps
 
 These are proved for every series and definition, by the claims in site/src/rules, sources and

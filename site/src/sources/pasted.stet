@@ -136,8 +136,30 @@ fn read_table(text: Str) -> Table fails Unreadable {
   top = rows.first() else return Table {}
   has_header = read_date(top.cells[0]) is none
   columns = if has_header { named_columns(top) } else { usual_columns(top) }
-  if has_header { _ = rows.remove(0) }
+  if has_header { _ = rows.remove(0) } else { refuse_hidden_header(text, top, columns) }
   Table { columns, rows }
+}
+
+// Many programs write a header as a comment. A comment may as well be prose, so it's never trusted
+// to name the columns, but nor is the table read against it.
+fn refuse_hidden_header(text: Str, top: Row, assumed: [Column]) fails Unreadable {
+  for at, line in text.lines() {
+    if at + 1 >= top.line { return }
+    named = names_in(line.trim().strip_prefix("#") else continue).map(name => column_named(name))
+    is_header = named.first() == :date
+      and (named.size == top.cells.size or named.any(column => column is :reading(_)))
+    if is_header and named != assumed[..min(named.size, assumed.size)] {
+      fail at_line(at + 1, "this looks like the header. Take out its # so that it's read.")
+    }
+  }
+}
+
+fn names_in(comment: Str) -> List<Text> {
+  if [",", ";", "\t", "|"].first_where(mark => comment.contains(mark)) is some(mark) {
+    return comment.trim().split_text(mark).list().map(name => "{name}")
+  }
+
+  comment.words().list().filter(word => word[0] is not '(' | '[').map(word => "{word}")
 }
 
 // Lines that begin with # are comments. They're blanked, so that the others keep their numbers.
@@ -225,7 +247,7 @@ fn column_named(name: Str) -> Column {
   letters =
     name.cut('(').0.cut('[').0.lower_ascii().bytes.filter(byte => byte is 'a'..='z' | '0'..='9')
   match letters.utf8_lossy() {
-    "date" | "time" => :date
+    "date" | "time" | "yyyymmdd" => :date
     "year" => :year
     "month" => :month
     "day" => :day

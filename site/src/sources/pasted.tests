@@ -116,3 +116,8 @@ test "a header that's written as a comment isn't passed over" {
   expect complaint("# A station\n# date tmin tmax\n2003-08-01 19 33")
     == "Line 2: this looks like the header. Take out its # so that it's read."
 }
+
+test "a comment that's prose, or agrees with the usual order, is passed over" {
+  note = each("# Max and min by date", "# Date of download: 1 May", "# date, tmax, tmin", "#")
+  expect read("{note}\n2003-08-01,33,19").days[0].low == 1900
+}
