@@ -121,3 +121,5 @@ test "a comment that's prose, or agrees with the usual order, is passed over" {
   note = each("# Max and min by date", "# Date of download: 1 May", "# date, tmax, tmin", "#")
   expect read("{note}\n2003-08-01,33,19").days[0].low == 1900
 }
+
+expect read("date,tmax\r2003-08-01,30\r2003-08-02,31\r").days.size == 2
