@@ -13,6 +13,12 @@ table Separator | mark: Str {
   spaces        | "  "
 }
 
+table Ending | mark: Str {
+  lf         | "\n"
+  crlf       | "\r\n"
+  cr         | "\r"
+}
+
 type Field = date | year | month | day | reading(Measure) | other
 
 data Layout {
@@ -21,7 +27,7 @@ data Layout {
   splits_date: Bool,
   has_decimal_comma: Bool,
   is_quoted: Bool,
-  ends_in_crlf: Bool,
+  ending: Ending,
 }
 
 const missing_marks: List<Text> = [
@@ -89,7 +95,7 @@ fn write_table(days: [Weather], layout: Layout) -> Text {
     if Sim.below(8) == 0 { text.add(one_of(["\n", "# A note, with; marks\n"])) }
     written = cells.map(cell => if layout.is_quoted { "\"{cell}\"" } else { cell })
     text.add(written.join(layout.separator.mark))
-    text.add(if layout.ends_in_crlf { "\r\n" } else { "\n" })
+    text.add(layout.ending.mark)
   }
 
   text
