@@ -131,7 +131,8 @@ fn read_entries(table: Table, pasted: Pasted) -> List<Entry> fails Unreadable {
   table.rows.map(row => Entry { line: row.line, weather: read_weather(row, table.columns, pasted) })
 }
 
-fn read_table(text: Str) -> Table fails Unreadable {
+fn read_table(written: Str) -> Table fails Unreadable {
+  text = written.replace("\r\n", "\n").replace("\r", "\n")
   var rows = read_rows(text)
   top = rows.first() else return Table {}
   has_header = read_date(top.cells[0]) is none
