@@ -1,4 +1,6 @@
 import ../page_helpers { rows_for }
+import ../rules/definition { Condition }
+import ../rules/helpers { hot_for }
 import ./invent { Recipe, invent }
 
 fn read(text: Str, calendar: Calendar? = none) -> Series { read_series(Pasted { text, calendar }) }
@@ -123,3 +125,10 @@ test "a comment that's prose, or agrees with the usual order, is passed over" {
 }
 
 expect read("date,tmax\r2003-08-01,30\r2003-08-02,31\r").days.size == 2
+
+test "days that are marked 999 mm don't raise a percentile, and then count as dry" {
+  series = read("date,rain\n2003-08-01,0\n2003-08-02,999\n2003-08-03,999.0\n2003-08-04,8")
+  at_most_usual = Condition { threshold: :year_round(750), includes_tie: true }
+  dry = Definition { ..hot_for(1), hot_days: none, dry_days: at_most_usual }
+  expect Scan(series, dry).verdicts == [:counts, :missing, :missing, :counts]
+}
