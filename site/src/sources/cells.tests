@@ -42,3 +42,16 @@ test "no text makes a reader panic" (text: Text, measure: Measure, unit: Unit) {
   _ = read_cell(text, measure, unit)
   _ = read_date(text)
 }
+
+test "a row of nines is a reading only if it's weather that a station could well report" {
+  sign = each("", "-")
+  text = "{sign}{"9".repeat(each(2..=6))}{each("", ".0", ".9", ".99", ".999")}"
+  if read_cell(text, :rain, each(rain_units)) is :reading(rain) { expect rain <= 10_000 }
+
+  // What's left is about 99 °F, about 9.9 °C in tenths, and a frost of 99 whole tenths.
+  unit = each(temperature_units)
+  if read_cell(text, :low, unit) is :reading(low) {
+    expect (unit is :fahrenheit and low > 0)
+      or (unit is :tenths_celsius and (low > 0 or low == -990))
+  }
+}
