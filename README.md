@@ -109,7 +109,8 @@ loaded from a link or from the browser's storage.
   has the warning too, unless a card already gives the same one.
 - A date that has no reference readings has no threshold, and is treated as missing.
 - A day's night is the low of the same date. Readings are rounded to a hundredth of °C or mm.
-- 99.99 is a missing day only in inches, where it's NOAA's code. In tenths of °C, −99 is a frost.
+- Rain of 99 inches, 999 mm or 9999 tenths, with any decimals, is a missing day. In tenths of °C,
+  −99 is a frost.
 - It takes two skipped dates, or one that isn't real, for a table to be taken as a model's. The
   calendar can also be chosen.
 - A link has the definitions and an invented series' recipe, and never a pasted table.

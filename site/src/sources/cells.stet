@@ -25,7 +25,8 @@ pub type Cell = reading(Reading) | missing | not_a_number | implausible
 const missing_words: List<Text> = ["", "na", "n/a", "nan", "null", "none", "m", "-", "--", "_"]
 
 const missing_codes = [
-  -99.0, -99.9, -99.99, -999.0, -999.9, -9999.0, -9999.9, 999.9, 9999.0, 9999.9,
+  -99.0, -99.9, -99.99, -99.999, -999.0, -999.9, -999.99, -999.999, -9999.0, -9999.9, 999.9, 9999.0,
+  9999.9,
 ]
 
 // Model output marks a missing value with 1e20, or with something larger still.
@@ -97,23 +98,36 @@ pub spec fn marks_missing(text: Str, unit: Unit) -> Bool {
   number = number_in(text) else return false
   number == -999.0
     or number == -999.9
+    or number == -999.99
+    or number == -999.999
     or number == -9999.0
     or number == -9999.9
     or number == 999.9
     or number == 9999.0
     or number == 9999.9
     or number.abs() >= 1.0e19
-    or (unit is not :tenths_celsius and (number == -99.0 or number == -99.9 or number == -99.99))
-    or (unit is :inches and number == 99.99)
+    or number == -99.9
+    or number == -99.99
+    or number == -99.999
+    or (unit is not :tenths_celsius and number == -99.0)
+    or (unit is :inches and 99.0 <= number < 100.0)
+    or (unit is :millimeters and 999.0 <= number < 1000.0)
+    or (unit is :tenths_millimeter and 9999.0 <= number < 10_000.0)
 }
 
 fn is_missing_code(number: F64, unit: Unit) -> Bool {
   // In tenths, -99 is an ordinary frost.
-  if unit is :tenths_celsius and number > -999.0 and number < 0.0 { return false }
-
-  // This is NOAA's code, and more than has ever fallen in a day. In other units it's ordinary.
-  if unit is :inches and number == 99.99 { return true }
+  if unit is :tenths_celsius and number == -99.0 { return false }
+  if rain_code(unit) is some(code) and code <= number < code + 1.0 { return true }
   missing_codes.has(number) or number.abs() >= least_fill_value
+}
+
+// Each of these, with any decimals, is about a meter of rain or more. In other units it's ordinary.
+table rain_code(unit: Unit) -> F64? {
+  :inches            => 99.0
+  :millimeters       => 999.0
+  :tenths_millimeter => 9999.0
+  else               => none
 }
 
 // Reads 2003-08-01, 2003/8/1 or 20030801, and ignores a time of day after it. Whether the date
