@@ -21,3 +21,9 @@ test "only a first percentile brings its reference years along" {
   own = Definition { ..hot_for(3), hot_days: seasonal }
   expect own.borrowing(:warm_nights, other)?.reference == own.reference
 }
+
+test "a fixed threshold leaves the reference years for a later percentile" {
+  own = Definition { ..hot_for(3), reference: Years { first: 1961, last: 1990 } }
+  other = Definition { ..hot_for(3), hot_days: Condition { threshold: :fixed(2800) } }
+  expect own.borrowing(:hot_days, other)?.reference == own.reference
+}
