@@ -56,9 +56,11 @@ pub fn Definition.borrowing(self, clause: Clause, other: Definition) -> Definiti
     }
   }
 
-  claim if result is some(changed) and changed.uses_percentile() {
+  // The years are kept even while no percentile uses them, since a later one will.
+  claim if result is some(changed) {
+    is_first_percentile = changed.uses_percentile() and not @uses_percentile()
     changed.reference
-      == if clause is not :reference and @uses_percentile() { @reference } else { other.reference }
+      == if clause is :reference or is_first_percentile { other.reference } else { @reference }
   }
 
   claim (result is none) == every measure: Measure {
