@@ -67,7 +67,13 @@ pub fn Definition.borrowing(self, clause: Clause, other: Definition) -> Definiti
     (if clause.measure == measure { other } else { self }).condition(measure) is none
   }
 
-  reference = if @uses_percentile() { @reference } else { other.reference }
+  brings_percentile = clause.measure is some(measure) and other.percentile_measures().has(measure)
+  reference = if brings_percentile and not @uses_percentile() {
+    other.reference
+  } else {
+    @reference
+  }
+
   match clause {
     :hot_days => Definition { ..self, reference }.with_condition(:high, other.hot_days)
     :warm_nights => Definition { ..self, reference }.with_condition(:low, other.warm_nights)
