@@ -60,7 +60,7 @@ fn row_for(series: Series, comparison: Comparison, position: Int) -> EventRow {
     // A total that left out missing days would make them look dry.
     total_rain: if rain.size == days.size { Amount.units(rain.sum(it => Int(it))) } else { none },
     outcome: outcome_text(event.outcome()),
-    may_be_longer: scan.may_be_longer(event.span),
+    may_be_longer: scan.may_be_longer(series, event.span),
   }
 }
 

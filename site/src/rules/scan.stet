@@ -1,5 +1,5 @@
 // Finds the events that a definition sees in a series.
-import ./calendar { Calendar }
+import ./calendar { Calendar, Month }
 import ./definition { Definition, Minimum }
 import ./series { Measure, Reading, Series, Weather }
 import ./spells { Span, Verdict, are_apart, find_spells, is_spell, is_whole, longest_break }
@@ -216,13 +216,17 @@ pub fn Scan.falls_short_on(self, series: Series, at: Int, measure: Measure) -> B
 }
 
 // Whether a day that's missing, or is past the end of the series, could have extended an event.
-pub fn Scan.may_be_longer(self, event: Span) -> Bool {
-  @meets_a_gap(event.first, -1) or @meets_a_gap(event.last, 1)
+pub fn Scan.may_be_longer(self, series: Series, event: Span) -> Bool {
+  @meets_a_gap(event.first, -1, series.month_before())
+    or @meets_a_gap(event.last, 1, series.month_after())
 }
 
-fn Scan.meets_a_gap(self, edge: Int, direction: Int) -> Bool {
+// `beyond` is the month of the first day outside the series, in this direction.
+fn Scan.meets_a_gap(self, edge: Int, direction: Int, beyond: Month) -> Bool {
   for distance in 1..=longest_break(@definition.breaks) + 1 {
-    match @verdicts.get(edge + direction * distance) else :missing {
+    verdict =
+      @verdicts.get(edge + direction * distance) else return @definition.is_in_season(beyond)
+    match verdict {
       :missing => return true
       :out_of_season => return false
       else => {}

@@ -86,8 +86,9 @@ test "an event may be longer if a gap in the data is within its reach" {
     ("?..###..", 1, false),
   )
   breaks = BreakDays.of(break_days).map(days => Breaks { days })
-  scan = Scan(series_from(:standard, july, picture), Definition { ..hot_for(3), breaks })
-  expect scan.may_be_longer(scan.events[0]) == expected
+  series = series_from(:standard, july, picture)
+  scan = Scan(series, Definition { ..hot_for(3), breaks })
+  expect scan.may_be_longer(series, scan.events[0]) == expected
 }
 
 type Mark = hot | cool | unknown
@@ -101,12 +102,13 @@ test "an event may be longer just if hot weather in the gaps would lengthen it" 
   picture = ".{marks.map(mark => "{["#", ".", "?"][Int(mark)]}").join("")}"
   breaks = break_days.map(days => Breaks { days, spans_missing })
   definition = Definition { ..hot_for(1), breaks }
-  scan = Scan(series_from(:standard, july, picture), definition)
+  series = series_from(:standard, july, picture)
+  scan = Scan(series, definition)
 
   // The days on either side of the series are unknown too.
   filled = Scan(series_from(:standard, july, "#{picture.replace("?", "#")}#"), definition)
   for event in scan.events {
     unchanged = Span { first: event.first + 1, last: event.last + 1 }
-    expect scan.may_be_longer(event) == not filled.events.has(unchanged)
+    expect scan.may_be_longer(series, event) == not filled.events.has(unchanged)
   }
 }

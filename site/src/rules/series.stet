@@ -1,6 +1,6 @@
 // A daily climate series.
 import json { Json }
-import ./calendar { Calendar, Date }
+import ./calendar { Calendar, Date, Month }
 import ./spells { Span }
 
 // A reading, in hundredths of a degree Celsius or of a millimeter. Whole numbers make a tie with a
@@ -95,6 +95,15 @@ pub fn Series.new(
 pub fn Series.years(self) -> Years {
   Years { first: @days[0].date.year, last: @days[@days.size - 1].date.year }
 }
+
+// Returns the month of the day before the first.
+pub fn Series.month_before(self) -> Month {
+  first = @days[0].date
+  if first.day > 1 { first.month } else if first.month > 1 { first.month - 1 } else { 12 }
+}
+
+// Returns the month of the day after the last.
+pub fn Series.month_after(self) -> Month { @calendar.next(@days[@days.size - 1].date).month }
 
 pub fn Series.has(self, measure: Measure) -> Bool {
   @days.any(day => day.reading(measure) is not none)
