@@ -73,3 +73,11 @@ test "an event that's both split and merged is counted once, as that" {
   expect tab.texts(css(".story"))
     == ["B merges it with 1 other, into one event of 3–5 Jul 2001. B counts the 1 day in between."]
 }
+
+test "a counterpart that crosses New Year is picked out in both years" {
+  // A finds 28–30 December, and B carries on to 2 January.
+  days = ["2000-12-28,35", "2000-12-29,35", "2000-12-30,35", "2001-01-01,29", "2001-01-02,29"]
+  tab = open_worked_example(table: days.map(day => "{day},22").join("\n"))
+  tab.click("1 Redated by B")
+  expect tab.count(css(".side-b .event:not(.dimmed)")) == 2
+}
