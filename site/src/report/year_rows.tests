@@ -1,6 +1,7 @@
 import sim { Sim }
 import ../rules/helpers { hot_for, series_from }
 import ../rules/scan { Scan }
+import ../rules/spells { Breaks }
 
 fn rows_of(series: Series, months: Season) -> List<YearRow> {
   year_rows(series, Comparison(Scan(series, hot_for(3)), Scan(series, hot_for(9))), months)
@@ -68,5 +69,28 @@ test "each day is drawn once, in its own year and month" (
       == in_season.filter(at => picture[at] == '#')
     expect days_in(lanes.flat_map(lane => lane.missing))
       == in_season.filter(at => picture[at] == '?')
+  }
+}
+
+test "a piece is picked out just if its whole event has the outcome, or shares a day with one" (
+  outcome: Outcome,
+  sides_are_swapped: Bool,
+) {
+  picture = List.filled_by(16, _ => "{["#", "#", "."][Sim.below(3)]}").join("")
+  series = series_from(:standard, Date { year: 2003, month: 12, day: 24 }, picture)
+  strict = Scan(series, hot_for(2))
+  lenient = Scan(series, Definition { ..hot_for(3), breaks: Breaks { days: 1 } })
+  comparison = if sides_are_swapped {
+    Comparison(lenient, strict)
+  } else {
+    Comparison(strict, lenient)
+  }
+
+  for row in year_rows(series, comparison, Season { first: 1, last: 12 }) {
+    for piece in row.lanes.flat_map(lane => lane.pieces) {
+      expect row.involves(piece, outcome) == comparison.events.any(
+        it => it.outcome() == outcome and it.span.overlaps(piece.event.span)
+      )
+    }
   }
 }
