@@ -3,6 +3,7 @@
 import ../rules/calendar { Calendar, Date, Month }
 import ../rules/comparison { Comparison, Event, Outcome, Side }
 import ../rules/definition { Definition, Season }
+import ../rules/fates { overlapping }
 import ../rules/scan { Scan, count_by_year }
 import ../rules/series { Series }
 import ../rules/spells { Span, Verdict, find_spells }
@@ -30,13 +31,17 @@ pub data YearRow {
   lanes: List<Lane>,
 }
 
-// Whether a piece has this outcome, or shares a day with one that has.
-pub fn YearRow.involves(self, piece: Piece, outcome: Outcome) -> Bool {
-  @lanes.any(
-    lane => lane.pieces.any(
-      other => other.event.outcome() == outcome and other.shown.overlaps(piece.shown)
-    )
-  )
+// Returns the days of each event that has this outcome, or shares a day with one that has.
+pub fn spans_involved(comparison: Comparison, outcome: Outcome) -> Set<Span> {
+  rival = comparison.scan(outcome.side.other())
+  var spans = Set<Span>()
+  for event in comparison.events {
+    if event.outcome() != outcome { continue }
+    spans.add(event.span)
+    for counterpart in overlapping(rival.events, event.span) { spans.add(counterpart) }
+  }
+
+  spans
 }
 
 // The rows leave out any months at the ends of the year that both definitions ignore.

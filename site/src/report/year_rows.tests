@@ -88,7 +88,7 @@ test "a piece is picked out just if its whole event has the outcome, or shares a
 
   for row in year_rows(series, comparison, Season { first: 1, last: 12 }) {
     for piece in row.lanes.flat_map(lane => lane.pieces) {
-      expect row.involves(piece, outcome) == comparison.events.any(
+      expect spans_involved(comparison, outcome).has(piece.event.span) == comparison.events.any(
         it => it.outcome() == outcome and it.span.overlaps(piece.event.span)
       )
     }

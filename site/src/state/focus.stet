@@ -1,5 +1,6 @@
 // What the person is looking at. None of this is saved.
 import ../report/walk { event_on, stops }
+import ../report/year_rows { spans_involved }
 import ../rules/calendar { Date }
 import ../rules/comparison { Event, Outcome, Side }
 import ../rules/spells { Span }
@@ -18,6 +19,8 @@ pub live outcome: Outcome? = if @chosen_outcome is some(chosen)
 } else {
   none
 }
+
+pub live involved = @outcome.map(chosen => spans_involved(workbench.compared, chosen))
 
 pub live days: Span? = if @picked is some(it) {
   workbench.series.span_between(it.first, it.last)

@@ -71,7 +71,7 @@ view Row(row: YearRow, most_in_a_year: Int) {
         />
       }
       <path class="month-lines" d={row.month_starts[1..].map(x => "M{x} 0v{row_height}").join("")}/>
-      for lane in row.lanes key lane.side { <LaneMarks row={row} lane={lane}/> }
+      for lane in row.lanes key lane.side { <LaneMarks lane={lane}/> }
       if @picked is some(span) {
         <rect class="picked" x={span.first} y="0" width={span.length()} height={row_height}/>
       }
@@ -87,7 +87,7 @@ view Row(row: YearRow, most_in_a_year: Int) {
   </div>
 }
 
-view LaneMarks(row: YearRow, lane: Lane) {
+view LaneMarks(lane: Lane) {
   top = if lane.side is :a { row_margin } else { row_margin + lane_height }
 
   <g class="side-{lane.side.name}">
@@ -96,7 +96,7 @@ view LaneMarks(row: YearRow, lane: Lane) {
     for piece in lane.pieces key piece.shown.first {
       <rect
         class="event fate-{piece.event.fate.name}"
-        class.dimmed={focus.outcome is some(outcome) and not row.involves(piece, outcome)}
+        class.dimmed={focus.involved is some(spans) and not spans.has(piece.event.span)}
         x={piece.shown.first}
         y={top}
         width={piece.shown.length()}
