@@ -62,3 +62,14 @@ test "a table that's pasted in one tab is scanned in the other, which can't undo
   expect first.texts(css(".year")) == ["1980"] and first.texts(css(".total strong")) == ["1", "0"]
   expect first.is_disabled("Undo")
 }
+
+test "a number that's turned down leaves Redo as it was" {
+  tab = open_worked_example()
+  enter(tab, "B's minimum duration", "9")
+  tab.click("Undo")
+  tab.type("A's minimum duration", "36")
+  tab.press("6")
+  tab.press("tab")
+  tab.click("Redo")
+  expect (tab.value("A's minimum duration"), tab.value("B's minimum duration")) == ("3", "9")
+}
