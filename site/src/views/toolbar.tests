@@ -73,3 +73,27 @@ test "a number that's turned down leaves Redo as it was" {
   tab.click("Redo")
   expect (tab.value("A's minimum duration"), tab.value("B's minimum duration")) == ("3", "9")
 }
+
+test "an entry that comes to nothing leaves the whole history as it was" {
+  set_time_limit(120s)
+  tab = open_worked_example()
+  for days in ["4", "5"] { enter(tab, "B's minimum duration", days) }
+  tab.click("Undo")
+
+  // Each of these passes through numbers that fit, and then is turned down or ends as it began.
+  (label, keys) = each(
+    ("A's minimum duration", "999"),
+    ("A's high threshold", "30"),
+    ("B's low threshold", "1.234"),
+    ("B's longest break", "2.5"),
+  )
+  tab.focus(label)
+  tab.press("ctrl+a")
+  for key in keys.chars { tab.press("{key}") }
+  tab.press("tab")
+
+  tab.click("Redo")
+  expect tab.value("B's minimum duration") == "5" and tab.is_disabled("Redo")
+  for _ in 0..2 { tab.click("Undo") }
+  expect tab.value("B's minimum duration") == "3" and tab.is_disabled("Undo")
+}
