@@ -15,11 +15,14 @@ data Snapshot { setup: Setup, pasted: Frozen<Pasted> }
 
 var history = undo.History<Snapshot>.new()
 
+// This is the history as it was before the latest change, while that can still be taken back.
+var history_before: undo.History<Snapshot>? = none
+
 // An undo after another tab's change would erase that change, so the history ends there.
 live store =
-  storage.slot("setup", Example.two_scientists.setup(), on.outside_change: @history.clear())
+  storage.slot("setup", Example.two_scientists.setup(), on.outside_change: end_history())
 
-live pasted_store = storage.slot("pasted", Pasted {}, on.outside_change: @history.clear())
+live pasted_store = storage.slot("pasted", Pasted {}, on.outside_change: end_history())
 
 pub live setup = @store.value
 pub live pasted = @pasted_store.value
@@ -63,17 +66,33 @@ pub fn use_pasted(table: Pasted) {
 pub fn use_setup(changed: Setup) { commit(Snapshot { ..@snapshot, setup: changed }) }
 
 pub fn undo_change() {
+  @history_before = none
   var restored = copy @snapshot
   if @history.undo(edit restored) { save(restored) }
 }
 
 pub fn redo_change() {
+  @history_before = none
   var restored = copy @snapshot
   if @history.redo(edit restored) { save(restored) }
 }
 
+// Undoes the latest change as if it had never been made, so that Redo is as it was too.
+pub fn take_back() {
+  earlier = replace(edit @history_before, none) else return
+  undo_change()
+  @history = earlier
+}
+
+fn end_history() {
+  @history.clear()
+  @history_before = none
+}
+
 fn commit(changed: Snapshot) {
+  @history_before = none
   if changed == @snapshot { return }
+  @history_before = @history
   @history.record(@snapshot)
   save(changed)
 }

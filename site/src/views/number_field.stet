@@ -23,7 +23,7 @@ pub view NumberField(
   // number leaves no trace.
   fn type(text: Str) {
     number_before = @entry?.number_before else number
-    if @entry?.is_applied == true { workbench.undo_change() }
+    if @entry?.is_applied == true { workbench.take_back() }
     typed = parsed(text) else number_before
     @entry = Entry { text, number_before, is_applied: typed != number_before }
     if typed != number_before { on.change(typed) }
