@@ -152,3 +152,15 @@ test "a seasonal threshold, the rain and the bands are each drawn on their own d
     == true
   expect style_of(tab, ".side-a .band") == "left:20%;width:60%"
 }
+
+test "the keyboard can read a day's figures" {
+  tab = open_worked_example()
+  tab.click("Walk through the events")
+  tab.focus("Close the close-up")
+  tab.press("tab")
+  tab.press("right")
+  wait(1s)
+  expect tab.has_text(role(:tooltip), "3 Dec 2000")
+  expect tab.has_text(role(:tooltip), "Daily high 33 °C (A's threshold 30, B's threshold 28)")
+  expect title(tab).starts_with("A | 2–4 Dec 2000")
+}
