@@ -164,3 +164,22 @@ test "the keyboard can read a day's figures" {
   expect tab.has_text(role(:tooltip), "Daily high 33 °C (A's threshold 30, B's threshold 28)")
   expect title(tab).starts_with("A | 2–4 Dec 2000")
 }
+
+test "every tooltip is on something that takes the focus, and the arrows reach each day" {
+  tab = open_worked_example()
+  tab.click("Walk through the events")
+  expect tab.count(css("[data-tip]:not(button):not([tabindex])")) == 0
+
+  days = tab.count(css(".hover-days span"))
+  tab.focus("Close the close-up")
+  tab.press("tab")
+  for _ in 0..days { tab.press("left") }
+  for number in 1..=days {
+    expect tab.is_focused(css(".hover-days span:nth-child({number})"))
+    tab.press("right")
+  }
+
+  // The days are one stop for Tab, and the arrows never left the event.
+  expect tab.count(css(".hover-days [tabindex='0']")) == 1
+  expect tab.texts(css(".place")) == ["1 of 8"]
+}
