@@ -20,6 +20,7 @@ It's written in Stet, whose pages are experimental. It has only been tried in Ch
    the date, or a percentile of the whole year. Presets and Examples give you somewhere to start.
 3. **Read the years.** Each row has A's events above B's, and A's are colored by what B does to
    them. Press a bar to see its days against the thresholds, and why the two definitions differ.
+   Point at a day for its figures, or reach it with Tab and the arrow keys.
 4. **Find the words that matter.** The page gives A each of B's clauses alone, and counts again.
 
 The table of events downloads as CSV. Share copies a link, or the definitions as sentences. Your

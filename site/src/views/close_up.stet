@@ -83,7 +83,7 @@ view Details(span: Span) {
       }
     </p>
     window = window_around(workbench.series, workbench.compared, span)
-    <DayChart window={window}/>
+    <DayChart window={window} start={span.first}/>
     if window.last < span.last { <p class="note">"It goes on past the days shown."</p> }
   </section>
 }

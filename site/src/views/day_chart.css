@@ -34,7 +34,7 @@ path { fill: none; vector-effect: non-scaling-stroke; }
 
 .hover-days { position: absolute; inset: 0; display: flex; }
 .hover-days span { flex: 1; }
-.hover-days span:hover { background: color-mix(in srgb, var(--foreground) 7%, transparent); }
+.hover-days span:is(:hover, :focus-visible) { background: color-mix(in srgb, var(--foreground) 7%, transparent); }
 
 /* A square end says that the event goes on outside the drawing. */
 .band.cut-start { border-start-start-radius: 0; border-end-start-radius: 0; }

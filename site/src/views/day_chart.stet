@@ -12,7 +12,8 @@ import ../state/workbench
 const max_date_labels = 6
 const max_days_with_dots = 90
 
-pub view DayChart(window: Span) {
+// The keyboard enters the days at `start`.
+pub view DayChart(window: Span, start: Int) {
   live tested = Measure.all.filter(
     measure => Side.all.any(side => workbench.setup.definition(side).condition(measure) is not none)
   )
@@ -34,11 +35,7 @@ pub view DayChart(window: Span) {
         </span>
       }
     </div>
-    <div class="hover-days" aria-hidden="true">
-      for at in window.first..=window.last {
-        <span data-tip={readout(at, @tested)} data-tip-side="top"></span>
-      }
-    </div>
+    <DayReadouts key={start} window={window} start={start} measures={@tested}/>
   </div>
   <p class="key">
     "The colored lines are thresholds, and the bands are events. "
@@ -48,6 +45,35 @@ pub view DayChart(window: Span) {
       "A dot is a day that counts, and a ? is a missing one."
     }
   </p>
+}
+
+// The days are one stop for Tab, and the arrow keys move between them.
+view DayReadouts(window: Span, start: Int, measures: List<Measure>) {
+  var chosen = start
+  live current = @chosen.clamp(window.first, window.last)
+
+  fn step(key: KeyEvent, to: Int) {
+    // Elsewhere in the close-up, the arrows go to another event.
+    key.stop_propagation()
+    if window.has(to) { Window.focus("day-{to}") }
+  }
+
+  <div class="hover-days" role="group" aria-label="Days">
+    for at in window.first..=window.last {
+      figures = readout(at, measures)
+      <span
+        id="day-{at}"
+        role="img"
+        aria-label={figures}
+        tabindex={if at == @current { 0 } else { -1 }}
+        data-tip={figures}
+        data-tip-side="top"
+        on.focus={@chosen = at}
+        on.keydown.left.prevent={step(event, at - 1)}
+        on.keydown.right.prevent={step(event, at + 1)}
+      ></span>
+    }
+  </div>
 }
 
 fn readings_in(window: Span, measure: Measure) -> List<Reading?> {
