@@ -42,10 +42,13 @@ pub fn read_series(pasted: Pasted) -> Series fails Unreadable {
 
   claim if succeeds and pasted.calendar is some(calendar) { result.calendar == calendar }
 
+  claim succeeds == (read_table(pasted.text) returns table and can_be_used(table, pasted))
+
   series_from(read_table(pasted.text), pasted)
 }
 
 fn series_from(table: Table, pasted: Pasted) -> Series fails Unreadable {
+  claim succeeds == can_be_used(table, pasted)
   claim if succeeds { is_read_from(result, table, pasted) }
   claim if succeeds and pasted.calendar is some(calendar) { result.calendar == calendar }
 
@@ -123,6 +126,7 @@ fn skips_explained(calendar: Calendar, sorted_dates: [Date]) -> Int {
 }
 
 fn read_entries(table: Table, pasted: Pasted) -> List<Entry> fails Unreadable {
+  claim succeeds == every row in table.rows { can_be_read(row, table.columns, pasted) }
   claim if succeeds {
     result.size == table.rows.size
       and every at, entry in result { is_row(entry.weather, table.rows[at], table.columns, pasted) }
@@ -271,6 +275,7 @@ fn Row.cell(self, columns: [Column], column: Column) -> Str {
 }
 
 fn read_weather(row: Row, columns: [Column], pasted: Pasted) -> Weather fails Unreadable {
+  claim succeeds == can_be_read(row, columns, pasted)
   claim if succeeds { is_row(result, row, columns, pasted) }
 
   date = read_date(row.cell(columns, :date))

@@ -62,6 +62,19 @@ spec fn holds_just(series: Series, entries: [Entry]) -> Bool {
   }
 }
 
+// The row has a date, and each of its cells is a reading or a mark for a missing one.
+spec fn can_be_read(row: Row, columns: [Column], pasted: Pasted) -> Bool {
+  date_in(row, columns) is not none and every measure: Measure {
+    read_cell(row.cell(columns, :reading(measure)), measure, unit_of(pasted, measure)) is :reading(
+      _
+    ) | :missing
+  }
+}
+
+spec fn can_be_used(table: Table, pasted: Pasted) -> Bool {
+  read_entries(table, pasted) returns entries and is_usable(entries, pasted.calendar)
+}
+
 // Rows that could be read are refused only if they have no reading at all, run over more than 300
 // years, or have dates that don't fit a calendar.
 spec fn is_usable(entries: [Entry], chosen: Calendar?) -> Bool {
