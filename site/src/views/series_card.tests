@@ -68,11 +68,12 @@ test "a dropped file fills the field, unless it isn't text" {
   tab = open_short()
   tab.add_file("run.csv", "text/csv", model_run.bytes)
   tab.add_file("run.nc", "application/octet-stream", [0x89, 0xff, 0xfe])
+  tab.add_file("excel.csv", "text/csv", concat(["date,tmax (", [0xb0], "C)\n2003-08-01,31"]))
   open_paste_form(tab)
   tab.drop_files("Daily table", ["run.csv"])
   expect tab.value("Daily table") == model_run
-  tab.drop_files("Daily table", ["run.nc"])
-  expect tab.is_visible("That file isn't plain text. Save it as CSV first.")
+  tab.drop_files("Daily table", [each("excel.csv", "run.nc")])
+  expect tab.is_visible("That file isn't UTF-8 text. Save it as “CSV UTF-8” first.")
 }
 
 test "a table that the browser has no room to save is still scanned" {
