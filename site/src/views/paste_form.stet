@@ -30,7 +30,7 @@ pub view PasteForm(edit table: Pasted, on.done) {
     } else if await Files.read_text(file) is some(text) {
       @table.text = text
     } else {
-      @file_problem = "That file isn't plain text. Save it as CSV first."
+      @file_problem = "That file isn't UTF-8 text. Save it as “CSV UTF-8” first."
     }
   }
 
