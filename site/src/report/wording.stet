@@ -160,11 +160,6 @@ pub fn series_facts(series: Series) -> List<Text> {
   ]
 }
 
-pub fn events_text(count: Int, definition: Definition) -> Text {
-  noun = event_noun(definition)
-  count.with_noun(noun, "{noun}s")
-}
-
 pub fn outcome_text(outcome: Outcome) -> Text {
   rival = outcome.side.other().letter
   match outcome.fate {

@@ -19,8 +19,7 @@ var history = undo.History<Snapshot>.new()
 var history_before: undo.History<Snapshot>? = none
 
 // An undo after another tab's change would erase that change, so the history ends there.
-live store =
-  storage.slot("setup", Example.two_scientists.setup(), on.outside_change: end_history())
+live store = storage.slot("setup", Example.two_scientists.setup(), on.outside_change: end_history())
 
 live pasted_store = storage.slot("pasted", Pasted {}, on.outside_change: end_history())
 
