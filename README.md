@@ -11,6 +11,26 @@ It's written in Stet, whose pages are experimental. It has only been tried in Ch
     stet prove          # proves the claims
     stet release        # writes site/dist, to be served at the top of a site
 
+## Questions for the owner
+
+The spec doesn't settle these, and each can give a wrong count or lose work.
+
+1. **Should a person be able to name their own code for a missing day?** One that could be ordinary
+   weather, such as 99.9 mm, 9.99 inches or 99.9 °F, is taken as a reading, and can then count as
+   hot or dry. So is −9,999 with a thousands comma, which is read as −10. The alternative is a
+   field in the dialog.
+2. **How much of a reference year is enough?** One reading is, today. With only 1 January in 29 of
+   30 years, July's percentiles rest on one year and there's no warning. The alternative is to warn
+   of any year that has less than some share of its days.
+3. **Should one date that isn't real decide the calendar?** A stray 2003-02-29 in 30 real years
+   makes them a 366-day series, with 22 missing days that end spells. The calendar is shown, but
+   not flagged. The alternative is to refuse that line when the other dates disagree with it.
+4. **Should the page ask before it drops work?** A link replaces the saved definitions in every
+   tab, and only Undo in the tab that opened it brings them back, until a reload. Escape in the
+   dialog drops a table that hasn't been used yet, as Cancel does.
+5. **Is a first row such as `2003-08-01 12,30` a reading of 12.3?** It's refused, since 12 could be
+   an hour. A header settles it.
+
 ## Using it
 
 1. **Choose the data.** Invent a series, paste a table, or open a CSV file. The calendar can be the
@@ -50,6 +70,7 @@ report. A proof says nothing of a call that panics or never ends.
 - **Missing days never count as hot or dry.** A day counts exactly when it's in season and has
   every reading that the definition tests, on the right side of its threshold. Only such days begin
   or end an event, or go toward its minimum. An event has a total of rain just if none is missing.
+  This is about the days that are known to be missing: see the first question above.
 - **A series has each date from its first to its last, once.** So a gap can't close up, and the end
   of a record can't be dropped. How long each calendar's months are is only tested.
 - **A pasted table's missing days stay missing.** Each row becomes the day of its date, and each
@@ -59,8 +80,9 @@ report. A proof says nothing of a call that panics or never ends.
   listed is refused if it couldn't be weather, and is otherwise taken as a reading.
   The proof starts from the cells. Splitting the text into them, naming the columns, reading a date,
   the units' factors and which calendar is guessed are only tested.
-- **Rows that could be read aren't refused without cause.** That takes no reading at all, more than
-  300 years, a date that's there twice, or dates that don't fit the calendar.
+- **Once a table is split into named cells, it isn't refused without cause.** That takes a row with
+  no date, a cell that's neither a reading nor a missing mark, no reading at all, more than 300
+  years, a date that's there twice, or dates that don't fit the calendar.
 - **Percentile thresholds come only from the reference years, and from all of them.** A percentile
   is the nearest rank of exactly those years' readings, each taken once: all of them for the whole
   year, or those in a date's window. Two series that agree in those years get the same thresholds.
@@ -91,7 +113,9 @@ are written out in many layouts and read back, and the chart's rows are checked 
 series. Page tests read the figures and drawings back against examples worked out by hand.
 
 The limits on a definition's and a recipe's numbers are checked at run time, when one is typed or is
-loaded from a link or from the browser's storage.
+loaded from a link or from the browser's storage. Only a typed threshold has to be plausible weather,
+and only a typed reference year has to be from 0 to 9999, so a link that's edited by hand can go past
+those two.
 
 ## Choices that the brief left open
 
