@@ -1,5 +1,6 @@
 // Reads the dates and numbers in the cells of a pasted table.
 import json { Json }
+import unicode
 import ../rules/calendar { Date, Day, Month }
 import ../rules/series { Measure, Reading }
 
@@ -72,7 +73,11 @@ spec fn is_nearest(reading: Reading, hundredths: F64) -> Bool {
   (F64(reading) - hundredths).abs() <= 0.501
 }
 
-spec fn number_in(text: Str) -> F64? { text.replace(",", ".").replace("−", "-").to_float() }
+// No real text is too long to read, but a proof's text has no limit.
+spec fn number_in(text: Str) -> F64? {
+  plain = text.replace(",", ".").replace("−", "-")
+  if plain.size <= Size.max_items() { plain.to_float() } else { none }
+}
 
 spec fn hundredths_in(text: Str, unit: Unit) -> F64? {
   number = number_in(text) else return none
@@ -113,6 +118,14 @@ pub spec fn marks_missing(text: Str, unit: Unit) -> Bool {
     or (unit is :inches and 99.0 <= number < 100.0)
     or (unit is :millimeters and 999.0 <= number < 1000.0)
     or (unit is :tenths_millimeter and 9999.0 <= number < 10_000.0)
+}
+
+// The cell is the same text as one of a person's codes, ignoring case, or the same number.
+pub spec fn is_own_code(text: Str, codes: Str) -> Bool {
+  any code in codes.words().list() {
+    unicode.fold_simple(text) == unicode.fold_simple(code)
+      or (number_in(text) is some(number) and number_in(code) == number)
+  }
 }
 
 fn is_missing_code(number: F64, unit: Unit) -> Bool {

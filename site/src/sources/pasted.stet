@@ -6,16 +6,18 @@ import ../rules/calendar { Calendar, Date }
 import ../rules/definition { Definition }
 import ../rules/scan { Scan }
 import ../rules/series { Measure, Reading, Series, Weather }
-import ./cells { Unit, date_from, marks_missing, read_cell, read_date }
+import ./cells { Cell, Unit, date_from, is_own_code, marks_missing, read_cell, read_date }
 
 part provenance
 
-// With no `calendar`, it's worked out from the dates.
+// With no `calendar`, it's worked out from the dates. `own_codes` has the person's other codes for
+// a missing day as they typed them, with spaces between.
 pub data Pasted is Json {
   text: Text = "",
   calendar: Calendar? = none,
   temperature_unit: Unit = :celsius,
   rain_unit: Unit = :millimeters,
+  own_codes: Text = "",
 }
 
 // This is saved, so it mustn't change from one release to the next.

@@ -3,7 +3,8 @@
 part of pasted
 
 // A day counts only if the table has a row for its date, with a number for each measure that's
-// tested. So a date that's left out never counts, and nor does one with a mark for missing data.
+// tested. So a date that's left out never counts, and nor does one with a mark for missing data or
+// with one of the person's own codes.
 pub proof fn missing_cells_never_count(pasted: Pasted, definition: Definition) {
   claim if read_table(pasted.text) returns table
       and read_series(pasted) returns series
@@ -21,11 +22,35 @@ pub proof fn missing_cells_never_count(pasted: Pasted, definition: Definition) {
   }
 }
 
+// A percentile is taken from the days' readings alone, so a missing cell never enters one.
+pub proof fn missing_cells_give_no_reading(pasted: Pasted, measure: Measure) {
+  claim if read_table(pasted.text) returns table and read_series(pasted) returns series {
+    every row in table.rows {
+      every day in series.days {
+        if date_in(row, table.columns) == day.date {
+          (day.reading(measure) is none) == is_missing(row, table.columns, pasted, measure)
+        }
+      }
+    }
+  }
+}
+
 spec fn has_data(row: Row, columns: [Column], pasted: Pasted, definition: Definition) -> Bool {
   every measure: Measure {
-    definition.condition(measure) is none
-      or not marks_missing(row.cell(columns, :reading(measure)), unit_of(pasted, measure))
+    definition.condition(measure) is none or not is_missing(row, columns, pasted, measure)
   }
+}
+
+spec fn is_missing(row: Row, columns: [Column], pasted: Pasted, measure: Measure) -> Bool {
+  text = row.cell(columns, :reading(measure))
+  marks_missing(text, unit_of(pasted, measure)) or is_own_code(text, pasted.own_codes)
+}
+
+// A person's own code is missing. Any other cell is read just as it would be with no codes.
+spec fn cell_in(row: Row, columns: [Column], pasted: Pasted, measure: Measure) -> Cell {
+  text = row.cell(columns, :reading(measure))
+  if is_own_code(text, pasted.own_codes) { return :missing }
+  read_cell(text, measure, unit_of(pasted, measure))
 }
 
 // Each row is a day of the series, and every other day is missing.
@@ -42,7 +67,7 @@ spec fn is_read_from(series: Series, table: Table, pasted: Pasted) -> Bool {
 // The day has the row's date, and each of its readings is what that measure's own cell says.
 spec fn is_row(day: Weather, row: Row, columns: [Column], pasted: Pasted) -> Bool {
   date_in(row, columns) == day.date and every measure: Measure {
-    read_cell(row.cell(columns, :reading(measure)), measure, unit_of(pasted, measure))
+    cell_in(row, columns, pasted, measure)
       == if day.reading(measure) is some(reading) { :reading(reading) } else { :missing }
   }
 }
@@ -65,9 +90,7 @@ spec fn holds_just(series: Series, entries: [Entry]) -> Bool {
 // The row has a date, and each of its cells is a reading or a mark for a missing one.
 spec fn can_be_read(row: Row, columns: [Column], pasted: Pasted) -> Bool {
   date_in(row, columns) is not none and every measure: Measure {
-    read_cell(row.cell(columns, :reading(measure)), measure, unit_of(pasted, measure)) is :reading(
-      _
-    ) | :missing
+    cell_in(row, columns, pasted, measure) is :reading(_) | :missing
   }
 }
 
