@@ -15,20 +15,16 @@ It's written in Stet, whose pages are experimental. It has only been tried in Ch
 
 The spec doesn't settle these, and each can give a wrong count or lose work.
 
-1. **Should a person be able to name their own code for a missing day?** One that could be ordinary
-   weather, such as 99.9 mm, 9.99 inches or 99.9 °F, is taken as a reading, and can then count as
-   hot or dry. So is −9,999 with a thousands comma, which is read as −10. The alternative is a
-   field in the dialog.
-2. **How much of a reference year is enough?** One reading is, today. With only 1 January in 29 of
+1. **How much of a reference year is enough?** One reading is, today. With only 1 January in 29 of
    30 years, July's percentiles rest on one year and there's no warning. The alternative is to warn
    of any year that has less than some share of its days.
-3. **Should one date that isn't real decide the calendar?** A stray 2003-02-29 in 30 real years
+2. **Should one date that isn't real decide the calendar?** A stray 2003-02-29 in 30 real years
    makes them a 366-day series, with 22 missing days that end spells. The calendar is shown, but
    not flagged. The alternative is to refuse that line when the other dates disagree with it.
-4. **Should the page ask before it drops work?** A link replaces the saved definitions in every
+3. **Should the page ask before it drops work?** A link replaces the saved definitions in every
    tab, and only Undo in the tab that opened it brings them back, until a reload. Escape in the
    dialog drops a table that hasn't been used yet, as Cancel does.
-5. **Is a first row such as `2003-08-01 12,30` a reading of 12.3?** It's refused, since 12 could be
+4. **Is a first row such as `2003-08-01 12,30` a reading of 12.3?** It's refused, since 12 could be
    an hour. A header settles it.
 
 ## Using it
@@ -53,7 +49,8 @@ A pasted table has a row for each day, in any order, over at most 300 years:
 
 Commas, semicolons, tabs and spaces all work, and so do names such as `tasmax`, `TN` and `PRCP`, and
 columns for the year, month and day. Blanks, `NA`, codes such as −999 and 1e20, and dates that are
-left out are missing days. Units are chosen in the dialog, and never guessed.
+left out are missing days. Any other code, such as 99.9 or `***`, goes in the dialog's "Other codes
+for a missing day". Units are chosen there too, and never guessed.
 
 A line that begins with `#` is a comment. A table with no header is read in the order above, and is
 refused if a comment at its top looks like a header that says otherwise.
@@ -70,16 +67,17 @@ report. A proof says nothing of a call that panics or never ends.
 - **Missing days never count as hot or dry.** A day counts exactly when it's in season and has
   every reading that the definition tests, on the right side of its threshold. Only such days begin
   or end an event, or go toward its minimum. An event has a total of rain just if none is missing.
-  This is about the days that are known to be missing: see the first question above.
+  This is about the days that are known to be missing: see the choices on codes below.
 - **A series has each date from its first to its last, once.** So a gap can't close up, and the end
   of a record can't be dropped. How long each calendar's months are is only tested.
 - **A pasted table's missing days stay missing.** Each row becomes the day of its date, and each
   reading is its own cell's number, in the chosen unit and calendar. A cell is missing just if it's
-  blank, left off its row, or one of the marks listed in sources/cells.stet. Neither such a cell nor
-  a date that's left out can make a day count for a definition that tests it. A code that isn't
-  listed is refused if it couldn't be weather, and is otherwise taken as a reading.
+  blank, left off its row, one of the marks listed in sources/cells.stet, or one of your own codes.
+  Neither such a cell nor a date that's left out can make a day count for a definition that tests
+  it, or enter a percentile. Your codes change how no other cell is read. A code that's neither
+  listed nor yours is refused if it couldn't be weather, and is otherwise taken as a reading.
   The proof starts from the cells. Splitting the text into them, naming the columns, reading a date,
-  the units' factors and which calendar is guessed are only tested.
+  the units' factors, the dialog's count of matches and which calendar is guessed are only tested.
 - **Once a table is split into named cells, it isn't refused without cause.** That takes a row with
   no date, a cell that's neither a reading nor a missing mark, no reading at all, more than 300
   years, a date that's there twice, or dates that don't fit the calendar.
@@ -136,6 +134,12 @@ those two.
 - A day's night is the low of the same date. Readings are rounded to a hundredth of °C or mm.
 - Rain of 99 inches, 999 mm or 9999 tenths, with any decimals, is a missing day. In tenths of °C,
   −99 is a frost.
+- Your own codes have spaces between them, so none can contain one. A high, low or rain matches a
+  code if it's the same text, ignoring case, or the same number before any change of unit. Dates and
+  headers never do. The codes are saved and undone with the table.
+- One list of codes serves all three measures, so a real reading that equals a code is missing too.
+  The dialog counts the cells that match, including any that were missing anyway. Until you name
+  it, 99.9 °F is a reading, and so is −9,999, whose comma is taken as a decimal one.
 - It takes two skipped dates, or one that isn't real, for a table to be taken as a model's. The
   calendar can also be chosen.
 - A link has the definitions and an invented series' recipe, and never a pasted table.

@@ -52,11 +52,13 @@ pub fn read_cell(text: Str, measure: Measure, unit: Unit) -> Cell {
   }
 
   if missing_words.has(text.lower_ascii()) { return :missing }
-  number = text.replace(",", ".").replace("−", "-").to_float() else return :not_a_number
+  number = read_number(text) else return :not_a_number
   if is_missing_code(number, unit) { return :missing }
   hundredths = (number + unit.offset) * unit.factor * 100.0
   :reading(nearest_reading(hundredths, measure) else return :implausible)
 }
+
+fn read_number(text: Str) -> F64? { text.replace(",", ".").replace("−", "-").to_float() }
 
 fn nearest_reading(hundredths: F64, measure: Measure) -> Reading? {
   claim if result is some(reading) {
@@ -141,6 +143,30 @@ table rain_code(unit: Unit) -> F64? {
   :millimeters       => 999.0
   :tenths_millimeter => 9999.0
   else               => none
+}
+
+// A person's own codes for a missing day, worked out once to be compared with many cells.
+pub type OwnCodes { pub readonly typed: Text, folded: List<Text>, numbers: List<F64?> }
+  claim @folded == @typed.words().list().map(code => unicode.fold_simple(code))
+  claim identical(@numbers, @typed.words().list().map(code => number_in(code)))
+
+pub fn OwnCodes.new(typed: Str) -> OwnCodes {
+  claim result.typed == typed
+
+  codes = typed.words().list()
+  OwnCodes {
+    typed,
+    folded: codes.map(code => unicode.fold_simple(code)),
+    numbers: codes.map(code => read_number(code)),
+  }
+}
+
+pub fn OwnCodes.has(self, text: Str) -> Bool {
+  claim result == is_own_code(text, @typed)
+
+  if @folded.is_empty() { return false }
+  @folded.has(unicode.fold_simple(text))
+    or (read_number(text) is some(number) and @numbers.has(number))
 }
 
 // Reads 2003-08-01, 2003/8/1 or 20030801, and ignores a time of day after it. Whether the date

@@ -55,3 +55,9 @@ test "a row of nines is a reading only if it's weather that a station could well
       or (unit is :tenths_celsius and (low > 0 or low == -990))
   }
 }
+
+test "a person's code matches the same text in any case, or the same number" {
+  codes = OwnCodes("  99.9 -9,999\t***  Fehlt н/д 0 ")
+  expect codes.has(each("99.9", "99,90", "+9.99e1", "−9,999", "***", "FEHLT", "Н/Д", "-0.0"))
+  expect not codes.has(each("", "99", "99.91", "-99.9", "9.99", "**", "****", "fehlte", "10"))
+}

@@ -28,11 +28,14 @@ data Layout {
   has_decimal_comma: Bool,
   is_quoted: Bool,
   ending: Ending,
+  has_own_codes: Bool,
 }
 
 const missing_marks: List<Text> = [
   "NA", "n/a", "NaN", "null", "M", "--", "-99", "−999", "-9999.0", "9999.9", "1e20", "9.96921e+36",
 ]
+
+const own_marks: List<Text> = ["***", "55.55", "Fehlt"]
 
 fn one_of(choices: [Text]) -> Text { choices[Sim.below(choices.size)] }
 
@@ -77,8 +80,9 @@ fn cell_of(day: Weather, field: Field, layout: Layout) -> Text {
     :other => "45"
     :reading(measure) => {
       can_be_blank = layout.separator is not :spaces
+      marks = if layout.has_own_codes and Sim.below(2) == 0 { own_marks } else { missing_marks }
       reading = day.reading(measure)
-        else return if can_be_blank and Sim.below(2) == 0 { "" } else { one_of(missing_marks) }
+        else return if can_be_blank and Sim.below(2) == 0 { "" } else { one_of(marks) }
       number = (F64(reading) / 100.0).to_fixed(2)
       can_have_comma = layout.separator is not :comma or layout.is_quoted
       if layout.has_decimal_comma and can_have_comma { number.replace(".", ",") } else { number }
@@ -118,7 +122,8 @@ test "a table reads back in any layout, with its missing days still missing" (
   written =
     days.filter(day => day != Weather { date: day.date } or day.date == date or Sim.below(2) == 0)
   text = write_table(written, layout)
-  series = read_series(Pasted { text, calendar }) catch problem {
+  own_codes = if layout.has_own_codes { own_marks.join(" ") } else { "" }
+  series = read_series(Pasted { text, calendar, own_codes }) catch problem {
     panic("{problem.reason}\n{text}")
   }
 

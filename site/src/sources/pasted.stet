@@ -6,7 +6,7 @@ import ../rules/calendar { Calendar, Date }
 import ../rules/definition { Definition }
 import ../rules/scan { Scan }
 import ../rules/series { Measure, Reading, Series, Weather }
-import ./cells { Cell, Unit, date_from, is_own_code, marks_missing, read_cell, read_date }
+import ./cells { Cell, OwnCodes, Unit, date_from, is_own_code, marks_missing, read_cell, read_date }
 
 part provenance
 
@@ -23,7 +23,10 @@ pub data Pasted is Json {
 // This is saved, so it mustn't change from one release to the next.
 pub fn Pasted.checksum(self) -> u32 {
   choices = "{@calendar?.name else ""} {@temperature_unit.name} {@rain_unit.name}"
-  crc.crc32(crc.crc32(0, @text), choices)
+
+  // With no codes, this is the checksum that releases before them saved.
+  codes = if @own_codes.is_empty() { "" } else { " {@own_codes}" }
+  crc.crc32(crc.crc32(0, @text), choices + codes)
 }
 
 pub data Unreadable { reason: Text }
@@ -47,6 +50,17 @@ pub fn read_series(pasted: Pasted) -> Series fails Unreadable {
   claim succeeds == (read_table(pasted.text) returns table and can_be_used(table, pasted))
 
   series_from(read_table(pasted.text), pasted)
+}
+
+// Counts the readings' cells that match the person's own codes, even in a table that's then
+// refused.
+pub fn count_coded_cells(pasted: Pasted) -> Int? {
+  if pasted.own_codes.is_blank() { return none }
+  table = read_table(pasted.text) catch _ { return none }
+  codes = OwnCodes(pasted.own_codes)
+  table.rows.sum(
+    row => Measure.all.count(measure => codes.has(row.cell(table.columns, :reading(measure))))
+  )
 }
 
 fn series_from(table: Table, pasted: Pasted) -> Series fails Unreadable {
@@ -134,7 +148,11 @@ fn read_entries(table: Table, pasted: Pasted) -> List<Entry> fails Unreadable {
       and every at, entry in result { is_row(entry.weather, table.rows[at], table.columns, pasted) }
   }
 
-  table.rows.map(row => Entry { line: row.line, weather: read_weather(row, table.columns, pasted) })
+  codes = OwnCodes(pasted.own_codes)
+  table.rows.map(row => Entry {
+    line: row.line,
+    weather: read_weather(row, table.columns, pasted, codes),
+  })
 }
 
 fn read_table(written: Str) -> Table fails Unreadable {
@@ -276,7 +294,9 @@ fn Row.cell(self, columns: [Column], column: Column) -> Str {
   @cells.get(columns.find(column) else return "") else ""
 }
 
-fn read_weather(row: Row, columns: [Column], pasted: Pasted) -> Weather fails Unreadable {
+fn read_weather(row: Row, columns: [Column], pasted: Pasted, codes: OwnCodes) -> Weather
+    fails Unreadable {
+  proved require codes.typed == pasted.own_codes
   claim succeeds == can_be_read(row, columns, pasted)
   claim if succeeds { is_row(result, row, columns, pasted) }
 
@@ -285,15 +305,21 @@ fn read_weather(row: Row, columns: [Column], pasted: Pasted) -> Weather fails Un
     else fail at_line(row.line, "there's no date here. Write one as 2003-08-01.")
   Weather {
     date,
-    high: read_reading(row, columns, :high, pasted.temperature_unit),
-    low: read_reading(row, columns, :low, pasted.temperature_unit),
-    rain: read_reading(row, columns, :rain, pasted.rain_unit),
+    high: read_reading(row, columns, :high, pasted.temperature_unit, codes),
+    low: read_reading(row, columns, :low, pasted.temperature_unit, codes),
+    rain: read_reading(row, columns, :rain, pasted.rain_unit, codes),
   }
 }
 
-fn read_reading(row: Row, columns: [Column], measure: Measure, unit: Unit) -> Reading?
-    fails Unreadable {
+fn read_reading(
+  row: Row,
+  columns: [Column],
+  measure: Measure,
+  unit: Unit,
+  codes: OwnCodes,
+) -> Reading? fails Unreadable {
   text = row.cell(columns, :reading(measure))
+  if codes.has(text) { return none }
   match read_cell(text, measure, unit) {
     :reading(reading) => reading
     :missing => none

@@ -132,3 +132,19 @@ test "days that are marked 999 mm don't raise a percentile, and then count as dr
   dry = Definition { ..hot_for(1), hot_days: none, dry_days: at_most_usual }
   expect Scan(series, dry).verdicts == [:counts, :missing, :missing, :counts]
 }
+
+test "a person's codes apply to each kind of reading as it's written, and to nothing else" {
+  pasted = Pasted {
+    text: "date,tmax,tmin,rain,wind\n20030801,50,50,50,50\n20030802,68,NA,-999,50\n20030803,10,,10,50",
+    temperature_unit: :fahrenheit,
+    rain_unit: :tenths_millimeter,
+    own_codes: "50 20 1 na tmax date 20030802",
+  }
+
+  expect read_series(pasted).days.map(day => [day.high, day.low, day.rain])
+    == [[none, none, none], [2000, none, none], [-1222, none, 100]]
+  expect count_coded_cells(pasted) == 4
+}
+
+// Or a table with older codes could stand in for one whose save failed.
+expect Pasted { own_codes: "99.9" }.checksum() != Pasted {}.checksum()

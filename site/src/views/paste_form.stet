@@ -3,7 +3,7 @@ import ../report/wording { range_text, series_facts }
 import ../rules/calendar { Calendar }
 import ../rules/series { Measure, Series }
 import ../sources/cells { rain_units, temperature_units }
-import ../sources/pasted { Pasted, read_series }
+import ../sources/pasted { Pasted, count_coded_cells, read_series }
 import ../state/workbench
 
 // A browser is slow to edit a longer text than this, so it's kept out of the field.
@@ -20,6 +20,7 @@ type Preview = read(Series) | refused(Text)
 pub view PasteForm(edit table: Pasted, on.done) {
   var file_problem: Text? = none
   live preview: Preview = :read(read_series(@table)) catch problem { :refused(problem.reason) }
+  live coded_cells = count_coded_cells(@table)
 
   action open(file: File) {
     restart if running
@@ -76,8 +77,23 @@ pub view PasteForm(edit table: Pasted, on.done) {
       </div>
     </uploads.DropZone>
     <FormatFields table={edit @table}/>
+    <label>
+      "Other codes for a missing day"
+      <input
+        autocomplete="off"
+        autocapitalize="off"
+        spellcheck="false"
+        placeholder="With spaces between them"
+        value={edit @table.own_codes}
+      />
+    </label>
     if @file_problem is some(problem) { <p class="alert danger" role="alert">{problem}</p> }
     <div role="status">
+      if @coded_cells is some(count) {
+        <p class="matches" class.warning={count == 0}>
+          "{count.with_noun("cell", "cells")} matched your codes."
+        </p>
+      }
       match @preview {
         :read(series) => <Summary series={series}/>
         :refused(reason) => if not @table.text.is_blank() { <p class="alert danger">{reason}</p> }

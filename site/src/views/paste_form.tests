@@ -92,3 +92,27 @@ test "a cell that matches a code doesn't raise a percentile" {
   tab.click("Use this series")
   expect tab.has_text(threshold, "23 °C") and events_of_a(tab) == ["2003-08-04,2003-08-04"]
 }
+
+test "matches are counted in a table that's refused, and a wrong code gets none" {
+  tab = open_form()
+  tab.type("Daily table", august_highs("*** *** 20"))
+  tab.type(codes_field, "**")
+  expect tab.texts(css("dialog [role=status] > p"))
+    == ["0 cells matched your codes.", "Line 2: “***” isn't a number."]
+  tab.type(codes_field, "*** 20")
+  expect tab.texts(css("dialog [role=status] > p"))
+    == ["3 cells matched your codes.", "Every reading is missing."]
+}
+
+test "a table that was saved before there were codes still loads, and has none" {
+  tab = open_worked_example(setup: Setup { ..worked_setup(), table_checksum: 3121176354 })
+  tab.store(
+    :local,
+    "pasted",
+    `{"text":"1980-07-01,31","temperature_unit":"celsius","rain_unit":"millimeters"}`,
+  )
+  tab.reload()
+  expect tab.is_visible("Your own series") and tab.texts(css(".year")) == ["1980"]
+  tab.click("Change data")
+  expect tab.value(codes_field) == ""
+}
