@@ -148,3 +148,30 @@ test "a person's codes apply to each kind of reading as it's written, and to not
 
 // Or a table with older codes could stand in for one whose save failed.
 expect Pasted { own_codes: "99.9" }.checksum() != Pasted {}.checksum()
+
+fn stray_at(line: Int, date: Str) -> Text {
+  "Line {line}: {date} isn't a real date. Remove that line or choose the calendar."
+}
+
+test "one stray 29 February doesn't make thirty real years a model's" {
+  set_time_limit(120s)
+  rows = rows_for(1991, 2020, "5")
+    .lines()
+    .map(row => if "02-20" <= row[5..10] <= "03-10" { row.replace(",5", ",0") } else { "{row}" })
+  text = "date,rain\n{rows.join("\n")}"
+  dry = Definition { ..hot_for(15), hot_days: none, dry_days: Condition { threshold: :fixed(100) } }
+  expect Scan(read(text), dry).events.size == 30
+
+  with_stray = "{text}\n2003-02-29,NA"
+  expect complaint(with_stray) == stray_at(10_960, "2003-02-29")
+  chosen = read(with_stray, calendar: :all_leap)
+  expect chosen.days.size == 10_980 and chosen.days.count(day => day.rain is none) == 22
+  expect Scan(chosen, dry).events.size == 8
+}
+
+test "a tie between years with and without 29 February is refused" {
+  tied =
+    "date,tmax\n" + with_highs("2001-02-28 2001-02-29 2001-03-01 2002-02-28 2002-03-01 2002-03-31")
+  expect complaint(tied) == stray_at(3, "2001-02-29")
+  expect read("{tied}\n2002-02-29,30").calendar == :all_leap
+}
