@@ -1,3 +1,4 @@
+import sim { Sim }
 import ../page_helpers { rows_for }
 import ../rules/definition { Condition }
 import ../rules/helpers { hot_for }
@@ -174,4 +175,40 @@ test "a tie between years with and without 29 February is refused" {
     "date,tmax\n" + with_highs("2001-02-28 2001-02-29 2001-03-01 2002-02-28 2002-03-01 2002-03-31")
   expect complaint(tied) == stray_at(3, "2001-02-29")
   expect read("{tied}\n2002-02-29,30").calendar == :all_leap
+}
+
+// Says which of the days at the end of one year's February have a row.
+data EndOfFebruary { has_28th: Bool, has_29th: Bool, has_1_march: Bool }
+
+test "the dates give the 366-day calendar just if most of the years that tell have its extra day" (
+  ends: [EndOfFebruary; 6],
+) {
+  // The 31st rules out the 360-day calendar.
+  var dates: List<Text> = ["2003-03-31"], unreal = List<Text>(), years_without = 0
+  for at, year in [1900, 1999, 2000, 2001, 2003, 2004] {
+    end = ends[at]
+    for (has_row, day) in [
+      (end.has_28th, "02-28"),
+      (end.has_29th, "02-29"),
+      (end.has_1_march, "03-01"),
+    ] {
+      if has_row { dates.insert(Sim.below(dates.size + 1), "{year}-{day}") }
+    }
+
+    if year is 2000 | 2004 { continue }
+    if end.has_29th { unreal.push("{year}-02-29") }
+    if end.has_28th and end.has_1_march and not end.has_29th { years_without += 1 }
+  }
+
+  text = with_highs(dates.join(" "))
+  if dates.find_where(date => unreal.has(date)) is some(at) {
+    if unreal.size > years_without {
+      expect read(text).calendar == :all_leap
+    } else {
+      expect complaint(text) == stray_at(at + 1, dates[at])
+      expect read(text, calendar: :all_leap).calendar == :all_leap
+    }
+  } else {
+    expect read(text).calendar is :standard | :no_leap
+  }
 }
