@@ -18,13 +18,10 @@ The spec doesn't settle these, and each can give a wrong count or lose work.
 1. **How much of a reference year is enough?** One reading is, today. With only 1 January in 29 of
    30 years, July's percentiles rest on one year and there's no warning. The alternative is to warn
    of any year that has less than some share of its days.
-2. **Should one date that isn't real decide the calendar?** A stray 2003-02-29 in 30 real years
-   makes them a 366-day series, with 22 missing days that end spells. The calendar is shown, but
-   not flagged. The alternative is to refuse that line when the other dates disagree with it.
-3. **Should the page ask before it drops work?** A link replaces the saved definitions in every
+2. **Should the page ask before it drops work?** A link replaces the saved definitions in every
    tab, and only Undo in the tab that opened it brings them back, until a reload. Escape in the
    dialog drops a table that hasn't been used yet, as Cancel does.
-4. **Is a first row such as `2003-08-01 12,30` a reading of 12.3?** It's refused, since 12 could be
+3. **Is a first row such as `2003-08-01 12,30` a reading of 12.3?** It's refused, since 12 could be
    an hour. A header settles it.
 
 ## Using it
@@ -80,7 +77,8 @@ report. A proof says nothing of a call that panics or never ends.
   the units' factors, the dialog's count of matches and which calendar is guessed are only tested.
 - **Once a table is split into named cells, it isn't refused without cause.** That takes a row with
   no date, a cell that's neither a reading nor a missing mark, no reading at all, more than 300
-  years, a date that's there twice, or dates that don't fit the calendar.
+  years, a date that's there twice, dates that don't fit the calendar, or, with no calendar chosen,
+  a 29 February that isn't real. Whether such a day is a stray one is only tested.
 - **Percentile thresholds come only from the reference years, and from all of them.** A percentile
   is the nearest rank of exactly those years' readings, each taken once: all of them for the whole
   year, or those in a date's window. Two series that agree in those years get the same thresholds.
@@ -142,6 +140,11 @@ those two.
   it, 99.9 °F is a reading, and so is −9,999, whose comma is taken as a decimal one.
 - It takes two skipped dates, or one that isn't real, for a table to be taken as a model's. The
   calendar can also be chosen.
+- The dates give the 366-day calendar only if, of the years that aren't leap years, more have a row
+  for 29 February than have rows for 28 February and 1 March and none between. Otherwise the table
+  is refused at the first line whose date isn't real, until that's removed or the calendar is chosen.
+  So one stray date still decides where no year speaks against it, as in a table of one year, and
+  the 360-day calendar is guessed with no such count.
 - A link has the definitions and an invented series' recipe, and never a pasted table.
 
 A rewording takes a tenth or two of a second on 35 years, and one to three seconds on 300. A browser

@@ -76,7 +76,7 @@ fn series_of(entries: [Entry], chosen: Calendar?) -> Series fails Unreadable {
   claim if succeeds { holds_just(result, entries) }
   claim if succeeds and chosen is some(calendar) { result.calendar == calendar }
 
-  dates = entries.map(entry => entry.weather.date).sorted()
+  dates = dates_of(entries)
   first = dates.first() else fail Unreadable { reason: "There are no days to read yet." }
   last = dates[dates.size - 1]
   if last.year - first.year >= max_years {
@@ -86,13 +86,26 @@ fn series_of(entries: [Entry], chosen: Calendar?) -> Series fails Unreadable {
   }
 
   calendar = chosen else guess_calendar(dates)
+  if chosen is none and calendar is :all_leap and stray_leap_day(entries) is some(stray) {
+    fail at_line(
+      stray.line,
+      "{stray.weather.date.iso()} isn't a real date. Remove that line or choose the calendar.",
+    )
+  }
+
   series = Series(calendar, first, last, by_date(entries, calendar))
+  prove every entry in entries {
+    any day in series.days { day.date == entry.weather.date }
+  }
+
   if not Measure.all.any(measure => series.has(measure)) {
     fail Unreadable { reason: "Every reading is missing." }
   }
 
   series
 }
+
+fn dates_of(entries: [Entry]) -> List<Date> { entries.map(entry => entry.weather.date).sorted() }
 
 fn by_date(entries: [Entry], calendar: Calendar) -> Map<Date, Weather> fails Unreadable {
   claim succeeds == can_be_dated(entries, calendar)
@@ -128,6 +141,35 @@ fn guess_calendar(sorted_dates: [Date]) -> Calendar {
   possible.last_where(calendar => skips_explained(calendar, sorted_dates) >= 2)
     else possible.first()
     else :standard
+}
+
+// The 366-day calendar adds a missing day to each year that has no 29 February. So unless more
+// years have one that isn't real than plainly skip it, this returns the first row that has one.
+fn stray_leap_day(entries: [Entry]) -> Entry? {
+  claim if result is some(stray) {
+    date = stray.weather.date
+    entries.has(stray) and date.month == 2 and date.day == 29 and not Calendar.standard.has(date)
+  }
+
+  known = Set.of(entries.map(entry => entry.weather.date))
+  var years_with = 0, years_without = 0
+  for year in Set.of(entries.map(entry => entry.weather.date.year)) {
+    leap_day = Date { year, month: 2, day: 29 }
+    if Calendar.standard.has(leap_day) { continue }
+    if known.has(leap_day) {
+      years_with += 1
+    } else if known.has(Date { year, month: 2, day: 28 })
+        and known.has(Date { year, month: 3, day: 1 }) {
+      years_without += 1
+    }
+  }
+
+  if years_with > years_without { return none }
+  entries.first_where(entry => is_unreal_leap_day(entry.weather.date))
+}
+
+fn is_unreal_leap_day(date: Date) -> Bool {
+  Calendar.all_leap.has(date) and not Calendar.standard.has(date)
 }
 
 // Counts the neighboring dates that follow each other in this calendar, and not in the real one.

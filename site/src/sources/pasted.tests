@@ -212,3 +212,11 @@ test "the dates give the 366-day calendar just if most of the years that tell ha
     expect read(text).calendar is :standard | :no_leap
   }
 }
+
+test "a stray 29 February counts once, and leaves the other guesses alone" {
+  disagreeing = "2001-02-29 2002-02-28 2002-03-01"
+  expect complaint(with_highs("{disagreeing} 2001-02-29")) == stray_at(1, "2001-02-29")
+  expect read(with_highs("{disagreeing} 2003-02-30")).calendar == :thirty_day
+  expect complaint(with_highs("{disagreeing} 2003-02-30 2003-03-31"))
+    == "Line 1: 2001-02-29 isn't a date in the standard calendar."
+}

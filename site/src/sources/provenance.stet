@@ -99,7 +99,7 @@ spec fn can_be_used(table: Table, pasted: Pasted) -> Bool {
 }
 
 // Rows that could be read are refused only if they have no reading at all, run over more than 300
-// years, or have dates that don't fit a calendar.
+// years, have dates that don't fit a calendar, or have a stray 29 February and no chosen calendar.
 spec fn is_usable(entries: [Entry], chosen: Calendar?) -> Bool {
   (any entry in entries {
     any measure: Measure { entry.weather.reading(measure) is not none }
@@ -110,6 +110,11 @@ spec fn is_usable(entries: [Entry], chosen: Calendar?) -> Bool {
     and any calendar: Calendar {
       (chosen is none or chosen == calendar) and can_be_dated(entries, calendar)
     }
+    and not (chosen is none and suggests_all_leap(entries) and stray_leap_day(entries) is not none)
+}
+
+spec fn suggests_all_leap(entries: [Entry]) -> Bool {
+  guess_calendar(dates_of(entries)) is :all_leap
 }
 
 // The calendar has each date, and no date is there twice.
