@@ -144,7 +144,8 @@ those two.
   for 29 February than have rows for 28 February and 1 March and none between. Otherwise the table
   is refused at the first line whose date isn't real, until that's removed or the calendar is chosen.
   So one stray date still decides where no year speaks against it, as in a table of one year, and
-  the 360-day calendar is guessed with no such count.
+  the 360-day calendar is guessed with no such count. A table that was saved before this rule is held
+  to it too: the page gives the line, and keeps the table in the dialog.
 - A link has the definitions and an invented series' recipe, and never a pasted table.
 
 A rewording takes a tenth or two of a second on 35 years, and one to three seconds on 300. A browser

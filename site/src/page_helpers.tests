@@ -53,7 +53,7 @@ pub fn worked_table() -> Text {
 pub fn open_worked_example(
   setup: Setup = worked_setup(),
   table: Text = worked_table(),
-  calendar: Calendar = :thirty_day,
+  calendar: Calendar? = :thirty_day,
 ) -> BrowserTab {
   tab = open_blank_tab()
   tab.store(:local, "pasted", json.encode(Pasted { text: table, calendar }))

@@ -40,6 +40,14 @@ live checksum = @pasted.checksum()
 live is_table_meant = @setup.table_checksum is none or @setup.table_checksum == @checksum
 pub live is_pasted = @setup.uses_pasted and @is_table_meant and @own_series is not none
 pub live lacks_table = @setup.uses_pasted and not @is_pasted
+
+// An earlier release may have saved a table that this one refuses.
+pub live refusal: Text? = if @lacks_table and @is_table_meant and not @pasted.text.is_empty() {
+  refusal_of(@pasted)
+} else {
+  none
+}
+
 pub live series = if @is_pasted and @own_series is some(own) { own } else { invent(@recipe) }
 live scan_a = Scan(@series, @definition_a)
 live scan_b = Scan(@series, @definition_b)
@@ -81,6 +89,11 @@ pub fn take_back() {
   earlier = replace(edit @history_before, none) else return
   undo_change()
   @history = earlier
+}
+
+fn refusal_of(table: Pasted) -> Text? {
+  _ = read_series(table) catch problem { return problem.reason }
+  none
 }
 
 fn end_history() {

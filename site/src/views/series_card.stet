@@ -28,7 +28,12 @@ pub view SeriesCard() {
       <p>{@facts.join(" · ")}</p>
       if workbench.lacks_table {
         <p class="warning" role="status">
-          "Your own table couldn't be loaded, so this series is invented. It may have been too large to save. Open it again with Change data."
+          "Your own table couldn't be loaded, so this series is invented. "
+          if workbench.refusal is some(reason) {
+            "{reason} The table is still under Change data."
+          } else {
+            "It may have been too large to save. Open it again with Change data."
+          }
         </p>
       }
     </div>

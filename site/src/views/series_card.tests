@@ -97,4 +97,24 @@ test "an earlier table doesn't stand in for one that was too large to save" {
   tab.reload()
   expect series_shown(tab)[0] == "Continental city (invented)"
   expect tab.has_text(css(".series .warning"), "Your own table couldn't be loaded")
+  expect tab.has_text(css(".series .warning"), "It may have been too large to save.")
+}
+
+test "a saved table with a stray 29 February says so, and is taken once its calendar is chosen" {
+  set_time_limit(120s)
+  tab = open_worked_example(
+    table: "2001-02-29,20\n2002-02-28,20\n2002-03-01,20\n2002-03-31,20",
+    calendar: none,
+  )
+  reason = "Line 1: 2001-02-29 isn't a real date. Remove that line or choose the calendar."
+  expect tab.texts(css(".series .warning")) == [
+    "Your own table couldn't be loaded, so this series is invented. {reason} The table is still under Change data.",
+  ]
+
+  open_paste_form(tab)
+  expect tab.is_visible(reason) and tab.is_disabled("Use this series")
+  tab.type("Calendar", "366-day calendar")
+  tab.click("Use this series")
+  expect series_shown(tab)
+    == ["Your own series", "2001–2002 · 366-day calendar · 398 days, 394 with missing data"]
 }
