@@ -1,5 +1,8 @@
+import json
 import test_tabs { BrowserTab, css, open_tab }
-import ../page_helpers { enter, open_short, open_worked_example }
+import ../page_helpers { enter, open_short, open_worked_example, worked_setup }
+import ../rules/helpers { hot_for }
+import ../sources/invent { Recipe }
 
 with test_tabs
 
@@ -47,4 +50,58 @@ test "both definitions can be copied as sentences" {
   expect tab.copied()
     == "A: A heat wave is at least 3 days with high above 30 °C; no breaks.\n"
       + "B: A heat wave is at least 3 days with high above 28 °C and low above 20 °C; breaks of up to 1 day."
+}
+
+fn address_of(link: Setup) -> Text { "/?setup={json.encode(link).percent_encode()}" }
+
+fn colleagues_link() -> Setup {
+  Setup { recipe: Recipe { years: 1 }, a: hot_for(5), b: hot_for(2) }
+}
+
+fn work_shown(tab: BrowserTab) -> Text {
+  "{tab.texts(css(".series h2"))[0]}, {tab.value("A's minimum duration")} days"
+}
+
+test "a link replaces my table and definitions only once I agree, and one Undo takes it back" {
+  set_time_limit(120s)
+  tab = open_worked_example(setup: Setup { ..worked_setup(), a: hot_for(4) })
+  other = open_tab("/")
+  tab.visit(address_of(colleagues_link()))
+  expect work_shown(other) == "Your own series, 4 days"
+  expect tab.texts(css("dialog li")) == [
+    "A: A heat wave is at least 5 days with high above 30 °C; no breaks.",
+    "B: A heat wave is at least 2 days with high above 30 °C; no breaks.",
+  ]
+  expect tab.is_visible("It would also replace the series with an invented one.")
+
+  // Enter shows that the focus starts on the harmless choice.
+  match each("button", "escape", "enter", "reload") {
+    "button" => tab.click("Keep mine")
+    "escape" => tab.press("escape")
+    "enter" => tab.press("enter")
+    else => tab.reload()
+  }
+
+  expect not tab.is_visible("Use the link") and tab.is_disabled("Undo")
+  expect work_shown(tab) == "Your own series, 4 days"
+
+  tab.visit(address_of(colleagues_link()))
+  tab.click("Use the link")
+  for it in [tab, other] {
+    expect work_shown(it) == "Continental city (invented), 5 days"
+  }
+
+  tab.click("Undo")
+  for it in [tab, other] { expect work_shown(it) == "Your own series, 4 days" }
+  expect tab.is_disabled("Undo")
+}
+
+test "a link asks nothing on a first visit, or when it's opened again" {
+  set_time_limit(120s)
+  tab = open_tab(address_of(colleagues_link()))
+  for _ in 0..2 {
+    expect not tab.is_visible("Use the link")
+    expect work_shown(tab) == "Continental city (invented), 5 days"
+    tab.visit(address_of(colleagues_link()))
+  }
 }
