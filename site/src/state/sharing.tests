@@ -1,8 +1,11 @@
 import json
-import test_tabs { BrowserTab, css, open_tab }
-import ../page_helpers { enter, open_short, open_worked_example, worked_setup }
+import test_tabs { BrowserTab, css, open_blank_tab, open_tab }
+import ../page_helpers { enter, open_short, open_worked_example, worked_setup, worked_table }
 import ../rules/helpers { hot_for }
+import ../rules/series { Years }
 import ../sources/invent { Recipe }
+import ../sources/pasted { Pasted }
+import ./examples { Example }
 
 with test_tabs
 
@@ -104,4 +107,70 @@ test "a link asks nothing on a first visit, or when it's opened again" {
     expect work_shown(tab) == "Continental city (invented), 5 days"
     tab.visit(address_of(colleagues_link()))
   }
+}
+
+type MySeries = own | lost | invented | invented_after_own
+type Difference = nothing | a | b | unused_reference | recipe
+
+fn saved_work(tab: BrowserTab) -> List<Text?> {
+  [tab.stored(:local, "setup"), tab.stored(:local, "pasted")]
+}
+
+test "no link changes what's saved until I agree, and I'm asked just if it would" {
+  set_time_limit(120s)
+  (series, difference) = (each(MySeries.all), each(Difference.all))
+  checksum = Pasted { text: worked_table(), calendar: :thirty_day }.checksum()
+  mine = Setup {
+    ..worked_setup(),
+    recipe: Recipe { years: 1 },
+    uses_pasted: series is :own | :lost,
+    table_checksum: if series is :invented { none } else { checksum },
+  }
+
+  var link = Setup { ..mine, uses_pasted: each(false, true), table_checksum: none }
+  match difference {
+    :nothing => {}
+    :a => link.a = hot_for(5)
+    :b => link.b = hot_for(5)
+    :unused_reference => link.a.reference = Years { first: 1961, last: 1990 }
+    :recipe => link.recipe.seed = 2
+  }
+
+  tab = open_worked_example(setup: mine, table: if series is :lost { "" } else { worked_table() })
+  before = saved_work(tab)
+  tab.visit(address_of(link))
+  expect saved_work(tab) == before and tab.is_disabled("Undo")
+
+  replaces_series = not link.uses_pasted and (mine.uses_pasted or difference is :recipe)
+  is_asked = replaces_series or difference is :a | :b | :unused_reference
+  expect tab.is_visible("Use the link") == is_asked
+  if not is_asked { return }
+  expect tab.is_visible("It would also replace the series with an invented one.") == replaces_series
+  expect tab.is_visible("The series would stay as it is.") == not replaces_series
+
+  tab.click("Use the link")
+  used = json.decode<Setup>(tab.stored(:local, "setup") else "")
+  with_series = if link.uses_pasted { mine } else { link }
+  expect (used.a, used.b) == (link.a, link.b)
+  expect (used.recipe, used.uses_pasted) == (with_series.recipe, with_series.uses_pasted)
+  tab.click("Undo")
+  expect saved_work(tab) == before
+}
+
+test "anything beyond what a first visit shows is work, even if this release can't read it" {
+  set_time_limit(120s)
+  first = Example.two_scientists.setup()
+  (key, text, is_work) = each(
+    ("setup", json.encode(first), false),
+    ("setup", json.encode(Setup { ..first, b: hot_for(3) }), true),
+    ("setup", json.encode(Setup { ..first, recipe: Recipe { years: 1 } }), true),
+    ("setup", `{"version":2}`, true),
+    ("pasted", json.encode(Pasted { text: worked_table() }), true),
+  )
+
+  tab = open_blank_tab()
+  tab.store(:local, key, text)
+  before = saved_work(tab)
+  tab.visit(address_of(colleagues_link()))
+  expect tab.is_visible("Use the link") == is_work and (saved_work(tab) == before) == is_work
 }
