@@ -18,10 +18,7 @@ The spec doesn't settle these, and each can give a wrong count or lose work.
 1. **How much of a reference year is enough?** One reading is, today. With only 1 January in 29 of
    30 years, July's percentiles rest on one year and there's no warning. The alternative is to warn
    of any year that has less than some share of its days.
-2. **Should the page ask before it drops work?** A link replaces the saved definitions in every
-   tab, and only Undo in the tab that opened it brings them back, until a reload. Escape in the
-   dialog drops a table that hasn't been used yet, as Cancel does.
-3. **Is a first row such as `2003-08-01 12,30` a reading of 12.3?** It's refused, since 12 could be
+2. **Is a first row such as `2003-08-01 12,30` a reading of 12.3?** It's refused, since 12 could be
    an hour. A header settles it.
 
 ## Using it
@@ -37,7 +34,8 @@ The spec doesn't settle these, and each can give a wrong count or lose work.
 4. **Find the words that matter.** The page gives A each of B's clauses alone, and counts again.
 
 The table of events downloads as CSV. Share copies a link, or the definitions as sentences. Your
-work is saved in the browser, and Undo takes back your changes.
+work is saved in the browser, and Undo takes back your changes. A link asks before it changes that
+work.
 
 A pasted table has a row for each day, in any order, over at most 300 years:
 
@@ -100,7 +98,7 @@ report. A proof says nothing of a call that panics or never ends.
   reference years. Which clauses are tried, and what's said of each, is only tested.
 
 The rest is only tested: an invented series' weather and outages, the explanations, the + on an
-event that may be longer, the table's other figures, saving, Undo and links, and all that the page
+event that may be longer, the table's other figures, saving, Undo, links and when they ask, and all that the page
 draws, including that it draws the series and definitions that you chose. So are the look-ups that
 the claims share with the code, such as which reading and which clause belong to a measure.
 
@@ -147,6 +145,11 @@ those two.
   the 360-day calendar is guessed with no such count. A table that was saved before this rule is held
   to it too: the page gives the line, and keeps the table in the dialog.
 - A link has the definitions and an invented series' recipe, and never a pasted table.
+- A link never changes your saved work until you agree, in any tab. The question shows its two
+  definitions, and whether it would replace the series. Escape or a reload keeps yours. One Undo
+  takes back "Use the link", but only in that tab, and until a reload or another tab's change.
+- There's no question if the link changes nothing, or the page has just what a first visit shows.
+  A table that's saved but not in use counts as more than that, though no link ever changes a table.
 
 A rewording takes a tenth or two of a second on 35 years, and one to three seconds on 300. A browser
 saves about 5 MB, so a larger table has to be opened again after a reload or in another tab. Until

@@ -1,8 +1,10 @@
 import widgets/toasts
 import widgets/tooltips
+import ./state/sharing
 import ./views/close_up { CloseUp }
 import ./views/definition_card { DefinitionCard }
 import ./views/event_table { EventTable }
+import ./views/link_question { LinkQuestion }
 import ./views/method_notes { MethodNotes }
 import ./views/scoreboard { Scoreboard }
 import ./views/series_card { SeriesCard }
@@ -36,6 +38,7 @@ view Page() {
         <MethodNotes/>
       </div>
     </main>
+    if sharing.waiting_link is some(link) { <LinkQuestion link={link}/> }
     <toasts.ToastList/>
     <tooltips.Tooltips/>
   </div>

@@ -17,3 +17,13 @@ pub data Setup is Json {
 pub fn Setup.definition(self, side: Side) -> edit Definition {
   if side is :a { @a } else { @b }
 }
+
+// A link from someone who uses their own table has no series, and brings only the definitions.
+pub fn Setup.with_link(self, link: Setup) -> Setup {
+  reworded = Setup { ..self, a: link.a, b: link.b }
+  if link.uses_pasted { reworded } else { Setup { ..reworded, recipe: link.recipe, uses_pasted: false } }
+}
+
+pub fn Setup.has_same_series(self, other: Setup) -> Bool {
+  Setup { ..self, a: other.a, b: other.b } == other
+}

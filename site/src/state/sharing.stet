@@ -1,4 +1,4 @@
-// Hands the definitions to a colleague, as a link or as text.
+// Hands the definitions to a colleague, as a link or as text, and takes in a colleague's link.
 import browser
 import json
 import router
@@ -7,6 +7,9 @@ import ../report/wording { sentence }
 import ../rules/comparison { Side }
 import ./setup { Setup }
 import ./workbench
+
+// This is a link that's waiting for an answer. It isn't saved, so a reload drops it.
+pub var waiting_link: Setup? = none
 
 // A link holds an invented series' recipe, and never a pasted table.
 pub fn copy_link() {
@@ -22,8 +25,11 @@ pub fn copy_link() {
 }
 
 pub fn copy_wording() {
-  lines = Side.all.map(side => "{side.letter}: {sentence(workbench.setup.definition(side))}")
-  copy_text(lines.join("\n"), "Definitions copied.")
+  copy_text(sentences(workbench.setup).join("\n"), "Definitions copied.")
+}
+
+pub fn sentences(worded: Setup) -> List<Text> {
+  Side.all.map(side => "{side.letter}: {sentence(worded.definition(side))}")
 }
 
 action copy_text(text: Text, notice: Text) {
@@ -46,13 +52,22 @@ task open_link {
     return
   }
 
-  if shared.uses_pasted {
-    workbench.use_setup(Setup { ..workbench.setup, a: shared.a, b: shared.b })
+  if workbench.has_work and workbench.setup.with_link(shared) != workbench.setup {
+    @waiting_link = shared
+  } else {
+    use_link(shared)
+  }
+}
+
+pub fn use_link(link: Setup) {
+  @waiting_link = none
+  workbench.use_setup(workbench.setup.with_link(link))
+  if link.uses_pasted {
     toasts.show(
       "The link had definitions, but not the sender's data. They're applied to the series here.",
       duration: 10s,
     )
-  } else {
-    workbench.use_setup(shared)
   }
 }
+
+pub fn keep_mine() { @waiting_link = none }

@@ -33,6 +33,7 @@ test "a link leaves out a pasted table, and opening it can be undone" {
   expect not address.contains("2000-12")
   enter(tab, "A's minimum duration", "9")
   tab.visit(address)
+  tab.click("Use the link")
   expect tab.is_visible("Your own series") and tab.value("A's minimum duration") == "3"
   tab.click("Undo")
   expect tab.value("A's minimum duration") == "9"
@@ -173,4 +174,21 @@ test "anything beyond what a first visit shows is work, even if this release can
   before = saved_work(tab)
   tab.visit(address_of(colleagues_link()))
   expect tab.is_visible("Use the link") == is_work and (saved_work(tab) == before) == is_work
+}
+
+test "the question follows what another tab does meanwhile, and Undo brings that back" {
+  tab = open_short()
+  other = open_tab("/")
+  tab.visit(address_of(Setup { ..colleagues_link(), recipe: Recipe { years: 2 } }))
+  expect tab.is_visible("The series would stay as it is.")
+  other.click("Change data")
+  other.click("Paste your own")
+  other.type("Daily table", "1980-07-01,31")
+  other.click("Use this series")
+  enter(other, "A's minimum duration", "7")
+  expect tab.is_visible("It would also replace the series with an invented one.")
+  tab.click("Use the link")
+  expect work_shown(other) == "Continental city (invented), 5 days"
+  tab.click("Undo")
+  expect work_shown(other) == "Your own series, 7 days"
 }

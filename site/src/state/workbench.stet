@@ -10,6 +10,8 @@ import ../sources/pasted { Pasted, read_series }
 import ./examples { Example }
 import ./setup { Setup }
 
+const first_setup = Example.two_scientists.setup()
+
 // The steps of the history share one copy of a pasted table.
 data Snapshot { setup: Setup, pasted: Frozen<Pasted> }
 
@@ -19,7 +21,7 @@ var history = undo.History<Snapshot>.new()
 var history_before: undo.History<Snapshot>? = none
 
 // An undo after another tab's change would erase that change, so the history ends there.
-live store = storage.slot("setup", Example.two_scientists.setup(), on.outside_change: end_history())
+live store = storage.slot("setup", first_setup, on.outside_change: end_history())
 
 live pasted_store = storage.slot("pasted", Pasted {}, on.outside_change: end_history())
 
@@ -27,6 +29,10 @@ pub live setup = @store.value
 pub live pasted = @pasted_store.value
 pub live can_undo = @history.can_undo()
 pub live can_redo = @history.can_redo()
+
+// Says whether there's more here than a first visit shows. A setup that this release can't read is
+// still someone's work.
+pub live has_work = @setup != first_setup or not @pasted.text.is_empty() or @store.is_unreadable
 
 live shared_pasted = Frozen.of(@pasted)
 live snapshot = Snapshot { setup: @setup, pasted: @shared_pasted }

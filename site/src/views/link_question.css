@@ -1,0 +1,1 @@
+li + li { margin-top: 0.5rem; }

@@ -1,0 +1,26 @@
+// Asks whether a link that's been opened may replace the work that's saved here.
+import widgets/dialog
+import ../state/setup { Setup }
+import ../state/sharing
+import ../state/workbench
+
+pub view LinkQuestion(link: Setup) {
+  <dialog.AlertDialog aria-labelledby="link-title" on.close={sharing.keep_mine()}>
+    <h2 id="link-title">"Let this link replace your work?"</h2>
+    <p>"The link has these definitions:"</p>
+    <ul>
+      for line in sharing.sentences(link) { <li>{line}</li> }
+    </ul>
+    <p>
+      if workbench.setup.with_link(link).has_same_series(workbench.setup) {
+        "The series would stay as it is."
+      } else {
+        "It would also replace the series with an invented one."
+      }
+    </p>
+    <footer>
+      <button type="button" class="primary" on.click={sharing.use_link(link)}>"Use the link"</button>
+      <button type="button" autofocus on.click={sharing.keep_mine()}>"Keep mine"</button>
+    </footer>
+  </dialog.AlertDialog>
+}
