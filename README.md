@@ -11,16 +11,6 @@ It's written in Stet, whose pages are experimental. It has only been tried in Ch
     stet prove          # proves the claims
     stet release        # writes site/dist, to be served at the top of a site
 
-## Questions for the owner
-
-The spec doesn't settle these, and each can give a wrong count or lose work.
-
-1. **How much of a reference year is enough?** One reading is, today. With only 1 January in 29 of
-   30 years, July's percentiles rest on one year and there's no warning. The alternative is to warn
-   of any year that has less than some share of its days.
-2. **Is a first row such as `2003-08-01 12,30` a reading of 12.3?** It's refused, since 12 could be
-   an hour. A header settles it.
-
 ## Using it
 
 1. **Choose the data.** Invent a series, paste a table, or open a CSV file. The calendar can be the
@@ -124,6 +114,8 @@ those two.
   threshold isn't judged.
 - Each of those warnings offers the longest run of years that have every measure that's tested by a
   percentile, the earliest on a tie, cut to its first 30. With no such year, it offers nothing.
+- One reading is enough for a reference year. So with only 1 January in 29 of 30 years, July's
+  percentiles rest on one year, and there's no warning.
 - A trial of one of B's clauses can pair a percentile with the other side's reference years. Its line
   has the warning too, unless a card already gives the same one.
 - A date that has no reference readings has no threshold, and is treated as missing.
@@ -144,6 +136,8 @@ those two.
   So one stray date still decides where no year speaks against it, as in a table of one year, and
   the 360-day calendar is guessed with no such count. A table that was saved before this rule is held
   to it too: the page gives the line, and keeps the table in the dialog.
+- A first row such as `2003-08-01 12,30` is refused, since 12 could be an hour. A header settles it.
+- Escape in the data dialog acts as Cancel, and drops a table that hasn't been used yet.
 - A link has the definitions and an invented series' recipe, and never a pasted table.
 - A link never changes your saved work until you agree, in any tab. The question shows its two
   definitions, and whether it would replace the series. Escape or a reload keeps yours. One Undo
