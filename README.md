@@ -145,9 +145,10 @@ those two.
 - There's no question if the link changes nothing, or the page has just what a first visit shows.
   A table that's saved but not in use counts as more than that, though no link ever changes a table.
 
-A rewording takes a tenth or two of a second on 35 years, and one to three seconds on 300. A browser
-saves about 5 MB, so a larger table has to be opened again after a reload or in another tab. Until
-then the page says so, and shows an invented series.
+A rewording takes a tenth or two of a second on 35 years, and one to three seconds on 300. Each key of
+a code for a missing day takes about a second on 300. A browser saves about 5 MB, so a larger table
+has to be opened again after a reload or in another tab. Until then the page says so, and shows an
+invented series.
 
 ## The code
 
