@@ -88,9 +88,10 @@ report. A proof says nothing of a call that panics or never ends.
   reference years. Which clauses are tried, and what's said of each, is only tested.
 
 The rest is only tested: an invented series' weather and outages, the explanations, the + on an
-event that may be longer, the table's other figures, saving, Undo, links and when they ask, and all that the page
-draws, including that it draws the series and definitions that you chose. So are the look-ups that
-the claims share with the code, such as which reading and which clause belong to a measure.
+event that may be longer, the table's other figures, saving, Undo, links and when they ask, and all
+that the page draws, including that it draws the series and definitions that you chose. So are the
+look-ups that the claims share with the code, such as which reading and which clause belong to a
+measure.
 
 The scan is compared with a slow, plain model on generated series and definitions. Generated tables
 are written out in many layouts and read back, and the chart's rows are checked against generated
@@ -124,7 +125,8 @@ those two.
   −99 is a frost.
 - Your own codes have spaces between them, so none can contain one. A high, low or rain matches a
   code if it's the same text, ignoring case, or the same number before any change of unit. Dates and
-  headers never do. The codes are saved and undone with the table.
+  headers never do. The codes are saved and undone with the table. A line that begins with `#` is
+  still a comment, even if `#N/A` is a code.
 - One list of codes serves all three measures, so a real reading that equals a code is missing too.
   The dialog counts the cells that match, including any that were missing anyway. Until you name
   it, 99.9 °F is a reading, and so is −9,999, whose comma is taken as a decimal one.
@@ -132,10 +134,10 @@ those two.
   calendar can also be chosen.
 - The dates give the 366-day calendar only if, of the years that aren't leap years, more have a row
   for 29 February than have rows for 28 February and 1 March and none between. Otherwise the table
-  is refused at the first line whose date isn't real, until that's removed or the calendar is chosen.
-  So one stray date still decides where no year speaks against it, as in a table of one year, and
-  the 360-day calendar is guessed with no such count. A table that was saved before this rule is held
-  to it too: the page gives the line, and keeps the table in the dialog.
+  is refused at the first line whose date isn't real, until that's removed or the calendar is
+  chosen. So one stray date still decides where no year speaks against it, as in a table of one
+  year, and the 360-day calendar is guessed with no such count. A table that was saved before this
+  rule is held to it too: the page gives the line, and keeps the table in the dialog.
 - A first row such as `2003-08-01 12,30` is refused, since 12 could be an hour. A header settles it.
 - Escape in the data dialog acts as Cancel, and drops a table that hasn't been used yet.
 - A link has the definitions and an invented series' recipe, and never a pasted table.
@@ -145,10 +147,10 @@ those two.
 - There's no question if the link changes nothing, or the page has just what a first visit shows.
   A table that's saved but not in use counts as more than that, though no link ever changes a table.
 
-A rewording takes a tenth or two of a second on 35 years, and one to three seconds on 300. Each key of
-a code for a missing day takes about a second on 300. A browser saves about 5 MB, so a larger table
-has to be opened again after a reload or in another tab. Until then the page says so, and shows an
-invented series.
+A rewording takes a tenth or two of a second on 35 years, and one to three seconds on 300. Each key
+of a code for a missing day takes about a second on 300. A browser saves about 5 MB, so a larger
+table has to be opened again after a reload or in another tab. Until then the page says so, and
+shows an invented series.
 
 ## The code
 

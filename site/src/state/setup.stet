@@ -21,7 +21,11 @@ pub fn Setup.definition(self, side: Side) -> edit Definition {
 // A link from someone who uses their own table has no series, and brings only the definitions.
 pub fn Setup.with_link(self, link: Setup) -> Setup {
   reworded = Setup { ..self, a: link.a, b: link.b }
-  if link.uses_pasted { reworded } else { Setup { ..reworded, recipe: link.recipe, uses_pasted: false } }
+  if link.uses_pasted {
+    reworded
+  } else {
+    Setup { ..reworded, recipe: link.recipe, uses_pasted: false }
+  }
 }
 
 pub fn Setup.has_same_series(self, other: Setup) -> Bool {

@@ -19,7 +19,9 @@ pub view LinkQuestion(link: Setup) {
       }
     </p>
     <footer>
-      <button type="button" class="primary" on.click={sharing.use_link(link)}>"Use the link"</button>
+      <button type="button" class="primary" on.click={sharing.use_link(link)}>
+        "Use the link"
+      </button>
       <button type="button" autofocus on.click={sharing.keep_mine()}>"Keep mine"</button>
     </footer>
   </dialog.AlertDialog>
