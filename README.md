@@ -40,6 +40,27 @@ for a missing day". Units are chosen there too, and never guessed.
 A line that begins with `#` is a comment. A table with no header is read in the order above, and is
 refused if a comment at its top looks like a header that says otherwise.
 
+## Yearly figures
+
+- **The year** starts in the month that you choose, January at first. One from July 2003 is labeled
+  2003–04, and its number is 2003. Every year that has a day of the series gets a row. An event
+  belongs, whole, to the year that it begins in. Reference years stay calendar years.
+- **Days in season** go by the series' calendar, and include any outside the series. **Days with
+  data** are those of them that have every reading and threshold that the definition needs.
+- **A year is complete** if it has data on at least the percent of its days in season that you
+  choose, a whole number from 1 to 100, and 90 at first. A year with no data has blank figures, and
+  a dash in the chart. Any other incomplete year keeps its figures, and is marked with a *.
+- **Means and trends** use just the years that are complete for both definitions. A trend takes ten
+  of them, and is the least-squares slope against the year's number, per decade. Both have two
+  decimals, with halves rounded away from zero. No significance is tested, and nothing is scaled up
+  for missing days.
+- **No data isn't a miss.** An event that would be missed is "No data for B" (or A) if at least one
+  of its days is in the rival's season, and the rival lacks data on all of those.
+- **The month and the percent** change no event, outcome or threshold. They're saved, undone and
+  put in a link with the definitions, and a link's question says when either would change. Older
+  saves and links mean January and 90. Presets and a change of data keep both. Examples reset them,
+  and "Summer at New Year" starts in July.
+
 ## The rules that it keeps
 
 These are proved for every series and definition, by the claims in site/src/rules, sources and
