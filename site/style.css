@@ -21,9 +21,11 @@
 .fate-merged { --fate: light-dark(#9546c4, #c084f0); }
 .fate-regrouped { --fate: light-dark(#ee6fb4, #f590c8); }
 .fate-missed { --fate: var(--lost); }
+.fate-no_data { --fate: light-dark(#5c8a1e, #9ccc54); }
 
 .side-b .event, .side-b.fate { --fate: light-dark(#7fb2e3, #3f76ab); }
 .side-b .event.fate-missed, .side-b.fate-missed { --fate: var(--gained); }
+.side-b .event.fate-no_data, .side-b.fate-no_data { --fate: light-dark(#0d9488, #2dd4bf); }
 
 html, body { background: light-dark(#faf7f2, #171412); }
 

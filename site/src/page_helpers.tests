@@ -4,10 +4,12 @@ import test_tabs { BrowserTab, css, open_blank_tab }
 import ./rules/calendar { Calendar, Date }
 import ./rules/definition { Condition, Definition }
 import ./rules/helpers { hot_for }
+import ./rules/series { Years }
 import ./rules/spells { Breaks }
 import ./sources/invent { Recipe }
 import ./sources/pasted { Pasted }
 import ./state/examples { Example }
+import ./state/presets { Preset }
 import ./state/setup { Setup }
 
 // The days run from 1 December 2000, in thirty-day months. "#" is a hot day with a warm night, "h"
@@ -64,13 +66,53 @@ pub fn open_worked_example(
 
 // Writes a row for every real day of these years, each with the same "high,low,rain".
 pub fn rows_for(first_year: Int, last_year: Int, readings: Str) -> Text {
+  table_of(:standard, first_year, last_year, _ => "{readings}")
+}
+
+// Writes a row for each day of these years, unless `cells_on` gives none for it.
+pub fn table_of(
+  calendar: Calendar,
+  first_year: Int,
+  last_year: Int,
+  cells_on: fn(Date) -> Text?,
+) -> Text {
   var text = "", date = Date { year: first_year, month: 1, day: 1 }
   while date.year <= last_year {
-    text.add("{date.iso()},{readings}\n")
-    date = Calendar.standard.next(date)
+    if cells_on(date) is some(cells) { text.add("{date.iso()},{cells}\n") }
+    date = calendar.next(date)
   }
 
   text
+}
+
+// 2001–2003 has three hot spells: one in January, one over New Year and one over 1 July.
+pub fn three_spells_high(date: Date) -> Int {
+  day = date.iso()
+  if "2002-01-10" <= day <= "2002-01-12" { return 35 }
+  if "2002-12-30" <= day <= "2003-01-01" { return 33 }
+  if day == "2003-01-02" { return 36 }
+  if "2003-06-29" <= day <= "2003-07-03" { 31 } else { 20 }
+}
+
+// A and B are both "Three days at 30 °C".
+pub fn twin_setup() -> Setup {
+  both = Preset.three_at_thirty.definition(Years { first: 1991, last: 2020 })
+  Setup { ..worked_setup(), a: both, b: both }
+}
+
+// These are the three spells at a station whose lows begin in 2003. B wants warm nights too.
+pub fn open_late_lows() -> BrowserTab {
+  rows = table_of(
+    :standard,
+    2001,
+    2003,
+    date => "{three_spells_high(date)},{if date.year == 2003 { "10" } else { "NA" }}",
+  )
+  open_worked_example(
+    setup: Setup { ..twin_setup(), b: twin_setup().b.adding(:warm_nights) },
+    table: "date,tmax,tmin\n{rows}",
+    calendar: none,
+  )
 }
 
 // This is the first visit's setup on a series of two years, which is quick to scan.

@@ -24,6 +24,7 @@ pub fn story(series: Series, comparison: Comparison, event: Event) -> Text {
     :regrouped =>
       "{letter} splits it among {partners.size} events, which take in others too. {counted}"
     :missed => "{letter} misses it. {counted}{shortfall(rival, letter, event.span)}"
+    :no_data => "{letter} can't judge it, for lack of a reading or a threshold. {counted}"
   }
 }
 

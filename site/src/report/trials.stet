@@ -53,7 +53,9 @@ fn new_warning(series: Series, tried: Definition, cards: [Definition]) -> Text? 
 fn changes_text(comparison: Comparison) -> Text {
   of_own =
     Fate.all.filter_map(fate => (try verb(fate), comparison.count(Outcome { side: :a, fate })))
-  added = comparison.count(Outcome { side: :b, fate: :missed })
+
+  // A new event is added whether A missed it or had no data for it.
+  added = [Fate.missed, :no_data].sum(fate => comparison.count(Outcome { side: :b, fate }))
   changes = (of_own + [("adds", added)]).filter(((_, count)) => count > 0)
   if changes.is_empty() { return "It changes no event." }
   "It {listed(changes.map(((action, count)) => "{action} {count.with_commas()}"))}."
@@ -66,4 +68,5 @@ table verb(fate: Fate) -> Str? {
   :merged    => "merges"
   :regrouped => "regroups"
   :missed    => "drops"
+  :no_data   => "can't judge"
 }

@@ -14,7 +14,7 @@ pub fn stops(comparison: Comparison, outcome: Outcome?) -> List<Event> {
   comparison.events.filter(event => if outcome is some(wanted) {
     event.outcome() == wanted
   } else {
-    event.side is :a or event.fate is :missed
+    event.side is :a or event.fate is :missed | :no_data
   })
 }
 

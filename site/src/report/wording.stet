@@ -169,5 +169,6 @@ pub fn outcome_text(outcome: Outcome) -> Text {
     :merged => "Merged by {rival}"
     :regrouped => "Split and merged by {rival}"
     :missed => "Missed by {rival}"
+    :no_data => "No data for {rival}"
   }
 }

@@ -68,7 +68,8 @@ proof fn sides_are_kept(events: [Event], of_a: [Event], of_b: [Event]) {
 }
 
 spec fn is_compared(event: Event, own: Scan, rival: Scan) -> Bool {
-  own.events.has(event.span) and event.fate == fate_of(event.span, own.events, rival.events)
+  own.events.has(event.span)
+    and event.fate == fate_of(event.span, own.events, rival.events, rival.verdicts)
 }
 
 fn events_of(side: Side, own: Scan, rival: Scan) -> List<Event> {
@@ -80,7 +81,7 @@ fn events_of(side: Side, own: Scan, rival: Scan) -> List<Event> {
   claim result.map(event => event.span) == own.events
   claim every event in result { event.side == side and is_compared(event, own, rival) }
 
-  fates = fates_of(own.events, rival.events)
+  fates = fates_of(own.events, rival.events, rival.verdicts)
   List.filled_by(fates.size, at => Event { side, span: own.events[at], fate: fates[at] })
 }
 
@@ -95,17 +96,24 @@ pub fn Event.outcome(self) -> Outcome { Outcome { side: @side, fate: @fate } }
 
 pub fn Comparison.count(self, outcome: Outcome) -> Int {
   spec own = if outcome.side is :a { @a.events } else { @b.events }
-  spec rival = if outcome.side is :a { @b.events } else { @a.events }
-  claim result == own.count(span => fate_of(span, own, rival) == outcome.fate)
+  spec rival = if outcome.side is :a { @b } else { @a }
+  claim result
+    == own.count(span => fate_of(span, own, rival.events, rival.verdicts) == outcome.fate)
 
   spec listed = @events.filter(event => event.side == outcome.side)
   prove @events.count(event => event.outcome() == outcome)
     == listed.count(event => event.fate == outcome.fate)
-  prove every event in listed { event.fate == fate_of(event.span, own, rival) }
+  prove every event in listed {
+    event.fate == fate_of(event.span, own, rival.events, rival.verdicts)
+  }
+
   prove listed.count(event => event.fate == outcome.fate)
-    == listed.count(event => fate_of(event.span, own, rival) == outcome.fate)
-  prove listed.count(event => fate_of(event.span, own, rival) == outcome.fate)
-    == spans_of(@events, outcome.side).count(span => fate_of(span, own, rival) == outcome.fate)
+    == listed.count(event => fate_of(event.span, own, rival.events, rival.verdicts) == outcome.fate)
+  prove listed.count(
+    event => fate_of(event.span, own, rival.events, rival.verdicts) == outcome.fate
+  )
+    == spans_of(@events, outcome.side)
+      .count(span => fate_of(span, own, rival.events, rival.verdicts) == outcome.fate)
   prove is_permutation(spans_of(@events, outcome.side), own)
   @events.count(event => event.outcome() == outcome)
 }

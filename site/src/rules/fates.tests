@@ -1,16 +1,23 @@
-import ./spells { Verdict, find_spells }
+import ./spells { find_spells }
 
-fn events_in(picture: Str) -> List<Span> {
-  find_spells(
-    picture.bytes.map(mark => if mark == '#' { Verdict.counts } else { :falls_short }),
-    none,
-  )
+// "#" counts, "?" is missing, "_" is out of season and "." falls short.
+fn verdicts_in(picture: Str) -> List<Verdict> {
+  picture.bytes.map(mark => match mark {
+    '#' => Verdict.counts
+    '?' => :missing
+    '_' => :out_of_season
+    else => :falls_short
+  })
 }
 
-fn fates(own: Str, rival: Str) -> List<Fate> { fates_of(events_in(own), events_in(rival)) }
+fn events_in(picture: Str) -> List<Span> { find_spells(verdicts_in(picture), none) }
+
+fn fates(own: Str, rival: Str) -> List<Fate> {
+  fates_of(events_in(own), events_in(rival), verdicts_in(rival))
+}
 
 expect fates("", "###") == []
-expect fates("###", "") == [:missed]
+expect fates("###", "...") == [:missed]
 expect fates("###.##", "###.#.") == [:same, :shifted]
 expect fates("#####", "##.##") == [:split]
 expect fates("##.##", "#####") == [:merged, :merged]
@@ -19,4 +26,17 @@ expect fates("###.###", "#.###..") == [:regrouped, :merged]
 test "one shared day is an overlap, and the very next day isn't" {
   expect fates("###..", "..###") == [:shifted]
   expect fates("###...", "...###") == [:missed]
+}
+
+test "there's no data for a rival that lacks it on all of the event's days in its season" {
+  expect fates(".###.", each(".???.", "#???#", "__??.", "___?.", ".?_?.")) == [:no_data]
+}
+
+test "it's still a miss if the rival judged one day, or has none of them in its season" {
+  expect fates(".###.", each("?.???", "???.?", "__?.?", "?___?")) == [:missed]
+}
+
+test "a rival's break that spans the missing days is still a counterpart" {
+  event = Span { first: 1, last: 2 }
+  expect fate_of(event, [event], [Span { first: 0, last: 3 }], verdicts_in("#??#")) == :shifted
 }

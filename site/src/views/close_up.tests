@@ -1,5 +1,5 @@
 import test_tabs { BrowserTab, css, role, wait }
-import ../page_helpers { enter, open_short, open_worked_example, style_of }
+import ../page_helpers { enter, open_short, open_late_lows, open_worked_example, style_of }
 
 with test_tabs
 
@@ -182,4 +182,17 @@ test "every tooltip is on something that takes the focus, and the arrows reach e
   // The days are one stop for Tab, and the arrows never left the event.
   expect tab.count(css(".hover-days [tabindex='0']")) == 1
   expect tab.texts(css(".place")) == ["1 of 8"]
+}
+
+test "a walk visits an event that the rival has no data for, whichever side finds it" {
+  tab = open_late_lows()
+  (own, rival) = each(("A", "B"), ("B", "A"))
+  if own == "B" { tab.click("Swap A and B") }
+  tab.click("Walk through the events")
+  expect title(tab) == "{own} | 10–12 Jan 2002 | 3-day heat wave | No data for {rival}"
+  expect tab.texts(css(".story")) == [
+    "{rival} can't judge it, for lack of a reading or a threshold. "
+      + "{rival} counts 0 of its 3 days (3 without data).",
+  ]
+  expect tab.is_visible("1 of 3")
 }

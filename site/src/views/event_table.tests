@@ -1,5 +1,5 @@
 import test_tabs { BrowserTab, css, wait }
-import ../page_helpers { open_worked_example, worked_setup }
+import ../page_helpers { open_late_lows, open_worked_example, worked_setup }
 import ../rules/definition { Condition, Definition }
 import ../rules/helpers { hot_for }
 import ../rules/spells { Breaks }
@@ -62,5 +62,16 @@ test "no kind of missing day is counted as dry, or as no rain" {
   expect tab.downloads()[0].text().lines()[1..].map(line => "{line}") == [
     "A,2001-07-01,2001-07-02,2,2,,0.20,Redated by B,true",
     "B,2001-07-01,2001-07-04,4,3,,,Redated by A,true",
+  ]
+}
+
+test "the table and its download tell no data from a miss" {
+  tab = open_late_lows()
+  expect row(tab, 1) == "2002-01-10 | 2002-01-12 | A | 3 | 3 | 35 | – | No data for B"
+  tab.click("Download CSV")
+  expect tab.downloads()[0].text().lines()[1..].map(line => "{line}") == [
+    "A,2002-01-10,2002-01-12,3,3,35.00,,No data for B,false",
+    "A,2002-12-30,2003-01-02,4,4,36.00,,Missed by B,false",
+    "A,2003-06-29,2003-07-03,5,5,31.00,,Missed by B,false",
   ]
 }

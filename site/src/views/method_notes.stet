@@ -19,7 +19,7 @@ pub view MethodNotes() {
         "A day's night is the low that's given for the same date. Readings are rounded to a hundredth of a degree or a millimeter."
       </Note>
       <Note title="Splits and merges">
-        "Two events correspond if they share a day, breaks included. One with several counterparts is split, several with one are merged, and one with none is missed."
+        "Two events correspond if they share a day, breaks included. One with several counterparts is split, several with one are merged, and one with none is missed. It's “No data” instead if it has days in the rival's season, and the rival lacks data on all of those."
       </Note>
     </dl>
   </section>

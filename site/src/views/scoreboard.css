@@ -7,7 +7,7 @@
 .shares { display: flex; gap: 2px; height: 0.6rem; margin-block: 0.5rem; border-radius: 0.3rem; overflow: hidden; }
 .shares:empty { background: var(--track); }
 .shares i { flex-basis: 0; min-width: 3px; background: var(--fate); transition: flex-grow 0.25s; }
-.shares .side-b:not(:first-child) { margin-inline-start: 0.5rem; }
+.shares .side-a + .side-b { margin-inline-start: 0.5rem; }
 
 .outcomes { display: flex; flex-wrap: wrap; gap: 0.25rem; margin-bottom: 0.3rem; }
 
@@ -26,9 +26,9 @@
 .outcomes button:disabled { opacity: 0.5; }
 .outcomes button:enabled:hover { border-color: var(--fate); }
 .outcomes [aria-pressed="true"] { border-color: var(--fate); background: color-mix(in srgb, var(--fate) 18%, var(--card)); }
-.outcomes .side-b { margin-inline-start: auto; }
+.outcomes .side-a + .side-b { margin-inline-start: auto; }
 
 @media (max-width: 40rem) {
   .total.side-b .two-lines { text-align: end; }
-  .outcomes .side-b { margin-inline-start: 0; }
+  .outcomes .side-a + .side-b { margin-inline-start: 0; }
 }

@@ -6,10 +6,11 @@ import ../rules/fates { Fate }
 import ../state/focus
 import ../state/workbench
 
-const outcomes =
-  Fate.all.map(fate => Outcome { side: :a, fate }) + [Outcome { side: :b, fate: :missed }]
+const outcomes = Fate.all.map(fate => Outcome { side: :a, fate })
+  + [Fate.missed, :no_data].map(fate => Outcome { side: :b, fate })
 
 table hint(outcome_side: Side, fate: Fate) -> Str {
+  :b | :no_data   => "Events of B where A lacks data on every day that's in its season"
   :b | _          => "Events of B that share no day with any of A's"
   _  | :same      => "B finds the same first and last day"
   _  | :shifted   => "B finds one event there too, with another first or last day"
@@ -17,6 +18,7 @@ table hint(outcome_side: Side, fate: Fate) -> Str {
   _  | :merged    => "One event of B spans this and another of A's"
   _  | :regrouped => "B splits it, and joins a piece to another of A's events"
   _  | :missed    => "B has no event on any of its days"
+  _  | :no_data   => "B lacks data on each of its days that's in B's season"
 }
 
 pub view Scoreboard() {
@@ -72,8 +74,8 @@ view Total(side: Side) {
 view OutcomeButton(outcome: Outcome) {
   count = workbench.compared.count(outcome)
 
-  // This outcome is rare, and would only crowd the others.
-  if count == 0 and outcome.fate is :regrouped { return }
+  // These outcomes are rare, and would only crowd the others.
+  if count == 0 and outcome.fate is :regrouped | :no_data { return }
   <button
     class="plain side-{outcome.side.name} fate-{outcome.fate.name}"
     aria-pressed={focus.outcome == outcome}

@@ -1,5 +1,5 @@
 import test_tabs { css }
-import ../page_helpers { enter, open_worked_example, style_of, worked_setup }
+import ../page_helpers { enter, open_late_lows, open_worked_example, style_of, worked_setup }
 import ../rules/definition { Condition, Definition }
 import ../rules/helpers { hot_for }
 import ../state/setup { Setup }
@@ -80,4 +80,23 @@ test "a counterpart that crosses New Year is picked out in both years" {
   tab = open_worked_example(table: days.map(day => "{day},22").join("\n"))
   tab.click("1 Redated by B")
   expect tab.count(css(".side-b .event:not(.dimmed)")) == 2
+}
+
+test "an event isn't missed by a rival that has no data for it, unless it's out of its season" {
+  tab = open_late_lows()
+  expect tab.texts(css(".outcomes button"))[4..]
+    == ["2 Missed by B", "1 No data for B", "0 Missed by A"]
+  tab.click("1 No data for B")
+  expect tab.attribute(css(".event:not(.dimmed)"), "class") == "event fate-no_data"
+  expect tab.attribute(css("#year-2002 .fate-no_data"), "x") == "374"
+
+  tab.click("Swap A and B")
+  expect tab.texts(css(".outcomes button"))[4..]
+    == ["0 Missed by B", "2 Missed by A", "1 No data for A"]
+
+  tab.click("Swap A and B")
+  tab.click("Add Season to B")
+  tab.type("B's first month", "June")
+  tab.type("B's last month", "August")
+  expect tab.texts(css(".outcomes button"))[4..] == ["3 Missed by B", "0 Missed by A"]
 }

@@ -1,5 +1,7 @@
 import test_tabs { css, open_tab }
-import ../page_helpers { enter, open_worked_example, rows_for, style_of, worked_setup }
+import ../page_helpers {
+  enter, open_late_lows, open_worked_example, rows_for, style_of, worked_setup,
+}
 import ../rules/series { Years }
 import ../state/presets { Preset }
 import ../state/setup { Setup }
@@ -74,4 +76,11 @@ test "a trial warns if its percentile rests on fewer years, unless a card alread
 
   expect tab.count(css("[data-clause=reference] .warning")) == 1
   expect tab.count(css(".trials .warning")) == 0
+}
+
+test "a clause can't judge an event that it has no data for, and adds one that A had none for" {
+  tab = open_late_lows()
+  expect tab.texts(css(".trials .words small")) == ["It drops 2 and can't judge 1."]
+  tab.click("Swap A and B")
+  expect tab.texts(css(".trials .words small")) == ["It adds 3."]
 }
