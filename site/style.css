@@ -61,6 +61,10 @@ html, body { background: light-dark(#faf7f2, #171412); }
 .two-lines small { color: var(--muted-foreground); }
 [role="menuitem"] .two-lines { padding-block: 0.35rem; line-height: 1.25; }
 
+/* A setting reads as a sentence, with its field inside. */
+.setting { display: block; margin: 0.4rem 0 0; font-size: 0.85rem; font-weight: 400; }
+.setting :is(select, input) { display: inline-block; width: auto; height: 1.8rem; min-height: 0; margin-inline: 0.4rem; padding-block: 0; font-size: inherit; }
+
 dialog form { max-width: none; }
 .field-grid { display: grid; grid-template-columns: repeat(auto-fill, minmax(var(--field-width, 14rem), 1fr)); align-items: start; gap: 1rem; }
 

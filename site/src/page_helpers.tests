@@ -100,6 +100,17 @@ pub fn twin_setup() -> Setup {
   Setup { ..worked_setup(), a: both, b: both }
 }
 
+pub fn open_three_spells(setup: Setup = twin_setup()) -> BrowserTab {
+  rows = table_of(:standard, 2001, 2003, date => "{three_spells_high(date)}")
+  open_worked_example(setup: setup, table: "date,tmax\n{rows}", calendar: none)
+}
+
+pub fn add_season(tab: BrowserTab, letter: Str, first: Str, last: Str) {
+  tab.click("Add Season to {letter}")
+  tab.type("{letter}'s first month", first)
+  tab.type("{letter}'s last month", last)
+}
+
 // These are the three spells at a station whose lows begin in 2003. B wants warm nights too.
 pub fn open_late_lows() -> BrowserTab {
   rows = table_of(

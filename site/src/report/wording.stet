@@ -1,5 +1,5 @@
 // Puts numbers, dates and definitions into words.
-import ../rules/calendar { Date, month_name }
+import ../rules/calendar { Date, Month, month_name }
 import ../rules/comparison { Outcome }
 import ../rules/definition { Clause, Condition, Definition }
 import ../rules/series { Measure, Reading, Series, Years }
@@ -24,6 +24,11 @@ pub fn reading_text(reading: Reading, measure: Measure) -> Text {
 
 pub fn years_text(years: Years) -> Text {
   if years.first == years.last { "{years.first}" } else { "{years.first}–{years.last}" }
+}
+
+// A year that starts after January is labeled as in "2003–04".
+pub fn year_label(year: Int, first_month: Month) -> Text {
+  if first_month == 1 { "{year}" } else { "{year}–{((year + 1) % 100).zero_pad(2)}" }
 }
 
 pub fn day_text(date: Date) -> Text { "{date.day} {month_name(date.month)[..3]}" }

@@ -36,3 +36,6 @@ test "a sentence has every clause" {
       + "breaks of up to 2 days, missing days included; from November to March; "
       + "percentiles from 1961–1990."
 }
+
+expect [year_label(2003, 1), year_label(2003, 2), year_label(1999, 12)]
+  == ["2003", "2003–04", "1999–00"]

@@ -1,8 +1,8 @@
 // Lays a comparison out in rows, one for each year. Everything is measured in positions in the
 // series, so a row is just a window on it.
-import ../rules/calendar { Calendar, Date, Month }
+import ../rules/calendar { Calendar, Date, Month, months_of }
 import ../rules/comparison { Comparison, Event, Outcome, Side }
-import ../rules/definition { Definition, Season }
+import ../rules/definition { Definition }
 import ../rules/fates { overlapping }
 import ../rules/scan { Scan, count_by_year }
 import ../rules/series { Series }
@@ -45,30 +45,41 @@ pub fn spans_involved(comparison: Comparison, outcome: Outcome) -> Set<Span> {
 }
 
 // The rows leave out any months at the ends of the year that both definitions ignore.
-pub fn months_shown(a: Definition, b: Definition) -> Season {
-  claim result.first <= result.last
+pub fn months_shown(a: Definition, b: Definition, first_month: Month) -> List<Month> {
+  // The months follow one another, and never go on into the next year.
+  claim not result.is_empty()
+  claim every at in 1..result.size {
+    result[at] == result[at - 1] % 12 + 1 and result[at] != first_month
+  }
+
   claim every month: Month {
     if a.is_in_season(month) or b.is_in_season(month) { result.has(month) }
   }
 
-  whole_year = Season { first: 1, last: 12 }
-  (one, other) = (a.season else whole_year, b.season else whole_year)
-  if one.first > one.last or other.first > other.last { return whole_year }
-  Season { first: min(one.first, other.first), last: max(one.last, other.last) }
+  months: List<Month> = List.filled_by(12, at => (first_month - 1 + at) % 12 + 1)
+  first = months.find_where(month => a.is_in_season(month) or b.is_in_season(month))
+  last = months.find_last_where(month => a.is_in_season(month) or b.is_in_season(month))
+  (some(from), some(to)) = (first, last) else panic("a season has a month")
+  months[from..to + 1]
 }
 
-pub fn year_rows(series: Series, comparison: Comparison, months: Season) -> List<YearRow> {
+pub fn year_rows(
+  series: Series,
+  comparison: Comparison,
+  first_month: Month,
+  months: [Month],
+) -> List<YearRow> {
   // There's a row for each year, and it counts just the events that begin in that year.
-  claim result.size == series.years().count()
+  claim result.size == series.years_from(first_month).count()
   claim every at, row in result {
-    row.year == series.years().first + at
+    row.year == series.years_from(first_month).first + at
       and row.lanes.size == 2
-      and counts_its_own(row.lanes[0], :a, row.year, series, comparison)
-      and counts_its_own(row.lanes[1], :b, row.year, series, comparison)
+      and counts_its_own(row.lanes[0], :a, row.year, first_month, series, comparison)
+      and counts_its_own(row.lanes[1], :b, row.year, first_month, series, comparison)
   }
 
-  var rows = empty_rows(series, months)
-  for side in Side.all { add_lanes(edit rows, series, comparison, side) }
+  var rows = empty_rows(series, first_month, months)
+  for side in Side.all { add_lanes(edit rows, series, comparison, side, first_month) }
   rows
 }
 
@@ -76,39 +87,57 @@ spec fn counts_its_own(
   lane: Lane,
   side: Side,
   year: Int,
+  first_month: Month,
   series: Series,
   comparison: Comparison,
 ) -> Bool {
   lane.side == side
     and lane.count == comparison.scan(side).events
-      .count(event => series.days.get(event.first)?.date.year == year)
+      .count(event => series.days.get(event.first)?.date.year_from(first_month) == year)
 }
 
-fn empty_rows(series: Series, months: Season) -> List<YearRow> {
-  claim result.size == series.years().count()
+fn empty_rows(series: Series, first_month: Month, months: [Month]) -> List<YearRow> {
+  claim result.size == series.years_from(first_month).count()
   claim every at, row in result {
-    row.year == series.years().first + at and row.lanes.is_empty()
+    row.year == series.years_from(first_month).first + at and row.lanes.is_empty()
   }
 
-  (calendar, years) = (series.calendar, series.years())
-  var rows = List<YearRow>(), new_year = 0 - calendar.day_of_year(series.days[0].date)
+  (calendar, years) = (series.calendar, series.years_from(first_month))
+  var rows = List<YearRow>()
+  var position = 0 - days_into_year(calendar, series.days[0].date, first_month)
   for year in years.first..=years.last {
     var month_starts = List<Int>(), end = 0
-    for month in months.first..=months.last {
-      month_starts.push(new_year + calendar.day_of_year(Date { year, month, day: 1 }))
-      end = month_starts[month_starts.size - 1] + calendar.days_in_month(year, month)
+    for first in months_of(year, first_month) {
+      length = calendar.days_in_month(first.year, first.month)
+      if months.has(first.month) {
+        month_starts.push(position)
+        end = position + length
+      }
+
+      position += length
     }
 
     start = month_starts[0]
     recorded = series.span_within(start, end - 1)
     rows.push(YearRow { year, start, width: end - start, month_starts, recorded, lanes: [] })
-    new_year += calendar.days_in_year(year)
   }
 
   rows
 }
 
-fn add_lanes(edit rows: List<YearRow>, series: Series, comparison: Comparison, side: Side) {
+fn days_into_year(calendar: Calendar, date: Date, first_month: Month) -> Int {
+  first = Date { year: date.year_from(first_month), month: first_month, day: 1 }
+  days = calendar.day_of_year(date) - calendar.day_of_year(first)
+  if first.year == date.year { days } else { days + calendar.days_in_year(first.year) }
+}
+
+fn add_lanes(
+  edit rows: List<YearRow>,
+  series: Series,
+  comparison: Comparison,
+  side: Side,
+  first_month: Month,
+) {
   claim rows.size == old rows.size
   claim every at, row in rows {
     row.year == (old rows)[at].year
@@ -117,7 +146,8 @@ fn add_lanes(edit rows: List<YearRow>, series: Series, comparison: Comparison, s
       and counts_its_own(
         row.lanes[row.lanes.size - 1],
         side,
-        series.years().first + at,
+        series.years_from(first_month).first + at,
+        first_month,
         series,
         comparison,
       )
@@ -125,7 +155,7 @@ fn add_lanes(edit rows: List<YearRow>, series: Series, comparison: Comparison, s
 
   scan = comparison.scan(side)
   events = comparison.events.filter(event => event.side == side)
-  counts = count_by_year(series, scan.events)
+  counts = count_by_year(series, scan.events, first_month)
   (counting, missing) = (scan.runs_of(:counts), scan.runs_of(:missing))
   for at, edit row in rows {
     var lane = Lane { side, pieces: [], counting: [], missing: [], count: counts[at] }

@@ -1,15 +1,18 @@
 import sim { Sim }
+import ../rules/definition { Season }
 import ../rules/helpers { hot_for, series_from }
 import ../rules/scan { Scan }
 import ../rules/spells { Breaks }
 
-fn rows_of(series: Series, months: Season) -> List<YearRow> {
-  year_rows(series, Comparison(Scan(series, hot_for(3)), Scan(series, hot_for(9))), months)
+const all_months: List<Month> = [1, 2, 3, 4, 5, 6, 7, 8, 9, 10, 11, 12]
+
+fn rows_of(series: Series, months: [Month]) -> List<YearRow> {
+  year_rows(series, Comparison(Scan(series, hot_for(3)), Scan(series, hot_for(9))), 1, months)
 }
 
 test "an event that crosses New Year has a piece in each row, and is counted in the first" {
   series = series_from(:thirty_day, Date { year: 2000, month: 12, day: 28 }, ".#####.#??")
-  [before, after] = rows_of(series, Season { first: 1, last: 12 }) else panic("there are two years")
+  [before, after] = rows_of(series, all_months) else panic("there are two years")
   expect (before.start, before.width, after.start) == (-357, 360, 3)
   expect before.lanes[0].pieces.map(it => it.shown) == [Span { first: 1, last: 2 }]
   expect after.lanes[0].pieces.map(it => it.shown) == [Span { first: 3, last: 5 }]
@@ -21,7 +24,7 @@ test "an event that crosses New Year has a piece in each row, and is counted in 
 
 test "a row can show just some months, which the series needn't reach" {
   series = series_from(:standard, Date { year: 2004, month: 1, day: 1 }, "###")
-  [row] = rows_of(series, Season { first: 2, last: 3 }) else panic("there's one year")
+  [row] = rows_of(series, [2, 3]) else panic("there's one year")
   expect (row.start, row.width) == (31, 60) and row.month_starts == [31, 60]
   expect row.recorded is none
 }
@@ -34,6 +37,7 @@ fn days_in(spans: [Span]) -> List<Int> {
 test "each day is drawn once, in its own year and month" (
   calendar: Calendar,
   seasons: (Season?, Season?),
+  first_month: Month,
 ) {
   picture =
     List.filled_by(1 + Sim.below(250), _ => "{["###", "##.", "#?#", "..."][Sim.below(4)]}").join("")
@@ -45,14 +49,19 @@ test "each day is drawn once, in its own year and month" (
   a = Definition { ..hot_for(3), season: seasons.0 }
   b = Definition { ..hot_for(2), season: seasons.1 }
   comparison = Comparison(Scan(series, a), Scan(series, b))
-  months = months_shown(a, b)
-  rows = year_rows(series, comparison, months)
+  months = months_shown(a, b, first_month)
+  rows = year_rows(series, comparison, first_month, months)
+  years = series.days.map(day => (day.date.year * 12 + day.date.month - first_month) / 12)
+  expect Set.of(rows.map(row => row.year)) == Set.of(years)
+  for end in [months[0], months[months.size - 1]] {
+    expect a.is_in_season(end) or b.is_in_season(end)
+  }
 
   for row in rows {
     for at in days_in(if row.recorded is some(span) { [span].list() } else { [] }) {
       date = series.days[at].date
-      expect date.year == row.year
-        and row.month_starts[date.month - months.first] + date.day - 1 == at
+      expect years[at] == row.year
+        and row.month_starts[(date.month - months[0] + 12) % 12] + date.day - 1 == at
     }
   }
 
@@ -86,7 +95,7 @@ test "a piece is picked out just if its whole event has the outcome, or shares a
     Comparison(strict, lenient)
   }
 
-  for row in year_rows(series, comparison, Season { first: 1, last: 12 }) {
+  for row in year_rows(series, comparison, 1, all_months) {
     for piece in row.lanes.flat_map(lane => lane.pieces) {
       expect spans_involved(comparison, outcome).has(piece.event.span) == comparison.events.any(
         it => it.outcome() == outcome and it.span.overlaps(piece.event.span)

@@ -22,6 +22,26 @@ pub fn Date.iso(self) -> Text {
   "{@year.zero_pad(4)}-{@month.zero_pad(2)}-{@day.zero_pad(2)}"
 }
 
+// A year that starts in `first_month` has the number of the calendar year that it starts in.
+pub fn Date.year_from(self, first_month: Month) -> Int {
+  claim (result, first_month) <= (@year, @month) and (@year - 1, @month) < (result, first_month)
+
+  if @month >= first_month { @year } else { @year - 1 }
+}
+
+// Returns the first day of each month of such a year, in order.
+pub fn months_of(year: Int, first_month: Month) -> List<Date> {
+  claim result.size == 12
+  claim every at, date in result {
+    date.day == 1 and date.year * 12 + date.month == year * 12 + first_month + at
+  }
+
+  List.filled_by(12, at => {
+    since_january = first_month - 1 + at
+    Date { year: year + since_january / 12, month: since_january % 12 + 1, day: 1 }
+  })
+}
+
 // These are the days before each month, in a year that has no leap day.
 const days_before = [0, 31, 59, 90, 120, 151, 181, 212, 243, 273, 304, 334]
 

@@ -253,21 +253,21 @@ pub fn Scan.runs_of(self, wanted: Verdict) -> List<Span> {
 
 // Returns how many events each year has, from the series' first year to its last. An event belongs
 // to the year that it begins in.
-pub fn count_by_year(series: Series, events: [Span]) -> List<Int> {
+pub fn count_by_year(series: Series, events: [Span], first_month: Month) -> List<Int> {
   require every event in events { event.first < series.days.size }
 
   // An event that crosses New Year is counted once.
   claim result.sum() == events.size
-  claim result.size == series.years().count()
-  claim every year in series.years().first..=series.years().last {
-    result[year - series.years().first]
-      == events.count(event => series.days.get(event.first)?.date.year == year)
+  claim result.size == series.years_from(first_month).count()
+  claim every year in series.years_from(first_month).first..=series.years_from(first_month).last {
+    result[year - series.years_from(first_month).first]
+      == events.count(event => series.days.get(event.first)?.date.year_from(first_month) == year)
   }
 
-  years = series.years()
+  years = series.years_from(first_month)
   var counts = List.filled(years.count(), 0)
   for event in events {
-    counts[series.days[event.first].date.year - years.first] += 1
+    counts[series.days[event.first].date.year_from(first_month) - years.first] += 1
   }
 
   counts

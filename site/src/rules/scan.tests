@@ -20,7 +20,7 @@ test "an event that crosses New Year is counted once, in the year that it begins
   series = series_from(calendar, Date { year: 2000, month: 12, day: 27 }, ".########.")
   events = Scan(series, hot_for(3)).events
   expect events == [Span { first: 1, last: 8 }]
-  expect count_by_year(series, events) == [1, 0]
+  expect count_by_year(series, events, 1) == [1, 0]
 }
 
 test "a season can run over New Year, and its end stops an event" {
@@ -28,7 +28,8 @@ test "a season can run over New Year, and its end stops an event" {
   summer = Definition { ..hot_for(3), season: Season { first: 11, last: 2 } }
   expect dates_of(series, summer)
     == ["2000-01-01 2000-02-30", "2000-11-01 2001-02-30", "2001-11-01 2001-12-30"]
-  expect count_by_year(series, Scan(series, summer).events) == [2, 1]
+  expect count_by_year(series, Scan(series, summer).events, 1) == [2, 1]
+  expect count_by_year(series, Scan(series, summer).events, 7) == [1, 1, 1]
 }
 
 test "a missing day is neither hot nor dry" {

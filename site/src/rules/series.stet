@@ -96,6 +96,16 @@ pub fn Series.years(self) -> Years {
   Years { first: @days[0].date.year, last: @days[@days.size - 1].date.year }
 }
 
+// Returns the years that have a day of the series, when a year starts in `first_month`.
+pub fn Series.years_from(self, first_month: Month) -> Years {
+  claim every day in @days { result.has(day.date.year_from(first_month)) }
+
+  Years {
+    first: @days[0].date.year_from(first_month),
+    last: @days[@days.size - 1].date.year_from(first_month),
+  }
+}
+
 // Returns the month of the day before the first.
 pub fn Series.month_before(self) -> Month {
   first = @days[0].date

@@ -90,5 +90,6 @@ fn new_year() -> Setup {
       minimum: Minimum { days: 4 },
       breaks: Breaks { days: 2 },
     },
+    first_month: 7,
   }
 }

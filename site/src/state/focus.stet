@@ -42,7 +42,7 @@ pub live next = @route.first_where(stop => stop.span.first > @position)
 pub fn step_to(chosen: Event) {
   first = workbench.series.days[chosen.span.first].date
   @picked = Pick { side: chosen.side, first, last: workbench.series.days[chosen.span.last].date }
-  Window.scroll_into_view("year-{first.year}")
+  Window.scroll_into_view("year-{first.year_from(workbench.first_month)}")
 }
 
 pub fn open(chosen: Event) {

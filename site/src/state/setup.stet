@@ -1,5 +1,6 @@
-// All that a person chooses: the series, and the two definitions.
+// All that a person chooses: the series, the two definitions, and how years are reported.
 import json { Json }
+import ../rules/calendar { Month }
 import ../rules/comparison { Side }
 import ../rules/definition { Definition }
 import ../sources/invent { Recipe }
@@ -12,6 +13,7 @@ pub data Setup is Json {
   table_checksum: u32? = none,
   a: Definition,
   b: Definition,
+  first_month: Month = 1,
 }
 
 pub fn Setup.definition(self, side: Side) -> edit Definition {
@@ -20,7 +22,7 @@ pub fn Setup.definition(self, side: Side) -> edit Definition {
 
 // A link from someone who uses their own table has no series, and brings only the definitions.
 pub fn Setup.with_link(self, link: Setup) -> Setup {
-  reworded = Setup { ..self, a: link.a, b: link.b }
+  reworded = @worded_as(link)
   if link.uses_pasted {
     reworded
   } else {
@@ -28,6 +30,9 @@ pub fn Setup.with_link(self, link: Setup) -> Setup {
   }
 }
 
-pub fn Setup.has_same_series(self, other: Setup) -> Bool {
-  Setup { ..self, a: other.a, b: other.b } == other
+pub fn Setup.has_same_series(self, other: Setup) -> Bool { @worded_as(other) == other }
+
+// Takes everything from `other` but its series.
+fn Setup.worded_as(self, other: Setup) -> Setup {
+  Setup { ..self, a: other.a, b: other.b, first_month: other.first_month }
 }

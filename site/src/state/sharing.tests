@@ -192,3 +192,15 @@ test "the question follows what another tab does meanwhile, and Undo brings that
   tab.click("Undo")
   expect work_shown(other) == "Your own series, 7 days"
 }
+
+test "a link brings the month that the year starts in, and says so first" {
+  tab = open_short()
+  tab.type("Year starts in", "July")
+  address = copied_address(tab)
+  tab.type("Year starts in", "January")
+  tab.visit(address)
+  expect tab.texts(css("dialog p"))[1..]
+    == ["The series would stay as it is.", "The year would start in July."]
+  tab.click("Use the link")
+  expect tab.value("Year starts in") == "7"
+}

@@ -1,6 +1,7 @@
 // The page's state, which is saved in the browser, and what follows from it.
 import storage
 import extra/undo
+import ../rules/calendar { Month }
 import ../rules/comparison { Comparison, Side }
 import ../rules/definition { Definition }
 import ../rules/scan { Scan }
@@ -41,6 +42,7 @@ live snapshot = Snapshot { setup: @setup, pasted: @shared_pasted }
 live recipe = @setup.recipe
 live definition_a = @setup.a
 live definition_b = @setup.b
+pub live first_month = @setup.first_month
 live own_series: Series? = read_series(@pasted) catch _ { none }
 live checksum = @pasted.checksum()
 live is_table_meant = @setup.table_checksum is none or @setup.table_checksum == @checksum
@@ -66,6 +68,8 @@ pub fn reword(side: Side, definition: Definition) {
 }
 
 pub fn swap_sides() { use_setup(Setup { ..@setup, a: @setup.b, b: @setup.a }) }
+
+pub fn start_year_in(month: Month) { use_setup(Setup { ..@setup, first_month: month }) }
 
 pub fn use_invented(new_recipe: Recipe) {
   use_setup(Setup { ..@setup, recipe: new_recipe, uses_pasted: false })

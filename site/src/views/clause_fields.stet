@@ -182,7 +182,7 @@ pub view SeasonFields(side: Side, definition: Definition) {
   />
 }
 
-view MonthSelect(label: Str, month: Month, on.change: Month) {
+pub view MonthSelect(label: Str, month: Month, on.change: Month) {
   <select aria-label={label} value={month} on.change={on.change(value)}>
     for choice in 1..=12 { <option value={choice}>{month_name(choice)}</option> }
   </select>

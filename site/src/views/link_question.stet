@@ -1,5 +1,6 @@
 // Asks whether a link that's been opened may replace the work that's saved here.
 import widgets/dialog
+import ../rules/calendar { month_name }
 import ../state/setup { Setup }
 import ../state/sharing
 import ../state/workbench
@@ -18,6 +19,9 @@ pub view LinkQuestion(link: Setup) {
         "It would also replace the series with an invented one."
       }
     </p>
+    if link.first_month != workbench.first_month {
+      <p>"The year would start in {month_name(link.first_month)}."</p>
+    }
     <footer>
       <button type="button" class="primary" on.click={sharing.use_link(link)}>
         "Use the link"

@@ -7,7 +7,7 @@ pub view MethodNotes() {
         "A day counts if it meets every clause. An event begins and ends on days that count, and only those go toward its minimum. Events of one definition never overlap."
       </Note>
       <Note title="New Year">
-        "An event that crosses New Year is drawn in both years, and counted once, in the year that it begins in. A season can run over New Year too."
+        "A year starts in the month that you choose. An event that runs into the next is drawn in both, and counted once, whole, in the year that it begins in. A season can run over New Year too. Reference years are always calendar years."
       </Note>
       <Note title="Missing days">
         "A day that lacks a reading the definition needs is never hot or dry. It ends an event, unless the definition lets a break include missing days."

@@ -48,6 +48,7 @@ test "an example replaces the series and the definitions, until it's undone" {
   tab.click("Summer at New Year")
   expect tab.has_text(css(".series"), "2041–2075 · 360-day calendar")
   expect tab.value("A's high threshold") == "32"
+  expect tab.value("Year starts in") == "7"
   tab.click("Undo")
   expect tab.is_visible("Your own series") and tab.texts(css(".total strong")) == ["7", "7"]
 }

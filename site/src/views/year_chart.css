@@ -1,6 +1,9 @@
+.year-chart { --label-width: 2.6rem; }
+.long-labels { --label-width: 3.4rem; }
+
 .year-row {
   display: grid;
-  grid-template-columns: 2.6rem minmax(0, 1fr) clamp(3.2rem, 14%, 8rem);
+  grid-template-columns: var(--label-width) minmax(0, 1fr) clamp(3.2rem, 14%, 8rem);
   align-items: center;
   column-gap: 0.5rem;
   font-size: 0.6875rem;
@@ -15,7 +18,7 @@
 .months small { font-size: inherit; color: inherit; }
 @container (max-width: 22rem) { .months:has(> :nth-child(8)) small { display: none; } }
 .months span { flex: 1; min-width: 0; text-align: center; }
-.year { text-align: end; }
+.year { text-align: end; white-space: nowrap; }
 
 svg { display: block; width: 100%; height: 16px; overflow: visible; }
 .recorded { fill: var(--track); }
@@ -37,7 +40,7 @@ svg:has(.event):hover .recorded { fill: color-mix(in srgb, var(--foreground) 10%
 .current .year { font-weight: 700; color: var(--foreground); }
 .picked { fill: none; stroke: var(--foreground); stroke-width: 2; vector-effect: non-scaling-stroke; }
 
-.key { display: flex; flex-wrap: wrap; gap: 0.1rem 1.1rem; margin: 0.5rem 0 0 3.1rem; font-size: 0.72rem; color: var(--muted-foreground); }
+.key { display: flex; flex-wrap: wrap; gap: 0.1rem 1.1rem; margin: 0.5rem 0 0 calc(var(--label-width) + 0.5rem); font-size: 0.72rem; color: var(--muted-foreground); }
 .swatch { display: inline-block; width: 0.9rem; height: 0.65rem; margin-inline-end: 0.35rem; vertical-align: -0.05rem; }
 .swatch.lanes { background: linear-gradient(#f0a05e 45%, transparent 0 55%, #7fb2e3 0); }
 .swatch.faint { background: linear-gradient(#e8711c 45%, transparent 0 55%, #2273c4 0); opacity: 0.2; }

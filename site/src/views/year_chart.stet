@@ -1,26 +1,40 @@
 // Draws the events of both definitions, a year to a row.
 import ../report/walk { nearest }
+import ../report/wording { year_label }
 import ../report/year_rows { Lane, YearRow, months_shown, year_rows }
 import ../rules/calendar { month_name }
 import ../rules/comparison { Side }
 import ../rules/spells { Span }
 import ../state/focus
 import ../state/workbench
+import ./clause_fields { MonthSelect }
 
 const lane_height = 6
 const row_margin = 2
 const row_height = 2 * (lane_height + row_margin)
 
 pub view YearChart() {
-  live months = months_shown(workbench.setup.a, workbench.setup.b)
-  live rows = year_rows(workbench.series, workbench.compared, @months)
+  live months = months_shown(workbench.setup.a, workbench.setup.b, workbench.first_month)
+  live rows = year_rows(workbench.series, workbench.compared, workbench.first_month, @months)
   live most_in_a_year = @rows.flat_map(row => row.lanes.map(lane => lane.count)).max() else 0
 
-  <div class="year-chart" class.filtered={focus.outcome is not none}>
+  <label class="setting">
+    "Year starts in"
+    <MonthSelect
+      label="Year starts in"
+      month={workbench.first_month}
+      on.change={workbench.start_year_in(value)}
+    />
+  </label>
+  <div
+    class="year-chart"
+    class.filtered={focus.outcome is not none}
+    class.long-labels={workbench.first_month != 1}
+  >
     <div class="year-row axis" aria-hidden="true">
       <span></span>
       <div class="months">
-        for month in @months.first..=@months.last {
+        for month in @months {
           <span>{month_name(month)[..1]}<small>{month_name(month)[1..3]}</small></span>
         }
       </div>
@@ -32,7 +46,7 @@ pub view YearChart() {
     <p class="key">
       <span><i class="swatch lanes"></i>"A's events above, B's below"</span>
       <span><i class="swatch faint"></i>"Days that count, but make no event"</span>
-      if @months.first == 1 and @months.last == 12 { <span>"▸ Runs into the next year"</span> }
+      if @months.size == 12 { <span>"▸ Runs into the next year"</span> }
       <span><i class="swatch gap"></i>"No data, or no threshold"</span>
     </p>
   </div>
@@ -53,7 +67,7 @@ view Row(row: YearRow, most_in_a_year: Int) {
   }
 
   <div id="year-{row.year}" class="year-row" class.current={@picked is not none}>
-    <span class="year">"{row.year}"</span>
+    <span class="year">{year_label(row.year, workbench.first_month)}</span>
     // The keyboard reaches the same events through the close-up and the table.
     <svg
       viewBox="{row.start} 0 {row.width} {row_height}"

@@ -1,5 +1,5 @@
 import test_tabs { BrowserTab, css }
-import ../page_helpers { open_short, open_worked_example, style_of }
+import ../page_helpers { add_season, open_short, open_three_spells, open_worked_example, style_of }
 
 with test_tabs
 
@@ -40,4 +40,28 @@ test "months that neither definition looks at are left out" {
   expect tab.texts(css(".months span")) == ["May", "Jun", "Jul", "Aug", "Sep"]
   tab.click("Remove Season from B")
   expect tab.count(css(".months span")) == 12
+}
+
+test "a year from July keeps New Year's event in one bar, and cuts the one over 1 July" {
+  tab = open_three_spells()
+  expect tab.value("Year starts in") == "1"
+  tab.click("Download CSV")
+  tab.type("Year starts in", "July")
+  expect tab.texts(css(".year")) == ["2000–01", "2001–02", "2002–03", "2003–04"]
+  expect tab.attribute(css("#year-2000 svg"), "viewBox") == "-184 0 365 16"
+  expect bars(tab, 2002, "a") == ["728 4 same", "909 2 same"]
+  expect bars(tab, 2003, "a") == ["911 3 same"]
+  expect tab.count(css("#year-2002 .runs-on")) == 2 and tab.count(css(".runs-on")) == 2
+  expect tab.texts(css(".count.side-a b")) == ["0", "1", "2", "0"]
+  tab.click("Download CSV")
+  expect tab.downloads()[1].text() == tab.downloads()[0].text()
+}
+
+test "a southern summer is shown whole, without the months on either side" {
+  tab = open_three_spells()
+  tab.type("Year starts in", "July")
+  expect tab.is_visible("▸ Runs into the next year")
+  for letter in ["A", "B"] { add_season(tab, letter, "November", "March") }
+  expect tab.texts(css(".months span")) == ["Nov", "Dec", "Jan", "Feb", "Mar"]
+  expect not tab.is_visible("▸ Runs into the next year")
 }
