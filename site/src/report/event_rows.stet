@@ -56,7 +56,7 @@ fn row_for(series: Series, comparison: Comparison, position: Int) -> EventRow {
     last_day: days[days.size - 1].date.iso(),
     days: days.size,
     days_that_count: scan.days_that_count(event.span),
-    peak_high: days.filter_map(day => day.high).max().map(high => Amount.units(high)),
+    peak_high: series.peak_high(event.span).map(high => Amount.units(high)),
     // A total that left out missing days would make them look dry.
     total_rain: if rain.size == days.size { Amount.units(rain.sum(it => Int(it))) } else { none },
     outcome: outcome_text(event.outcome()),

@@ -119,6 +119,10 @@ pub fn Series.has(self, measure: Measure) -> Bool {
   @days.any(day => day.reading(measure) is not none)
 }
 
+pub fn Series.peak_high(self, span: Span) -> Reading? {
+  @days[span.first..span.last + 1].filter_map(day => day.high).max()
+}
+
 // Returns those of the positions from `first` to `last` that the series has.
 pub fn Series.span_within(self, first: Int, last: Int) -> Span? {
   (from, to) = (max(first, 0), min(last, @days.size - 1))
