@@ -11,6 +11,7 @@ import ./views/series_card { SeriesCard }
 import ./views/toolbar { Toolbar }
 import ./views/trial_list { TrialList }
 import ./views/year_chart { YearChart }
+import ./views/yearly_table { YearlyTable }
 
 view Page() {
   <div class="page">
@@ -34,6 +35,7 @@ view Page() {
           <CloseUp/>
         </section>
         <TrialList/>
+        <YearlyTable/>
         <EventTable/>
         <MethodNotes/>
       </div>

@@ -105,6 +105,16 @@ pub fn open_three_spells(setup: Setup = twin_setup()) -> BrowserTab {
   open_worked_example(setup: setup, table: "date,tmax\n{rows}", calendar: none)
 }
 
+// Of 360 days, 2041 has data on just 90 percent, 2042 on none, and 2043 on a day fewer than 2041.
+pub fn open_gappy_years() -> BrowserTab {
+  rows = table_of(:thirty_day, 2041, 2043, date => {
+    is_missing = Calendar.thirty_day.day_of_year(date) < [36, 360, 37][date.year - 2041]
+    if is_missing { "NA" } else { "20" }
+  })
+
+  open_worked_example(setup: twin_setup(), table: "date,tmax\n{rows}")
+}
+
 pub fn add_season(tab: BrowserTab, letter: Str, first: Str, last: Str) {
   tab.click("Add Season to {letter}")
   tab.type("{letter}'s first month", first)

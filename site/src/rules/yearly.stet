@@ -1,5 +1,6 @@
-// One definition's figures for each year, and whether the year has enough data to be compared.
+// Each definition's figures for each year, and whether the year has enough data to be compared.
 import ./calendar { Calendar, Month, months_of }
+import ./comparison { Comparison, Side }
 import ./definition { Definition }
 import ./scan { Scan }
 import ./series { Reading, Series }
@@ -13,8 +14,32 @@ pub data Tally { events: Int, days: Int, longest: Int?, peak_high: Reading? }
 // A year without data has no tally, so it can't be read as a year without events.
 pub data Figures { days_in_season: Int, days_with_data: Int, is_complete: Bool, tally: Tally? }
 
-// Returns the figures for each of `series.years_from(first_month)`, in order.
-pub fn figures_by_year(
+pub data Year { number: Int, a: Figures, b: Figures }
+
+pub fn Year.figures(self, side: Side) -> Figures {
+  if side is :a { @a } else { @b }
+}
+
+// Returns each year that has a day of the series, in order.
+pub fn years_of(
+  series: Series,
+  comparison: Comparison,
+  first_month: Month,
+  percent: Percent,
+) -> List<Year> {
+  claim every at, year in result { year.number == series.years_from(first_month).first + at }
+  claim every side: Side {
+    result.map(year => year.figures(side))
+      == figures_by_year(series, comparison.scan(side), first_month, percent)
+  }
+
+  first_year = series.years_from(first_month).first
+  a = figures_by_year(series, comparison.scan(:a), first_month, percent)
+  b = figures_by_year(series, comparison.scan(:b), first_month, percent)
+  List.filled_by(a.size, at => Year { number: first_year + at, a: a[at], b: b[at] })
+}
+
+fn figures_by_year(
   series: Series,
   scan: Scan,
   first_month: Month,
@@ -52,7 +77,7 @@ pub fn figures_by_year(
 }
 
 // Whether these are the counts of just this year's days, and of the events that begin in it.
-pub spec fn are_figures_of(
+spec fn are_figures_of(
   figures: Figures,
   year: Int,
   series: Series,

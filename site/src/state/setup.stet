@@ -3,6 +3,7 @@ import json { Json }
 import ../rules/calendar { Month }
 import ../rules/comparison { Side }
 import ../rules/definition { Definition }
+import ../rules/yearly { Percent }
 import ../sources/invent { Recipe }
 
 // A pasted series is saved apart from this, since it's large and seldom changes. Its save can fail
@@ -14,13 +15,14 @@ pub data Setup is Json {
   a: Definition,
   b: Definition,
   first_month: Month = 1,
+  complete_percent: Percent = 90,
 }
 
 pub fn Setup.definition(self, side: Side) -> edit Definition {
   if side is :a { @a } else { @b }
 }
 
-// A link from someone who uses their own table has no series, and brings only the definitions.
+// A link from someone who uses their own table has no series, and brings all the rest.
 pub fn Setup.with_link(self, link: Setup) -> Setup {
   reworded = @worded_as(link)
   if link.uses_pasted {
@@ -34,5 +36,11 @@ pub fn Setup.has_same_series(self, other: Setup) -> Bool { @worded_as(other) == 
 
 // Takes everything from `other` but its series.
 fn Setup.worded_as(self, other: Setup) -> Setup {
-  Setup { ..self, a: other.a, b: other.b, first_month: other.first_month }
+  Setup {
+    ..self,
+    a: other.a,
+    b: other.b,
+    first_month: other.first_month,
+    complete_percent: other.complete_percent,
+  }
 }

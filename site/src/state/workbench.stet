@@ -6,6 +6,7 @@ import ../rules/comparison { Comparison, Side }
 import ../rules/definition { Definition }
 import ../rules/scan { Scan }
 import ../rules/series { Series }
+import ../rules/yearly { Percent, years_of }
 import ../sources/invent { Recipe, invent }
 import ../sources/pasted { Pasted, read_series }
 import ./examples { Example }
@@ -43,6 +44,7 @@ live recipe = @setup.recipe
 live definition_a = @setup.a
 live definition_b = @setup.b
 pub live first_month = @setup.first_month
+pub live complete_percent = @setup.complete_percent
 live own_series: Series? = read_series(@pasted) catch _ { none }
 live checksum = @pasted.checksum()
 live is_table_meant = @setup.table_checksum is none or @setup.table_checksum == @checksum
@@ -60,6 +62,7 @@ pub live series = if @is_pasted and @own_series is some(own) { own } else { inve
 live scan_a = Scan(@series, @definition_a)
 live scan_b = Scan(@series, @definition_b)
 pub live compared = Comparison(@scan_a, @scan_b)
+pub live years = years_of(@series, @compared, @first_month, @complete_percent)
 
 pub fn reword(side: Side, definition: Definition) {
   var changed = copy @setup
@@ -70,6 +73,10 @@ pub fn reword(side: Side, definition: Definition) {
 pub fn swap_sides() { use_setup(Setup { ..@setup, a: @setup.b, b: @setup.a }) }
 
 pub fn start_year_in(month: Month) { use_setup(Setup { ..@setup, first_month: month }) }
+
+pub fn set_complete_percent(percent: Percent) {
+  use_setup(Setup { ..@setup, complete_percent: percent })
+}
 
 pub fn use_invented(new_recipe: Recipe) {
   use_setup(Setup { ..@setup, recipe: new_recipe, uses_pasted: false })

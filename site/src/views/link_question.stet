@@ -22,6 +22,11 @@ pub view LinkQuestion(link: Setup) {
     if link.first_month != workbench.first_month {
       <p>"The year would start in {month_name(link.first_month)}."</p>
     }
+    if link.complete_percent != workbench.complete_percent {
+      <p>
+        "A complete year would take data on {link.complete_percent} percent of its days in season."
+      </p>
+    }
     <footer>
       <button type="button" class="primary" on.click={sharing.use_link(link)}>
         "Use the link"
