@@ -1,6 +1,8 @@
 import json
 import test_tabs { BrowserTab, css, open_blank_tab, open_tab }
-import ../page_helpers { enter, open_short, open_worked_example, worked_setup, worked_table }
+import ../page_helpers {
+  enter, open_short, open_worked_example, short_setup, worked_setup, worked_table,
+}
 import ../rules/helpers { hot_for }
 import ../rules/series { Years }
 import ../sources/invent { Recipe }
@@ -111,7 +113,7 @@ test "a link asks nothing on a first visit, or when it's opened again" {
 }
 
 type MySeries = own | lost | invented | invented_after_own
-type Difference = nothing | a | b | unused_reference | recipe
+type Difference = nothing | a | b | unused_reference | month | percent | recipe
 
 fn saved_work(tab: BrowserTab) -> List<Text?> {
   [tab.stored(:local, "setup"), tab.stored(:local, "pasted")]
@@ -134,6 +136,8 @@ test "no link changes what's saved until I agree, and I'm asked just if it would
     :a => link.a = hot_for(5)
     :b => link.b = hot_for(5)
     :unused_reference => link.a.reference = Years { first: 1961, last: 1990 }
+    :month => link.first_month = 7
+    :percent => link.complete_percent = 80
     :recipe => link.recipe.seed = 2
   }
 
@@ -143,7 +147,7 @@ test "no link changes what's saved until I agree, and I'm asked just if it would
   expect saved_work(tab) == before and tab.is_disabled("Undo")
 
   replaces_series = not link.uses_pasted and (mine.uses_pasted or difference is :recipe)
-  is_asked = replaces_series or difference is :a | :b | :unused_reference
+  is_asked = replaces_series or difference is :a | :b | :unused_reference | :month | :percent
   expect tab.is_visible("Use the link") == is_asked
   if not is_asked { return }
   expect tab.is_visible("It would also replace the series with an invented one.") == replaces_series
@@ -153,6 +157,7 @@ test "no link changes what's saved until I agree, and I'm asked just if it would
   used = json.decode<Setup>(tab.stored(:local, "setup") else "")
   with_series = if link.uses_pasted { mine } else { link }
   expect (used.a, used.b) == (link.a, link.b)
+  expect (used.first_month, used.complete_percent) == (link.first_month, link.complete_percent)
   expect (used.recipe, used.uses_pasted) == (with_series.recipe, with_series.uses_pasted)
   tab.click("Undo")
   expect saved_work(tab) == before
@@ -193,14 +198,84 @@ test "the question follows what another tab does meanwhile, and Undo brings that
   expect work_shown(other) == "Your own series, 7 days"
 }
 
-test "a link brings the month that the year starts in, and says so first" {
+fn settings(tab: BrowserTab) -> Text {
+  "{tab.value("Year starts in")} {tab.value("A complete year's percent")}"
+}
+
+fn open_with_july_and_80() -> BrowserTab {
   tab = open_short()
   tab.type("Year starts in", "July")
+  enter(tab, "A complete year's percent", "80")
+  tab
+}
+
+test "the month and the percent are undone and saved, and a link brings them once it has said so" {
+  tab = open_with_july_and_80()
   address = copied_address(tab)
+  for _ in 0..2 { tab.click("Undo") }
+  expect settings(tab) == "1 90"
+  for _ in 0..2 { tab.click("Redo") }
+  tab.reload()
+  expect settings(tab) == "7 80"
+
   tab.type("Year starts in", "January")
   tab.visit(address)
   expect tab.texts(css("dialog p"))[1..]
     == ["The series would stay as it is.", "The year would start in July."]
   tab.click("Use the link")
-  expect tab.value("Year starts in") == "7"
+  expect settings(tab) == "7 80"
+
+  enter(tab, "A complete year's percent", "95")
+  tab.visit(address)
+  expect tab.texts(css("dialog p"))[2..]
+    == ["A complete year would take data on 80 percent of its days in season."]
+}
+
+test "a link or a save from before there were these settings means January and 90" {
+  tab = open_with_july_and_80()
+  (a, b) = (json.encode(short_setup().a), json.encode(short_setup().b))
+  older = `{"recipe":{"years":2},"uses_pasted":false,"a":` + a + `,"b":` + b + "}"
+  if each(true, false) {
+    tab.store(:local, "setup", older)
+    tab.reload()
+  } else {
+    tab.visit("/?setup={older.percent_encode()}")
+    expect tab.texts(css("dialog p"))[2..] == [
+      "The year would start in January.",
+      "A complete year would take data on 90 percent of its days in season.",
+    ]
+    tab.click("Use the link")
+  }
+
+  expect settings(tab) == "1 90" and tab.texts(css(".year")) == ["1991", "1992"]
+}
+
+test "a preset, a swap and a change of data keep both settings, and an example resets them" {
+  set_time_limit(120s)
+  tab = open_with_july_and_80()
+  tab.click("Presets for A")
+  tab.click("Fifteen dry days")
+  tab.click("Swap A and B")
+  tab.click("Change data")
+  tab.click("Paste your own")
+  tab.type("Daily table", "1980-07-01,31")
+  tab.click("Use this series")
+  expect settings(tab) == "7 80" and tab.texts(css(".year")) == ["1980–81"]
+  tab.click("Change data")
+  tab.click("Invent a series")
+  tab.click("Invent it")
+  expect settings(tab) == "7 80" and tab.texts(css(".year"))[0] == "1990–91"
+
+  (example, expected) = each(("One cool day", "1 90"), ("Summer at New Year", "7 90"))
+  tab.click("Examples")
+  tab.click(example)
+  expect settings(tab) == expected
+}
+
+test "two tabs keep each other's settings" {
+  first = open_short()
+  second = open_tab("/")
+  first.type("Year starts in", "July")
+  enter(second, "A complete year's percent", "80")
+  expect settings(first) == "7 80" and settings(second) == "7 80"
 }
