@@ -9,7 +9,7 @@ test "the first visit draws a row for each year, and the rows add up to the tota
   years = tab.texts(css(".year"))
   expect years.size == 35 and years[0] == "1991" and years[34] == "2025"
   sums = ["a", "b"].map(
-    side => tab.texts(css(".count.side-{side}"))
+    side => tab.texts(css(".count.side-{side} b"))
       .sum(count => count.to_int() else panic("that's a count"))
   )
   expect tab.texts(css(".total strong")) == sums.map(sum => "{sum}")

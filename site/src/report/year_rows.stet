@@ -4,9 +4,9 @@ import ../rules/calendar { Calendar, Date, Month, months_of }
 import ../rules/comparison { Comparison, Event, Outcome, Side }
 import ../rules/definition { Definition }
 import ../rules/fates { overlapping }
-import ../rules/scan { Scan, count_by_year }
 import ../rules/series { Series }
 import ../rules/spells { Span, Verdict, find_spells }
+import ../rules/yearly { Figures, Percent, figures_by_year }
 
 // The part of an event that's in one row.
 pub data Piece { event: Event, shown: Span }
@@ -17,7 +17,7 @@ pub data Lane {
   pieces: List<Piece>,
   counting: List<Span>,
   missing: List<Span>,
-  count: Int,
+  figures: Figures,
 }
 
 // `start` is negative if the series begins partway through the row, and `recorded` is the part of
@@ -67,33 +67,29 @@ pub fn year_rows(
   series: Series,
   comparison: Comparison,
   first_month: Month,
+  percent: Percent,
   months: [Month],
 ) -> List<YearRow> {
-  // There's a row for each year, and it counts just the events that begin in that year.
+  // There's a row for each year, and it has that year's own figures.
   claim result.size == series.years_from(first_month).count()
   claim every at, row in result {
     row.year == series.years_from(first_month).first + at
       and row.lanes.size == 2
-      and counts_its_own(row.lanes[0], :a, row.year, first_month, series, comparison)
-      and counts_its_own(row.lanes[1], :b, row.year, first_month, series, comparison)
+      and row.lanes[0].side is :a
+      and row.lanes[1].side is :b
+      and row.lanes[0].figures
+        == figures_by_year(series, comparison.scan(:a), first_month, percent)[at]
+      and row.lanes[1].figures
+        == figures_by_year(series, comparison.scan(:b), first_month, percent)[at]
   }
 
   var rows = empty_rows(series, first_month, months)
-  for side in Side.all { add_lanes(edit rows, series, comparison, side, first_month) }
-  rows
-}
+  for side in Side.all {
+    figures = figures_by_year(series, comparison.scan(side), first_month, percent)
+    add_lanes(edit rows, comparison, side, figures)
+  }
 
-spec fn counts_its_own(
-  lane: Lane,
-  side: Side,
-  year: Int,
-  first_month: Month,
-  series: Series,
-  comparison: Comparison,
-) -> Bool {
-  lane.side == side
-    and lane.count == comparison.scan(side).events
-      .count(event => series.days.get(event.first)?.date.year_from(first_month) == year)
+  rows
 }
 
 fn empty_rows(series: Series, first_month: Month, months: [Month]) -> List<YearRow> {
@@ -131,34 +127,21 @@ fn days_into_year(calendar: Calendar, date: Date, first_month: Month) -> Int {
   if first.year == date.year { days } else { days + calendar.days_in_year(first.year) }
 }
 
-fn add_lanes(
-  edit rows: List<YearRow>,
-  series: Series,
-  comparison: Comparison,
-  side: Side,
-  first_month: Month,
-) {
+fn add_lanes(edit rows: List<YearRow>, comparison: Comparison, side: Side, figures: [Figures]) {
   claim rows.size == old rows.size
   claim every at, row in rows {
     row.year == (old rows)[at].year
       and row.lanes.size == (old rows)[at].lanes.size + 1
       and (every lane in 0..row.lanes.size - 1 { row.lanes[lane] == (old rows)[at].lanes[lane] })
-      and counts_its_own(
-        row.lanes[row.lanes.size - 1],
-        side,
-        series.years_from(first_month).first + at,
-        first_month,
-        series,
-        comparison,
-      )
+      and row.lanes[row.lanes.size - 1].side == side
+      and row.lanes[row.lanes.size - 1].figures == figures[at]
   }
 
   scan = comparison.scan(side)
   events = comparison.events.filter(event => event.side == side)
-  counts = count_by_year(series, scan.events, first_month)
   (counting, missing) = (scan.runs_of(:counts), scan.runs_of(:missing))
   for at, edit row in rows {
-    var lane = Lane { side, pieces: [], counting: [], missing: [], count: counts[at] }
+    var lane = Lane { side, pieces: [], counting: [], missing: [], figures: figures[at] }
     if row.recorded is some(window) {
       lane.pieces =
         events.filter_map(event => event.span.within(window).map(shown => Piece { event, shown }))

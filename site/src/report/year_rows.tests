@@ -7,7 +7,7 @@ import ../rules/spells { Breaks }
 const all_months: List<Month> = [1, 2, 3, 4, 5, 6, 7, 8, 9, 10, 11, 12]
 
 fn rows_of(series: Series, months: [Month]) -> List<YearRow> {
-  year_rows(series, Comparison(Scan(series, hot_for(3)), Scan(series, hot_for(9))), 1, months)
+  year_rows(series, Comparison(Scan(series, hot_for(3)), Scan(series, hot_for(9))), 1, 90, months)
 }
 
 test "an event that crosses New Year has a piece in each row, and is counted in the first" {
@@ -16,7 +16,7 @@ test "an event that crosses New Year has a piece in each row, and is counted in 
   expect (before.start, before.width, after.start) == (-357, 360, 3)
   expect before.lanes[0].pieces.map(it => it.shown) == [Span { first: 1, last: 2 }]
   expect after.lanes[0].pieces.map(it => it.shown) == [Span { first: 3, last: 5 }]
-  expect (before.lanes[0].count, after.lanes[0].count) == (1, 0)
+  expect (before.lanes[0].figures.tally?.events, after.lanes[0].figures.tally?.events) == (1, 0)
   expect after.lanes[1].pieces.is_empty()
   expect after.lanes[1].counting == [Span { first: 3, last: 5 }, Span { first: 7, last: 7 }]
   expect after.lanes[1].missing == [Span { first: 8, last: 9 }]
@@ -50,7 +50,7 @@ test "each day is drawn once, in its own year and month" (
   b = Definition { ..hot_for(2), season: seasons.1 }
   comparison = Comparison(Scan(series, a), Scan(series, b))
   months = months_shown(a, b, first_month)
-  rows = year_rows(series, comparison, first_month, months)
+  rows = year_rows(series, comparison, first_month, 90, months)
   years = series.days.map(day => (day.date.year * 12 + day.date.month - first_month) / 12)
   expect Set.of(rows.map(row => row.year)) == Set.of(years)
   for end in [months[0], months[months.size - 1]] {
@@ -95,7 +95,7 @@ test "a piece is picked out just if its whole event has the outcome, or shares a
     Comparison(strict, lenient)
   }
 
-  for row in year_rows(series, comparison, 1, all_months) {
+  for row in year_rows(series, comparison, 1, 90, all_months) {
     for piece in row.lanes.flat_map(lane => lane.pieces) {
       expect spans_involved(comparison, outcome).has(piece.event.span) == comparison.events.any(
         it => it.outcome() == outcome and it.span.overlaps(piece.event.span)

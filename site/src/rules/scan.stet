@@ -250,25 +250,3 @@ pub fn Scan.runs_of(self, wanted: Verdict) -> List<Span> {
 
   find_spells(@verdicts.map(it => if it == wanted { Verdict.counts } else { :falls_short }), none)
 }
-
-// Returns how many events each year has, from the series' first year to its last. An event belongs
-// to the year that it begins in.
-pub fn count_by_year(series: Series, events: [Span], first_month: Month) -> List<Int> {
-  require every event in events { event.first < series.days.size }
-
-  // An event that crosses New Year is counted once.
-  claim result.sum() == events.size
-  claim result.size == series.years_from(first_month).count()
-  claim every year in series.years_from(first_month).first..=series.years_from(first_month).last {
-    result[year - series.years_from(first_month).first]
-      == events.count(event => series.days.get(event.first)?.date.year_from(first_month) == year)
-  }
-
-  years = series.years_from(first_month)
-  var counts = List.filled(years.count(), 0)
-  for event in events {
-    counts[series.days[event.first].date.year_from(first_month) - years.first] += 1
-  }
-
-  counts
-}

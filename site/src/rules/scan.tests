@@ -3,12 +3,17 @@ import ./definition { Condition, Season }
 import ./helpers { hot_for, series_from, series_of }
 import ./series { Years }
 import ./spells { BreakDays, Breaks }
+import ./yearly { figures_by_year }
 
 const july = Date { year: 2001, month: 7, day: 1 }
 
 fn dates_of(series: Series, definition: Definition) -> List<Text> {
   Scan(series, definition).events
     .map(event => "{series.days[event.first].date.iso()} {series.days[event.last].date.iso()}")
+}
+
+fn count_by_year(series: Series, definition: Definition, first_month: Month) -> List<Int?> {
+  figures_by_year(series, Scan(series, definition), first_month, 90).map(it => it.tally?.events)
 }
 
 fn count_in(picture: Str, definition: Definition) -> Int {
@@ -20,7 +25,7 @@ test "an event that crosses New Year is counted once, in the year that it begins
   series = series_from(calendar, Date { year: 2000, month: 12, day: 27 }, ".########.")
   events = Scan(series, hot_for(3)).events
   expect events == [Span { first: 1, last: 8 }]
-  expect count_by_year(series, events, 1) == [1, 0]
+  expect count_by_year(series, hot_for(3), 1) == [1, 0]
 }
 
 test "a season can run over New Year, and its end stops an event" {
@@ -28,8 +33,8 @@ test "a season can run over New Year, and its end stops an event" {
   summer = Definition { ..hot_for(3), season: Season { first: 11, last: 2 } }
   expect dates_of(series, summer)
     == ["2000-01-01 2000-02-30", "2000-11-01 2001-02-30", "2001-11-01 2001-12-30"]
-  expect count_by_year(series, Scan(series, summer).events, 1) == [2, 1]
-  expect count_by_year(series, Scan(series, summer).events, 7) == [1, 1, 1]
+  expect count_by_year(series, summer, 1) == [2, 1]
+  expect count_by_year(series, summer, 7) == [1, 1, 1]
 }
 
 test "a missing day is neither hot nor dry" {

@@ -39,7 +39,7 @@ pub fn years_of(
   List.filled_by(a.size, at => Year { number: first_year + at, a: a[at], b: b[at] })
 }
 
-fn figures_by_year(
+pub fn figures_by_year(
   series: Series,
   scan: Scan,
   first_month: Month,

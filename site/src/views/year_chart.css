@@ -30,9 +30,10 @@ svg { display: block; width: 100%; height: 16px; overflow: visible; }
 .runs-on { fill: var(--side-text); }
 
 .counts { display: grid; grid-template-columns: 1fr 1fr; gap: 0.4rem; }
-.count { display: grid; grid-template-columns: minmax(2ch, auto) minmax(0, 1fr); align-items: center; gap: 0.25rem; }
+.count { display: grid; grid-template-columns: minmax(2ch, auto) 1ch minmax(0, 1fr); align-items: center; }
 .count b { font-weight: 500; text-align: end; color: var(--side-text); }
-.count i { height: 7px; border-radius: 0 2px 2px 0; background: var(--side); opacity: 0.75; }
+.count span { font-weight: 700; color: var(--foreground); }
+.count i { grid-column: 3; height: 7px; border-radius: 0 2px 2px 0; background: var(--side); opacity: 0.75; }
 .dimmed { opacity: 0.13; }
 
 svg:has(.event) { cursor: pointer; }

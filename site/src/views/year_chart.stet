@@ -15,8 +15,12 @@ const row_height = 2 * (lane_height + row_margin)
 
 pub view YearChart() {
   live months = months_shown(workbench.setup.a, workbench.setup.b, workbench.first_month)
-  live rows = year_rows(workbench.series, workbench.compared, workbench.first_month, @months)
-  live most_in_a_year = @rows.flat_map(row => row.lanes.map(lane => lane.count)).max() else 0
+  live rows = year_rows(
+    workbench.series, workbench.compared, workbench.first_month, workbench.complete_percent,
+    @months,
+  )
+  live most_in_a_year =
+    @rows.flat_map(row => row.lanes.filter_map(lane => lane.figures.tally?.events)).max() else 0
 
   <label class="setting">
     "Year starts in"
@@ -48,6 +52,8 @@ pub view YearChart() {
       <span><i class="swatch faint"></i>"Days that count, but make no event"</span>
       if @months.size == 12 { <span>"▸ Runs into the next year"</span> }
       <span><i class="swatch gap"></i>"No data, or no threshold"</span>
+      <span>"* Incomplete year"</span>
+      <span>"– Year without data"</span>
     </p>
   </div>
 }
@@ -92,13 +98,22 @@ view Row(row: YearRow, most_in_a_year: Int) {
     </svg>
     <div class="counts">
       for lane in row.lanes key lane.side {
-        <span class="count side-{lane.side.name}">
-          <b>"{lane.count}"</b>
-          <i style.width="{100 * lane.count / max(most_in_a_year, 1)}%"></i>
-        </span>
+        <Count lane={lane} most_in_a_year={most_in_a_year}/>
       }
     </div>
   </div>
+}
+
+view Count(lane: Lane, most_in_a_year: Int) {
+  <span class="count side-{lane.side.name}">
+    if lane.figures.tally is some(tally) {
+      <b>"{tally.events}"</b>
+      if not lane.figures.is_complete { <span role="img" aria-label="Incomplete year">"*"</span> }
+      <i style.width="{100 * tally.events / max(most_in_a_year, 1)}%"></i>
+    } else {
+      <b role="img" aria-label="No data">"–"</b>
+    }
+  </span>
 }
 
 view LaneMarks(lane: Lane) {

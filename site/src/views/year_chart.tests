@@ -1,5 +1,8 @@
 import test_tabs { BrowserTab, css }
-import ../page_helpers { add_season, open_short, open_three_spells, open_worked_example, style_of }
+import ../page_helpers {
+  add_season, enter, open_gappy_years, open_late_lows, open_short, open_three_spells,
+  open_worked_example, style_of,
+}
 
 with test_tabs
 
@@ -29,8 +32,8 @@ test "each event is drawn on its own days, in the color of its fate" {
 
 test "the event at New Year is counted in the year that it begins in" {
   tab = open_worked_example()
-  expect tab.texts(css(".count.side-a")) == ["4", "3"]
-  expect tab.texts(css(".count.side-b")) == ["5", "2"]
+  expect tab.texts(css(".count.side-a")) == ["4 *", "3 *"]
+  expect tab.texts(css(".count.side-b")) == ["5 *", "2 *"]
   expect style_of(tab, "#year-2001 .count.side-a i") == "width:60%"
   expect tab.count(css("#year-2000 .runs-on")) == 2 and tab.count(css("#year-2001 .runs-on")) == 0
 }
@@ -52,7 +55,7 @@ test "a year from July keeps New Year's event in one bar, and cuts the one over 
   expect bars(tab, 2002, "a") == ["728 4 same", "909 2 same"]
   expect bars(tab, 2003, "a") == ["911 3 same"]
   expect tab.count(css("#year-2002 .runs-on")) == 2 and tab.count(css(".runs-on")) == 2
-  expect tab.texts(css(".count.side-a b")) == ["0", "1", "2", "0"]
+  expect tab.texts(css(".count.side-a")) == ["0 *", "1", "2", "0 *"]
   tab.click("Download CSV")
   expect tab.downloads()[1].text() == tab.downloads()[0].text()
 }
@@ -64,4 +67,17 @@ test "a southern summer is shown whole, without the months on either side" {
   for letter in ["A", "B"] { add_season(tab, letter, "November", "March") }
   expect tab.texts(css(".months span")) == ["Nov", "Dec", "Jan", "Feb", "Mar"]
   expect not tab.is_visible("▸ Runs into the next year")
+}
+
+test "a year without data has a dash, and any other incomplete one has a mark" {
+  tab = open_gappy_years()
+  expect tab.texts(css(".count.side-a")) == ["0", "–", "0 *"]
+  enter(tab, "A complete year's percent", "1")
+  expect tab.texts(css(".count.side-a")) == ["0", "–", "0"]
+}
+
+test "a year can have data for just one definition" {
+  tab = open_late_lows()
+  expect tab.texts(css(".count.side-a")) == ["0", "2", "1"]
+  expect tab.texts(css(".count.side-b")) == ["–", "–", "0"]
 }
