@@ -18,6 +18,16 @@ pub fn number_text(reading: Int) -> Text {
   }
 }
 
+// Writes both decimals, as in 8.70.
+pub fn hundredths_text(hundredths: Int) -> Text {
+  size = hundredths.abs()
+  "{if hundredths < 0 { "−" } else { "" }}{size / 100}.{(size % 100).zero_pad(2)}"
+}
+
+pub fn change_text(hundredths: Int) -> Text {
+  "{if hundredths > 0 { "+" } else { "" }}{hundredths_text(hundredths)}"
+}
+
 pub fn reading_text(reading: Reading, measure: Measure) -> Text {
   "{number_text(reading)} {measure.unit}"
 }
@@ -29,6 +39,11 @@ pub fn years_text(years: Years) -> Text {
 // A year that starts after January is labeled as in "2003–04".
 pub fn year_label(year: Int, first_month: Month) -> Text {
   if first_month == 1 { "{year}" } else { "{year}–{((year + 1) % 100).zero_pad(2)}" }
+}
+
+pub fn complete_years_text(count: Int) -> Text {
+  years = if count == 0 { "No year is" } else { count.with_noun("year is", "years are") }
+  "{years} complete for both definitions."
 }
 
 pub fn day_text(date: Date) -> Text { "{date.day} {month_name(date.month)[..3]}" }

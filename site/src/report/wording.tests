@@ -39,3 +39,5 @@ test "a sentence has every clause" {
 
 expect [year_label(2003, 1), year_label(2003, 2), year_label(1999, 12)]
   == ["2003", "2003–04", "1999–00"]
+
+expect [-5, 0, 870].map(change_text) == ["−0.05", "0.00", "+8.70"]

@@ -21,6 +21,9 @@ pub view MethodNotes() {
       <Note title="Splits and merges">
         "Two events correspond if they share a day, breaks included. One with several counterparts is split, several with one are merged, and one with none is missed. It's “No data” instead if it has days in the rival's season, and the rival lacks data on all of those."
       </Note>
+      <Note title="Means and trends">
+        "They use just the years that are complete for both definitions. A trend is the least-squares slope against the year's number. No significance is tested, and nothing is scaled up for missing days."
+      </Note>
     </dl>
   </section>
 }

@@ -5,6 +5,7 @@ import extra/data_table { column }
 import ../report/wording { number_text, year_label }
 import ../report/yearly_rows { yearly_csv, yearly_rows }
 import ../state/workbench
+import ./fair_comparison { FairComparison }
 import ./number_field { NumberField }
 
 pub view YearlyTable() {
@@ -45,6 +46,7 @@ pub view YearlyTable() {
         <Icon name={icons.download}/>"Download yearly CSV"
       </button>
     </div>
+    <FairComparison/>
     <data_table.Table table={@table} label="Year by year" cards={false}>
       view cell(row, field) {
         match field {
