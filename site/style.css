@@ -21,11 +21,11 @@
 .fate-merged { --fate: light-dark(#9546c4, #c084f0); }
 .fate-regrouped { --fate: light-dark(#ee6fb4, #f590c8); }
 .fate-missed { --fate: var(--lost); }
-.fate-no_data { --fate: light-dark(#5c8a1e, #9ccc54); }
+.fate-no_data { --fate: light-dark(#0d9488, #2dd4bf); }
 
 .side-b .event, .side-b.fate { --fate: light-dark(#7fb2e3, #3f76ab); }
 .side-b .event.fate-missed, .side-b.fate-missed { --fate: var(--gained); }
-.side-b .event.fate-no_data, .side-b.fate-no_data { --fate: light-dark(#0d9488, #2dd4bf); }
+.side-b .event.fate-no_data, .side-b.fate-no_data { --fate: light-dark(#1c1917, #f5f5f4); }
 
 html, body { background: light-dark(#faf7f2, #171412); }
 
@@ -62,7 +62,7 @@ html, body { background: light-dark(#faf7f2, #171412); }
 [role="menuitem"] .two-lines { padding-block: 0.35rem; line-height: 1.25; }
 
 /* A setting reads as a sentence, with its field inside. */
-.setting { display: block; margin: 0.4rem 0 0; font-size: 0.85rem; font-weight: 400; }
+.setting { display: block; margin: 0.3rem 0; font-size: 0.85rem; font-weight: 400; }
 .setting :is(select, input) { display: inline-block; width: auto; height: 1.8rem; min-height: 0; margin-inline: 0.4rem; padding-block: 0; font-size: inherit; }
 
 dialog form { max-width: none; }

@@ -47,7 +47,7 @@ pub view YearlyTable() {
       </button>
     </div>
     <FairComparison/>
-    <data_table.Table table={@table} label="Year by year" cards={false}>
+    <data_table.Table table={@table} label="Year by year">
       view cell(row, field) {
         match field {
           "year" => "{year_label(row.year, workbench.first_month)}"
@@ -55,7 +55,7 @@ pub view YearlyTable() {
             "Yes"
           } else {
             <span class="incomplete">
-              if row.events is none { "No data" } else { "No *" }
+              if row.events is none { "No data" } else { "No" }
             </span>
           }
           "peak_high" => "{row.peak_high.map(peak => number_text(peak.units)) else ""}"

@@ -43,7 +43,7 @@ test "the download has every year in order, A before B, however the table is sor
 test "a year from July has the days of its season, even those outside the series" {
   tab = open_three_spells()
   tab.type("Year starts in", "July")
-  expect row(tab, 1) == "2000–01|A|365|181|No *|0|0||"
+  expect row(tab, 1) == "2000–01|A|365|181|No|0|0||"
   expect lines_for(tab, "A") == [
     "A,2000,7,365,181,false,0,0,,", "A,2001,7,365,365,true,1,3,3,35.00",
     "A,2002,7,365,365,true,2,9,5,36.00", "A,2003,7,366,184,false,0,0,,",
@@ -60,7 +60,7 @@ test "just 90 percent is complete, and a year without data is blank" {
   expect lines_for(tab, "A")
     == ["A,2041,1,360,324,true,0,0,,", "A,2042,1,360,0,false,,,,", "A,2043,1,360,323,false,0,0,,"]
   expect [1, 3, 5].map(number => row(tab, number))
-    == ["2041|A|360|324|Yes|0|0||", "2042|A|360|0|No data||||", "2043|A|360|323|No *|0|0||"]
+    == ["2041|A|360|324|Yes|0|0||", "2042|A|360|0|No data||||", "2043|A|360|323|No|0|0||"]
   enter(tab, percent, "89")
   expect row(tab, 5) == "2043|A|360|323|Yes|0|0||"
 }
@@ -103,4 +103,13 @@ test "neither setting changes an event, and the years add up to the totals" {
       expect tab.texts(css(".total small"))[at].starts_with("{column_sum(lines, 7)} days in all")
     }
   }
+}
+
+test "every column shows on a laptop" {
+  tab = open_three_spells()
+  tab.resize(1280, 800)
+  tab.type("Year starts in", "July")
+  panel = tab.bounding_box(css(".yearly"))
+  last = tab.bounding_box(css(".yearly thead th:last-child"))
+  expect last.x + last.width <= panel.x + panel.width
 }
