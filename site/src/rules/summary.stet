@@ -15,18 +15,27 @@ pub fn comparable(years: [Year]) -> List<Year> {
 }
 
 pub fn summarize(years: [Year], side: Side) -> Summary {
-  spec complete = years.count(year => year.a.is_complete and year.b.is_complete)
-  claim (result.means is none) == (complete == 0)
-  claim (result.trends is none) == (complete < 10)
+  spec complete = years.filter(year => year.a.is_complete and year.b.is_complete)
+
+  // Nothing depends on a year that's incomplete for either definition, whatever it holds.
+  claim result == summary_over(complete, side)
+
+  claim (result.means is none) == complete.is_empty()
+  claim (result.trends is none) == (complete.size < 10)
+  claim if result.means is some(means) {
+    is_rounded(
+      means.events,
+      complete.sum(year => year.figures(side).tally?.events else 0),
+      complete.size,
+    )
+      and is_rounded(
+        means.days,
+        complete.sum(year => year.figures(side).tally?.days else 0),
+        complete.size,
+      )
+  }
 
   summary_over(comparable(years), side)
-}
-
-// A year that's incomplete for either definition might as well not be there, whatever it holds.
-pub proof fn incomplete_years_never_enter(years: [Year], at: Size, others: [Year], side: Side) {
-  require at < years.size and others == years[..at] + years[at + 1..]
-  require not years[at].a.is_complete or not years[at].b.is_complete
-  claim summarize(years, side) == summarize(others, side)
 }
 
 data Point { year: Int, value: Int }
@@ -60,15 +69,18 @@ fn trend(points: [Point]) -> Int {
 
 fn hundredths(numerator: Int, denominator: Int) -> Int {
   require denominator > 0
+  claim is_rounded(result, numerator, denominator)
 
-  // It's the nearest hundredth, and of two that are as near, the one that's further from zero.
-  spec error = 2 * (result * denominator - 100 * numerator)
-  claim if numerator >= 0 {
+  rounded = (200 * numerator.abs() + denominator) / (2 * denominator)
+  if numerator < 0 { -rounded } else { rounded }
+}
+
+// It's the nearest hundredth, and of two that are as near, the one that's further from zero.
+spec fn is_rounded(rounded: Int, numerator: Int, denominator: Int) -> Bool {
+  error = 2 * (rounded * denominator - 100 * numerator)
+  if numerator >= 0 {
     -denominator < error <= denominator
   } else {
     -denominator <= error < denominator
   }
-
-  rounded = (200 * numerator.abs() + denominator) / (2 * denominator)
-  if numerator < 0 { -rounded } else { rounded }
 }

@@ -13,6 +13,7 @@ pub data Tally { events: Int, days: Int, longest: Int?, peak_high: Reading? }
 
 // A year without data has no tally, so it can't be read as a year without events.
 pub data Figures { days_in_season: Int, days_with_data: Int, is_complete: Bool, tally: Tally? }
+  where tally is not none or not is_complete
 
 pub data Year { number: Int, a: Figures, b: Figures }
 
@@ -65,7 +66,16 @@ pub fn figures_by_year(
   first_year = series.years_from(first_month).first
   events = events_by_year(series, scan.events, first_month)
   with_data = data_by_year(series, scan.verdicts, first_month)
-  List.filled_by(events.size, at => {
+
+  // An event begins on a day with data, so a year without a tally has no event to lose.
+  prove every at in 0..events.size { with_data[at] > 0 or events[at].is_empty() } by {
+    if events[at].first() is some(event) {
+      prove scan.events.has(event) and is_in_year(series, event.first, first_year + at, first_month)
+      has_data(series, scan.verdicts, event.first, first_year + at, first_month)
+    }
+  }
+
+  by_year = List.filled_by(events.size, at => {
     in_season = days_in_season(series.calendar, scan.definition, first_year + at, first_month)
     Figures {
       days_in_season: in_season,
@@ -74,6 +84,9 @@ pub fn figures_by_year(
       tally: if with_data[at] == 0 { none } else { tally_of(series, events[at]) },
     }
   })
+
+  prove by_year.map(figures => figures.tally?.days else 0) == events.map(group => days_of(group))
+  by_year
 }
 
 // Whether these are the counts of just this year's days, and of the events that begin in it.
@@ -101,10 +114,26 @@ spec fn days_with_data(series: Series, verdicts: [Verdict], year: Int, first_mon
   )
 }
 
+proof fn has_data(series: Series, verdicts: [Verdict], at: Size, year: Int, first_month: Month) {
+  require verdicts.get(at) == :counts and is_in_year(series, at, year, first_month)
+  claim days_with_data(series, verdicts, year, first_month) > 0
+
+  prove range_list(0, verdicts.size)[at] == at
+}
+
 spec fn days_of(events: [Span]) -> Int { events.sum(event => event.length()) }
 
 // An event belongs, whole, to the year that it begins in.
 fn events_by_year(series: Series, events: [Span], first_month: Month) -> List<List<Span>> {
+  claim result.size == series.years_from(first_month).count()
+  claim every at, group in result {
+    year = series.years_from(first_month).first + at
+    group == events.filter(event => is_in_year(series, event.first, year, first_month))
+  }
+
+  claim result.sum(group => group.size) == events.size
+  claim result.sum(group => days_of(group)) == days_of(events)
+
   years = series.years_from(first_month)
   var groups = List.filled(years.count(), List<Span>())
   for event in events {
@@ -116,6 +145,12 @@ fn events_by_year(series: Series, events: [Span], first_month: Month) -> List<Li
 
 // Counts each year's days that are in season, and have all that the definition needs.
 fn data_by_year(series: Series, verdicts: [Verdict], first_month: Month) -> List<Int> {
+  claim result.size == series.years_from(first_month).count()
+  claim every at, count in result {
+    count
+      == days_with_data(series, verdicts, series.years_from(first_month).first + at, first_month)
+  }
+
   years = series.years_from(first_month)
   var counts = List.filled(years.count(), 0)
   for at, verdict in verdicts {
@@ -134,6 +169,8 @@ fn days_in_season(
   year: Int,
   first_month: Month,
 ) -> Int {
+  claim result > 0
+
   months_of(year, first_month)
     .filter(first => definition.is_in_season(first.month))
     .sum(first => Int(calendar.days_in_month(first.year, first.month)))
