@@ -22,10 +22,10 @@ It's written in Stet, whose pages are experimental. It has only been tried in Ch
    them. Press a bar to see its days against the thresholds, and why the two definitions differ.
    Point at a day for its figures, or reach it with Tab and the arrow keys.
 4. **Find the words that matter.** The page gives A each of B's clauses alone, and counts again.
+5. **Compare year by year.** That table has each year's figures, with means and trends above it.
 
-The table of events downloads as CSV. Share copies a link, or the definitions as sentences. Your
-work is saved in the browser, and Undo takes back your changes. A link asks before it changes that
-work.
+Both tables download as CSV. Share copies a link, or the definitions as sentences. Your work is
+saved in the browser, and Undo takes back your changes. A link asks before it changes that work.
 
 A pasted table has a row for each day, in any order, over at most 300 years:
 
@@ -49,7 +49,8 @@ refused if a comment at its top looks like a header that says otherwise.
   data** are those of them that have every reading and threshold that the definition needs.
 - **A year is complete** if it has data on at least the percent of its days in season that you
   choose, a whole number from 1 to 100, and 90 at first. A year with no data has blank figures, and
-  a dash in the chart. Any other incomplete year keeps its figures, and is marked with a *.
+  a dash in the chart. Any other incomplete year keeps its figures, with a * in the chart and a "No"
+  in the table.
 - **Means and trends** use just the years that are complete for both definitions. A trend takes ten
   of them, and is the least-squares slope against the year's number, per decade. Both have two
   decimals, with halves rounded away from zero. No significance is tested, and nothing is scaled up
@@ -68,8 +69,16 @@ report. A proof says nothing of a call that panics or never ends.
 
 - **Events under one definition never overlap.**
 - **An event that crosses New Year is counted once.** An event is always a whole spell, and never a
-  piece of one. The chart's yearly counts put it in the year that it begins in, and add up to the
-  total. Where its bars go is only tested.
+  piece of one. Whichever month the year starts in, the yearly figures put it and all its days in
+  the year that it begins in, so the years' events and days add up to the totals. The chart is given
+  the same figures as the table. Where its bars go is only tested.
+- **A year without data never reads as 0.** Its figures are blank just if it has no day with data,
+  and it's then never complete. Each year's count of days with data is exact, and the year is
+  complete just if that reaches your percent of its days in season. The count of days in season, the
+  longest event, the peak high, and how the figures are listed and downloaded are only tested.
+- **A year that's incomplete for either definition never enters a mean or a trend.** There are means
+  just if a year is complete for both, and trends just if ten are. A mean is that of all those
+  years, rounded as above. That a trend is the least-squares slope is only tested.
 - **Missing days never count as hot or dry.** A day counts exactly when it's in season and has
   every reading that the definition tests, on the right side of its threshold. Only such days begin
   or end an event, or go toward its minimum. An event has a total of rain just if none is missing.
@@ -102,26 +111,29 @@ report. A proof says nothing of a call that panics or never ends.
   the minimum, in all or in a row, and have no break that the definition doesn't tolerate.
 - **Split, merged and missed mean what the page says.** An event is missed if it shares no day with
   one of the rival's, split if it shares days with several, and merged if one of those also shares a
-  day with another event of its own definition. It can be both split and merged.
+  day with another event of its own definition. It can be both split and merged. One that would be
+  missed has "No data" instead just when the rule above says so.
 - **A comparison lists each event of each side once,** in order of their first days, and its count
   of each outcome is exact.
 - **Giving A one of B's clauses changes no other,** except that a first percentile brings B's
   reference years. Which clauses are tried, and what's said of each, is only tested.
 
 The rest is only tested: an invented series' weather and outages, the explanations, the + on an
-event that may be longer, the table's other figures, saving, Undo, links and when they ask, and all
-that the page draws, including that it draws the series and definitions that you chose. So are the
-look-ups that the claims share with the code, such as which reading and which clause belong to a
-measure.
+event that may be longer, the table's other figures, saving, Undo, links and when they ask, that
+the month and the percent change no event (the scan is never given them), and all that the page
+draws, including that it draws the series and definitions that you chose. So are the look-ups that
+the claims share with the code, such as an event's length, and which reading and which clause belong
+to a measure.
 
-The scan is compared with a slow, plain model on generated series and definitions. Generated tables
-are written out in many layouts and read back, and the chart's rows are checked against generated
-series. Page tests read the figures and drawings back against examples worked out by hand.
+The scan, the yearly figures and the trends are compared with slow, plain models on generated input.
+Generated tables are written out in many layouts and read back, and the chart's rows are checked
+against generated series. Page tests read the figures and drawings back against examples worked out
+by hand.
 
-The limits on a definition's and a recipe's numbers are checked at run time, when one is typed or is
-loaded from a link or from the browser's storage. Only a typed threshold has to be plausible weather,
-and only a typed reference year has to be from 0 to 9999, so a link that's edited by hand can go past
-those two.
+The limits on the month, the percent, and a definition's and a recipe's numbers are checked at run
+time, when one is typed or is loaded from a link or from the browser's storage. Only a typed
+threshold has to be plausible weather, and only a typed reference year has to be from 0 to 9999, so
+a link that's edited by hand can go past those two.
 
 ## Choices that the brief left open
 
@@ -140,6 +152,12 @@ those two.
   percentiles rest on one year, and there's no warning.
 - A trial of one of B's clauses can pair a percentile with the other side's reference years. Its line
   has the warning too, unless a card already gives the same one.
+- A trial says "can't judge" of A's events that the new wording has no data for. It still "adds" an
+  event that only the new wording finds, even where A had no data.
+- A year's peak high is that of its events' days, breaks and days in the next year included. It's
+  blank if none of them has a high, as with dry spells in a table of rain.
+- The yearly download ignores how the table is sorted. The definitions' sentences leave out the
+  month and the percent.
 - A date that has no reference readings has no threshold, and is treated as missing.
 - A day's night is the low of the same date. Readings are rounded to a hundredth of °C or mm.
 - Rain of 99 inches, 999 mm or 9999 tenths, with any decimals, is a missing day. In tenths of °C,
@@ -168,17 +186,17 @@ those two.
 - There's no question if the link changes nothing, or the page has just what a first visit shows.
   A table that's saved but not in use counts as more than that, though no link ever changes a table.
 
-A rewording takes a tenth or two of a second on 35 years, and one to three seconds on 300. Each key
-of a code for a missing day takes about a second on 300. A browser saves about 5 MB, so a larger
-table has to be opened again after a reload or in another tab. Until then the page says so, and
-shows an invented series.
+A rewording takes a tenth or two of a second on 35 years, and one to three seconds on 300. A change
+of month or percent takes no longer. Each key of a code for a missing day takes about a second on
+300 years. A browser saves about 5 MB, so a larger table has to be opened again after a reload or in
+another tab. Until then the page says so, and shows an invented series.
 
 ## The code
 
-In site/src, `rules` finds and compares events, `sources` reads or invents a series, and `report`
-works out the words and the geometry. None of those has vars or views. `state` has what's saved and
-what's picked, and `views` draws it. rules/pools.stet and sources/provenance.stet hold only
-specifications and proofs.
+In site/src, `rules` finds and compares events and adds them up by year, `sources` reads or invents
+a series, and `report` works out the words and the geometry. None of those has vars or views.
+`state` has what's saved and what's picked, and `views` draws it. rules/pools.stet and
+sources/provenance.stet hold only specifications and proofs.
 
 It uses Stet's look, data table, dialog, tabs, menus, toasts, tooltips, uploads, icons and undo. It
 leaves out range_slider, since reference years are typed exactly and may lie outside the series;
