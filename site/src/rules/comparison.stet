@@ -57,6 +57,8 @@ proof fn sides_are_kept(events: [Event], of_a: [Event], of_b: [Event]) {
   } by {
     spec own = if side is :a { of_a } else { of_b }
     spec others = if side is :a { of_b } else { of_a }
+
+    // Picking out a side keeps all of its own events, and none of the others.
     filter_all(own, event => event.side == side)
     filter_none(others, event => event.side == side)
     filter_join(of_a, of_b, event => event.side == side)
