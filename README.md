@@ -40,6 +40,26 @@ for a missing day". Units are chosen there too, and never guessed.
 A line that begins with `#` is a comment. A table with no header is read in the order above, and is
 refused if a comment at its top looks like a header that says otherwise.
 
+## Running means
+
+Hot days and Warm nights can each be **averaged over** 1 to 7 days, and 1 at first. Dry days can't.
+
+- **The clause tests a day's mean** in place of its reading. The mean is over that many days, ending
+  with that day, by the series' calendar and whatever their season. It uses whichever of them have a
+  reading, so the series' first day is its own mean. It's rounded to a hundredth of °C, with halves
+  away from zero, before it's tested.
+- **A day that lacks its own reading has no mean,** since missing days never count as hot. It stays
+  missing, however hot the days before it were, and enters no percentile.
+- **A percentile is of these means too.** It comes only from the reference years, so the means that
+  it pools leave out any earlier day, as if the series began with those years. That touches at most
+  their first six days. Those days are still judged by their whole means.
+- **Peak highs** stay the highest daily reading.
+- **Above 1,** the page says "3-day mean high" for "high", and likewise for the low. The close-up
+  draws each definition's mean as a thin line in its color, and gives it among a day's figures.
+- **The choice is part of its clause,** and goes with it in a trial, Adopt, a swap, saving, Undo and
+  links. Presets, examples, and older saves and links mean 1. A link is damaged if it holds any
+  other number than 1 to 7, or averages dry days.
+
 ## Yearly figures
 
 - **The year** starts in the month that you choose, January at first. One from July 2003 is labeled
@@ -50,7 +70,8 @@ refused if a comment at its top looks like a header that says otherwise.
 - **A year is complete** if it has data on at least the percent of its days in season that you
   choose, a whole number from 1 to 100, and 90 at first. A year with no data has blank figures, and
   a dash in the chart. Any other incomplete year keeps its figures, with a * in the chart and a "No"
-  in the table.
+  in the table. Only the number of days matters, so at 90 a year can lack a whole month, even its
+  hottest, and be complete.
 - **Means and trends** use just the years that are complete for both definitions. A trend takes ten
   of them, and is the least-squares slope against the year's number, per decade. Both have two
   decimals, with halves rounded away from zero. No significance is tested, and nothing is scaled up
@@ -159,6 +180,8 @@ a link that's edited by hand can go past those two.
 - The yearly download ignores how the table is sorted. The definitions' sentences leave out the
   month and the percent.
 - A date that has no reference readings has no threshold, and is treated as missing.
+- The + on an event is still for data that's missing just beside it. A day that was judged by a mean
+  of fewer readings than you chose has data, and brings no +.
 - A day's night is the low of the same date. Readings are rounded to a hundredth of °C or mm.
 - Rain of 99 inches, 999 mm or 9999 tenths, with any decimals, is a missing day. In tenths of °C,
   −99 is a frost.
