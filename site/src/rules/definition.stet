@@ -1,6 +1,7 @@
 // A definition of a heat wave or a dry spell, made of clauses.
 import json { Json }
 import ./calendar { Month }
+import ./means { MeanDays }
 import ./series { Measure, Reading, Years }
 import ./spells { Breaks }
 import ./thresholds { Threshold }
@@ -8,8 +9,13 @@ import ./thresholds { Threshold }
 part clauses
 
 // A temperature has to be above its threshold, and rain below. `includes_tie` turns "above" into
-// "at least", and "below" into "at most".
-pub data Condition is Json { threshold: Threshold, includes_tie: Bool = false }
+// "at least", and "below" into "at most". What's tested is the day's mean over `averaged_over`
+// days.
+pub data Condition is Json {
+  threshold: Threshold,
+  includes_tie: Bool = false,
+  averaged_over: MeanDays = 1,
+}
 
 pub type MinimumDays = Int where 1 <= it <= 365
 
@@ -25,6 +31,7 @@ pub fn Season.has(self, month: Month) -> Bool {
   if @first <= @last { @first <= month <= @last } else { month >= @first or month <= @last }
 }
 
+// A definition tests at least one measure, and never averages rain.
 pub data Definition is Json {
   hot_days: Condition? = none,
   warm_nights: Condition? = none,
@@ -33,7 +40,9 @@ pub data Definition is Json {
   breaks: Breaks? = none,
   season: Season? = none,
   reference: Years,
-} where hot_days is not none or warm_nights is not none or dry_days is not none
+}
+  where (hot_days is not none or warm_nights is not none or dry_days is not none)
+    and (dry_days?.averaged_over else 1) == 1
 
 pub fn Definition.condition(self, measure: Measure) -> Condition? {
   match measure {

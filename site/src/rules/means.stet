@@ -18,3 +18,9 @@ pub fn mean_at(days: [Weather], at: Size, measure: Measure, over: MeanDays) -> R
   rounded = (2 * total.abs() + count) / (2 * count)
   if total < 0 { -rounded } else { rounded }
 }
+
+// Returns the same days, with each one's mean in place of its reading of this measure.
+pub fn averaged(take days: List<Weather>, measure: Measure, over: MeanDays) -> List<Weather> {
+  if over == 1 { return days }
+  List.filled_by(days.size, at => days[at].with_reading(measure, mean_at(days, at, measure, over)))
+}

@@ -3,8 +3,9 @@ import sim { Sim }
 import ../sources/invent { Recipe, invent }
 import ./calendar { Calendar, Date }
 import ./definition { Condition, Definition, Minimum, Season }
+import ./means { MeanDays }
 import ./scan { Scan }
-import ./series { Measure, Series, Weather, Years }
+import ./series { Measure, Series, Years }
 import ./spells { Breaks }
 import ./thresholds { Threshold }
 
@@ -17,6 +18,15 @@ fn plain_place(calendar: Calendar, date: Date) -> Int {
   }
 
   lengths[..date.month - 1].sum() + min(date.day, lengths[date.month - 1])
+}
+
+// A day with no reading of its own has no mean. No day before `first_year` is used.
+fn plain_mean(series: Series, at: Int, measure: Measure, over: Int, first_year: Int) -> Int? {
+  _ = try series.days[at].reading(measure)
+  readings = series.days[max(at + 1 - over, 0)..at + 1]
+    .filter(day => day.date.year >= first_year)
+    .filter_map(day => day.reading(measure))
+  (F64(readings.sum(it => Int(it))) / F64(readings.size)).round().to_int()
 }
 
 fn plain_limit(
@@ -34,15 +44,16 @@ fn plain_limit(
 
   here = plain_place(series.calendar, date)
   var pool = List<Int>()
-  for day in series.days {
+  for at, day in series.days {
     if day.date.year < definition.reference.first or day.date.year > definition.reference.last {
       continue
     }
 
     apart = (plain_place(series.calendar, day.date) - here).abs()
     if min(apart, series.calendar.places - apart) <= reach
-        and day.reading(measure) is some(reading) {
-      pool.push(reading)
+        and plain_mean(series, at, measure, condition.averaged_over, definition.reference.first)
+          is some(mean) {
+      pool.push(mean)
     }
   }
 
@@ -60,7 +71,8 @@ fn plain_is_in_season(season: Season, month: Int) -> Bool {
 }
 
 // Writes "#" for a day that counts, "." for one that a break may span, and "|" for any other.
-fn plain_mark(series: Series, definition: Definition, day: Weather) -> Text {
+fn plain_mark(series: Series, definition: Definition, at: Int) -> Text {
+  day = series.days[at]
   if definition.season is some(season) and not plain_is_in_season(season, day.date.month) {
     return "|"
   }
@@ -73,9 +85,9 @@ fn plain_mark(series: Series, definition: Definition, day: Weather) -> Text {
     (Measure.rain, definition.dry_days),
   ] {
     condition = clause else continue
-    reading = day.reading(measure) else return unknown
+    mean = plain_mean(series, at, measure, condition.averaged_over, 0) else return unknown
     limit = plain_limit(series, definition, measure, condition, day.date) else return unknown
-    margin = if measure is :rain { limit - reading } else { reading - limit }
+    margin = if measure is :rain { limit - mean } else { mean - limit }
     if margin < (if condition.includes_tie { 0 } else { 1 }) { mark = "." }
   }
 
@@ -83,7 +95,7 @@ fn plain_mark(series: Series, definition: Definition, day: Weather) -> Text {
 }
 
 fn plain_events(series: Series, definition: Definition) -> List<(Int, Int)> {
-  var picture = series.days.map(day => plain_mark(series, definition, day)).join("")
+  var picture = List.filled_by(series.days.size, at => plain_mark(series, definition, at)).join("")
 
   // The breaks that are tolerated become "-". Two passes catch those that share a day between them.
   for length in 1..=(definition.breaks?.days else 0) {
@@ -103,7 +115,7 @@ fn plain_events(series: Series, definition: Definition) -> List<(Int, Int)> {
   events
 }
 
-fn pick_condition(fixed: Int) -> Condition {
+fn pick_condition(fixed: Int, averaged_over: Int) -> Condition {
   percentile = 300 + Sim.below(500)
   threshold = match Sim.below(3) {
     0 => Threshold.fixed(fixed)
@@ -111,7 +123,7 @@ fn pick_condition(fixed: Int) -> Condition {
     else => :year_round(percentile)
   }
 
-  Condition { threshold, includes_tie: Sim.below(2) == 0 }
+  Condition { threshold, includes_tie: Sim.below(2) == 0, averaged_over }
 }
 
 type Few = Int where 1 <= it <= 4
@@ -124,15 +136,17 @@ test "the scan agrees with a plain reading of the wording" (
   is_in_a_row: Bool,
   break_days: Few?,
   spans_missing: Bool,
+  high_days: MeanDays?,
+  low_days: MeanDays?,
 ) {
   set_time_limit(120s)
   series = invent(Recipe { calendar, first_year: 2003, years: 3, missing_percent: 10, seed })
   measures = 1 + Sim.below(7)
   first_year = 2002 + Sim.below(4)
   definition = Definition {
-    hot_days: if (measures & 1) != 0 { pick_condition(1500) } else { none },
-    warm_nights: if (measures & 2) != 0 { pick_condition(500) } else { none },
-    dry_days: if (measures & 4) != 0 { pick_condition(100) } else { none },
+    hot_days: if (measures & 1) != 0 { pick_condition(1500, high_days else 1) } else { none },
+    warm_nights: if (measures & 2) != 0 { pick_condition(500, low_days else 1) } else { none },
+    dry_days: if (measures & 4) != 0 { pick_condition(100, 1) } else { none },
     minimum: Minimum { days, is_in_a_row },
     breaks: break_days.map(it => Breaks { days: it, spans_missing }),
     season,

@@ -30,6 +30,24 @@ pub spec fn pool_at(
   )
 }
 
+// The means are taken as if the series had only the reference years.
+pub spec fn means_pooled_at(
+  series: Series,
+  measure: Measure,
+  threshold: Threshold,
+  reference: Years,
+  over: MeanDays,
+  place: Int,
+) -> [Reading] {
+  days = series.days.filter(day => reference.first <= day.date.year <= reference.last)
+  range_list(0, days.size)
+    .filter_map(at => if is_pooled(series.calendar, threshold, reference, place, days[at].date) {
+      mean_at(days, at, measure, over)
+    } else {
+      none
+    })
+}
+
 // Whether a reading of this year is in the pool of any date's percentile.
 pub spec fn uses_year(
   series: Series,
@@ -73,7 +91,7 @@ pub proof fn percentiles_were_measured(
   reference: Years,
 ) {
   require threshold is not :fixed(_)
-  claim every limit in limits_for(series, measure, threshold, reference) {
+  claim every limit in limits_for(series, measure, threshold, reference, 1) {
     limit is none or any day in series.days {
       reference.first <= day.date.year <= reference.last and day.reading(measure) == limit
     }

@@ -1,6 +1,7 @@
 // Finds the events that a definition sees in a series.
 import ./calendar { Calendar, Month }
 import ./definition { Definition, Minimum }
+import ./means { mean_at }
 import ./series { Measure, Reading, Series, Weather }
 import ./spells { Span, Verdict, are_apart, find_spells, is_spell, is_whole, longest_break }
 import ./thresholds { limits_for }
@@ -19,7 +20,7 @@ fn Limits.new(series: Series, definition: Definition) -> Limits {
 
 fn limits_on(measure: Measure, series: Series, definition: Definition) -> List<Reading?> {
   condition = definition.condition(measure) else return []
-  limits_for(series, measure, condition.threshold, definition.reference)
+  limits_for(series, measure, condition.threshold, definition.reference, condition.averaged_over)
 }
 
 pub fn Limits.on(self, measure: Measure) -> [Reading?] {
@@ -56,8 +57,8 @@ pub type Scan {
 
 pub fn Scan.new(series: Series, definition: Definition) -> Scan {
   claim result.definition == definition and result.verdicts.size == series.days.size
-  claim every at, day in series.days {
-    (result.verdicts[at] is :counts) == meets_every_clause(series, definition, day)
+  claim every at in 0..series.days.size {
+    (result.verdicts[at] is :counts) == meets_every_clause(series, definition, at)
   }
 
   // A missing reading never counts as hot or dry.
@@ -85,7 +86,7 @@ pub fn Scan.new(series: Series, definition: Definition) -> Scan {
       result.limit_at(series, at, measure)
         == if definition.condition(measure) is some(condition) {
           limits_for(
-            series, measure, condition.threshold, definition.reference,
+            series, measure, condition.threshold, definition.reference, condition.averaged_over,
           )[series.calendar.place(day.date)]
         } else {
           none
@@ -98,21 +99,24 @@ pub fn Scan.new(series: Series, definition: Definition) -> Scan {
     .filter(spell => lasts_long_enough(result.verdicts, spell, definition.minimum))
 
   limits = Limits(series, definition)
-  verdicts = series.days.map(day => judge(day, series.calendar.place(day.date), definition, limits))
+  verdicts = List.filled_by(series.days.size, at => judge(series, at, definition, limits))
   events = find_spells(verdicts, definition.breaks)
     .filter(spell => lasts_long_enough(verdicts, spell, definition.minimum))
   Scan { definition, limits, verdicts, events }
 }
 
 // This says in full what it takes for a day to count, including where its thresholds come from.
-spec fn meets_every_clause(series: Series, definition: Definition, day: Weather) -> Bool {
+spec fn meets_every_clause(series: Series, definition: Definition, at: Size) -> Bool {
+  day = series.days[at]
   definition.is_in_season(day.date.month) and every measure: Measure {
     if definition.condition(measure) is some(condition) {
-      limits = limits_for(series, measure, condition.threshold, definition.reference)
-      day.reading(measure) is some(reading)
+      limits = limits_for(
+        series, measure, condition.threshold, definition.reference, condition.averaged_over,
+      )
+      mean_at(series.days, at, measure, condition.averaged_over) is some(mean)
         and limits.get(series.calendar.place(day.date)) is some(some(limit))
-        and ((condition.includes_tie and reading == limit)
-          or if measure is :rain { reading < limit } else { reading > limit })
+        and ((condition.includes_tie and mean == limit)
+          or if measure is :rain { mean < limit } else { mean > limit })
     }
   }
 }
@@ -121,20 +125,22 @@ spec fn lacks_data(series: Series, definition: Definition, day: Weather) -> Bool
   any measure: Measure {
     definition.condition(measure) is some(condition)
       and (day.reading(measure) is none
-        or limits_for(series, measure, condition.threshold, definition.reference)
-            .get(series.calendar.place(day.date))
-          is some(none))
+        or limits_for(
+          series, measure, condition.threshold, definition.reference, condition.averaged_over,
+        ).get(series.calendar.place(day.date)) is some(none))
   }
 }
 
-fn judge(day: Weather, place: Size, definition: Definition, limits: Limits) -> Verdict {
-  if not definition.is_in_season(day.date.month) { return :out_of_season }
+fn judge(series: Series, at: Size, definition: Definition, limits: Limits) -> Verdict {
+  date = series.days[at].date
+  if not definition.is_in_season(date.month) { return :out_of_season }
+  place = series.calendar.place(date)
   var verdict = Verdict.counts
   for measure in Measure.all {
     condition = definition.condition(measure) else continue
-    reading = day.reading(measure) else return :missing
+    mean = mean_at(series.days, at, measure, condition.averaged_over) else return :missing
     limit = limits.on(measure)[place] else return :missing
-    if not passes(measure, reading, limit, condition.includes_tie) { verdict = :falls_short }
+    if not passes(measure, mean, limit, condition.includes_tie) { verdict = :falls_short }
   }
 
   verdict
@@ -206,13 +212,18 @@ pub fn Scan.limit_at(self, series: Series, at: Int, measure: Measure) -> Reading
   try @limits.on(measure).get(series.calendar.place(series.days[at].date))
 }
 
+// Returns what a day's threshold is tested against, which over one day is just its reading.
+pub fn Scan.tested_at(self, series: Series, at: Size, measure: Measure) -> Reading? {
+  mean_at(series.days, at, measure, (try @definition.condition(measure)).averaged_over)
+}
+
 // Whether this measure is one of the reasons that a day falls short.
 pub fn Scan.falls_short_on(self, series: Series, at: Int, measure: Measure) -> Bool {
   @verdicts[at] is :falls_short
     and @definition.condition(measure) is some(condition)
-    and series.days[at].reading(measure) is some(reading)
+    and @tested_at(series, at, measure) is some(mean)
     and @limit_at(series, at, measure) is some(limit)
-    and not passes(measure, reading, limit, condition.includes_tie)
+    and not passes(measure, mean, limit, condition.includes_tie)
 }
 
 // Whether a day that's missing, or is past the end of the series, could have extended an event.

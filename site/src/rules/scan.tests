@@ -1,6 +1,7 @@
 import ./calendar { Date }
 import ./definition { Condition, Season }
 import ./helpers { hot_for, series_from, series_of }
+import ./means { MeanDays }
 import ./series { Years }
 import ./spells { BreakDays, Breaks }
 import ./yearly { figures_by_year }
@@ -45,6 +46,28 @@ test "a missing day is neither hot nor dry" {
   expect count_in("???", definition) == 0
   expect count_in("#?#", bridging) == 0
   expect count_in("#?##", bridging) == 1
+}
+
+fn hot_on_average(averaged_over: MeanDays) -> Definition {
+  Definition { ..hot_for(1), hot_days: Condition { threshold: :fixed(3000), averaged_over } }
+}
+
+test "a missing day isn't hot, however hot the days of its mean would be" {
+  series = series_from(:standard, july, "##?#")
+  expect Scan(series, hot_on_average(each(2, 3, 7))).verdicts
+    == [:counts, :counts, :missing, :counts]
+}
+
+test "a day is judged by its whole mean, whatever the season and the reference years" {
+  series = series_from(each(Calendar.all), Date { year: 2000, month: 12, day: 30 }, "..##")
+  january = Definition {
+    ..hot_on_average(4),
+    season: Season { first: 1, last: 1 },
+    reference: Years { first: 2001, last: 2001 },
+  }
+
+  scan = Scan(series, january)
+  expect scan.tested_at(series, 3, :high) == 2750 and scan.verdicts[3] is :falls_short
 }
 
 test "the minimum can be of days in all, or of days in a row" {

@@ -27,6 +27,14 @@ pub fn Weather.reading(self, measure: Measure) -> Reading? {
   }
 }
 
+pub fn Weather.with_reading(self, measure: Measure, reading: Reading?) -> Weather {
+  match measure {
+    :high => Weather { ..self, high: reading }
+    :low => Weather { ..self, low: reading }
+    :rain => Weather { ..self, rain: reading }
+  }
+}
+
 // This is a range of years, with both ends included.
 pub data Years is Json { first: Int, last: Int } where first <= last
 

@@ -3,6 +3,7 @@ import json { Json }
 import sorted
 import ./calendar { Calendar, Date }
 import ./coverage { year_has }
+import ./means { MeanDays, averaged, mean_at }
 import ./series { Measure, Reading, Series, Weather, Years }
 
 part pools
@@ -30,21 +31,36 @@ pub fn limits_for(
   measure: Measure,
   threshold: Threshold,
   reference: Years,
+  over: MeanDays,
 ) -> List<Reading?> {
   claim result.size == series.calendar.places
   claim if threshold is :fixed(value) {
     every limit in result { limit == value }
   }
 
-  // A percentile is of just the readings that belong in its pool, from every reference year.
+  // A percentile is of just the means that belong in its pool, from every reference year.
   claim if threshold.percentile() is some(percentile) {
+    every place, limit in result {
+      is_percentile(
+        limit,
+        means_pooled_at(series, measure, threshold, reference, over, place),
+        percentile,
+      )
+    }
+  }
+
+  // Over one day, those are the readings themselves.
+  claim if over == 1 and threshold.percentile() is some(percentile) {
     every place, limit in result {
       is_percentile(limit, pool_at(series, measure, threshold, reference, place), percentile)
     }
   }
 
   proof pools_are_of_reference_days(series, measure, threshold, reference)
-  limits_from(series.calendar, reference_days(series, reference), measure, threshold)
+
+  // The years are chosen before the means are taken, so that none reaches into an earlier year.
+  days = averaged(reference_days(series, reference), measure, over)
+  limits_from(series.calendar, days, measure, threshold)
 }
 
 pub fn reference_days(series: Series, reference: Years) -> List<Weather> {
@@ -59,12 +75,14 @@ pub proof fn only_reference_years_matter(
   measure: Measure,
   threshold: Threshold,
   reference: Years,
+  over: MeanDays,
 ) {
   require a.calendar == b.calendar
   require a.days.filter(day => reference.first <= day.date.year <= reference.last)
     == b.days.filter(day => reference.first <= day.date.year <= reference.last)
 
-  claim limits_for(a, measure, threshold, reference) == limits_for(b, measure, threshold, reference)
+  claim limits_for(a, measure, threshold, reference, over)
+    == limits_for(b, measure, threshold, reference, over)
 }
 
 // This is given only the reference days, so that no window can reach past them.
