@@ -1,10 +1,11 @@
 // Says in words what the rival definition does to one event, and why.
 import ../rules/comparison { Comparison, Event }
+import ../rules/definition { Definition }
 import ../rules/fates { overlapping }
 import ../rules/scan { Scan, longest_run }
 import ../rules/series { Measure, Series }
 import ../rules/spells { Span, find_spells }
-import ./wording { clause_text, days_text, listed, span_text }
+import ./wording { clause_text, days_text, listed, span_text, tested_text }
 
 pub fn story(series: Series, comparison: Comparison, event: Event) -> Text {
   rival = comparison.scan(event.side.other())
@@ -48,13 +49,22 @@ fn reason_against(series: Series, scan: Scan, at: Int) -> Text? {
     :out_of_season => "out of season"
     :falls_short => {
       faults = Measure.all.filter(measure => scan.falls_short_on(series, at, measure))
-      listed(faults.map(measure => "{complaint(measure)}"))
+      listed(faults.map(measure => complaint(scan.definition, measure)))
         .replace("day and too cool at", "day and")
     }
   }
 }
 
-table complaint(measure: Measure) -> Str {
+// A day can be hot, and still fall short by its mean.
+fn complaint(definition: Definition, measure: Measure) -> Text {
+  if definition.condition(measure) is some(condition) and condition.averaged_over > 1 {
+    "too cool by the {tested_text(measure, condition.averaged_over)}"
+  } else {
+    complaint_of_reading(measure)
+  }
+}
+
+table complaint_of_reading(measure: Measure) -> Str {
   :high => "too cool by day"
   :low  => "too cool at night"
   :rain => "too wet"

@@ -1,6 +1,6 @@
 import ../page_helpers { worked_setup, worked_table }
 import ../rules/calendar { Date }
-import ../rules/definition { Definition, Minimum, Season }
+import ../rules/definition { Condition, Definition, Minimum, Season }
 import ../rules/helpers { hot_for, series_from }
 import ../rules/spells { Breaks }
 import ../sources/pasted { Pasted, read_series }
@@ -52,4 +52,21 @@ test "a day that fails twice is counted once" {
   lenient = Definition { ..hot_for(2), breaks: Breaks { days: 1 } }
   expect stories_in("##.##", lenient, hot_for(2).adding(:warm_nights))
     == ["B splits it into 2 events. B counts 4 of its 5 days (1 too cool by day and night)."]
+}
+
+test "a day that falls short by a mean says which" {
+  by_day = Condition { threshold: :fixed(3100), averaged_over: 3 }
+  at_night = Condition { threshold: :fixed(2000), averaged_over: 2 }
+  (hot_days, warm_nights, reasons) = each<(Condition?, Condition?, Text)>(
+    (by_day, none, "1 of its 3 days (2 too cool by the 3-day mean high)"),
+    (none, at_night, "2 of its 3 days (1 too cool by the 2-day mean low)"),
+    (
+      by_day,
+      at_night,
+      "1 of its 3 days (1 too cool by the 3-day mean high and too cool by the 2-day mean low, 1 too cool by the 3-day mean high)",
+    ),
+  )
+
+  rival = Definition { ..hot_for(1), hot_days, warm_nights }
+  expect stories_in("..###", hot_for(3), rival)[0].ends_with("B counts {reasons}.")
 }

@@ -2,6 +2,7 @@
 import ../rules/calendar { Date, Month, month_name }
 import ../rules/comparison { Outcome }
 import ../rules/definition { Clause, Condition, Definition }
+import ../rules/means { MeanDays }
 import ../rules/series { Measure, Reading, Series, Years }
 import ../rules/spells { Span }
 import ../rules/thresholds { Percentile, Threshold }
@@ -97,6 +98,11 @@ pub table subject_text(measure: Measure) -> Str {
   :rain => "rain"
 }
 
+// Names what a clause tests, as in "high" or "3-day mean high".
+pub fn tested_text(measure: Measure, over: MeanDays) -> Text {
+  if over == 1 { subject_text(measure) } else { "{over}-day mean {subject_text(measure)}" }
+}
+
 fn threshold_text(threshold: Threshold, measure: Measure) -> Text {
   match threshold {
     :fixed(value) => reading_text(value, measure)
@@ -109,7 +115,8 @@ fn threshold_text(threshold: Threshold, measure: Measure) -> Text {
 fn condition_text(condition: Condition?, measure: Measure) -> Text {
   tested = condition else return "any {subject_text(measure)}"
   relation = relation_text(measure, tested.includes_tie)
-  "{subject_text(measure)} {relation} {threshold_text(tested.threshold, measure)}"
+  subject = tested_text(measure, tested.averaged_over)
+  "{subject} {relation} {threshold_text(tested.threshold, measure)}"
 }
 
 // Returns what a definition says on one point, even if it has no such clause.

@@ -37,6 +37,19 @@ test "a sentence has every clause" {
       + "percentiles from 1961–1990."
 }
 
+test "a sentence names each clause's own mean" {
+  definition = Definition {
+    ..hot_for(3),
+    hot_days: Condition { threshold: :fixed(3000), includes_tie: true, averaged_over: 3 },
+    warm_nights: Condition { threshold: :year_round(900), averaged_over: 2 },
+  }
+
+  expect sentence(definition)
+    == "A heat wave is at least 3 days with 3-day mean high at least 30 °C and "
+      + "2-day mean low above the 90th percentile of the whole year; "
+      + "no breaks; percentiles from 1991–2020."
+}
+
 expect [year_label(2003, 1), year_label(2003, 2), year_label(1999, 12)]
   == ["2003", "2003–04", "1999–00"]
 

@@ -9,8 +9,7 @@ import ./thresholds { Threshold }
 part clauses
 
 // A temperature has to be above its threshold, and rain below. `includes_tie` turns "above" into
-// "at least", and "below" into "at most". What's tested is the day's mean over `averaged_over`
-// days.
+// "at least", and "below" into "at most". A day is tested by its mean over `averaged_over` days.
 pub data Condition is Json {
   threshold: Threshold,
   includes_tie: Bool = false,
