@@ -1,6 +1,6 @@
 // A small series with answers that were worked out by hand, for the page tests.
 import json
-import test_tabs { BrowserTab, css, open_blank_tab }
+import test_tabs { BrowserTab, css, open_blank_tab, wait }
 import ./rules/calendar { Calendar, Date }
 import ./rules/definition { Condition, Definition }
 import ./rules/helpers { hot_for }
@@ -134,6 +134,33 @@ pub fn open_late_lows() -> BrowserTab {
     table: "date,tmax,tmin\n{rows}",
     calendar: none,
   )
+}
+
+// 2001–2002 has highs of 20 °C, but for 36, 36, 27, 36 and 36 from 10 July 2001. Its lows are 10 °C,
+// but for 25 on the first three of those days.
+pub fn lull_table() -> Text {
+  rows = table_of(:standard, 2001, 2002, date => match date.iso() {
+    "2001-07-10" | "2001-07-11" => "36,25"
+    "2001-07-12" => "27,25"
+    "2001-07-13" | "2001-07-14" => "36,10"
+    else => "20,10"
+  })
+
+  "date,tmax,tmin\n{rows}"
+}
+
+// A and B are both "Three days at 30 °C", but B's hot days are averaged over three.
+pub fn open_averaged(table: Text = lull_table()) -> BrowserTab {
+  tab = open_worked_example(setup: twin_setup(), table: table, calendar: none)
+  tab.type("B's high averaged over", "3 days")
+  tab
+}
+
+pub fn downloaded(tab: BrowserTab, button: Str = "Download yearly CSV") -> List<Text> {
+  earlier = tab.downloads().size
+  tab.click(button)
+  wait(200ms)  // A browser begins only ten downloads in 1.2 seconds.
+  tab.downloads()[earlier].text().lines().map(line => "{line}")
 }
 
 // This is the first visit's setup on a series of two years, which is quick to scan.

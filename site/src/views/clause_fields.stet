@@ -1,8 +1,9 @@
 // The words and fields of each kind of clause.
-import ../report/wording { relation_text, subject_text }
+import ../report/wording { days_text, relation_text, subject_text, tested_text }
 import ../rules/calendar { Month, month_name }
 import ../rules/comparison { Side }
 import ../rules/definition { Condition, Definition, Minimum, Season, usual_limit }
+import ../rules/means { max_mean_days }
 import ../rules/series { Measure, Years }
 import ../rules/spells { Breaks }
 import ../rules/thresholds { Threshold, max_reach }
@@ -48,7 +49,7 @@ pub view ConditionFields(side: Side, definition: Definition, measure: Measure) {
 
   condition = definition.condition(measure) else return
 
-  <span>{subject_text(measure)}</span>
+  <span>{tested_text(measure, condition.averaged_over)}</span>
   <select
     aria-label="{@name} comparison"
     value={condition.includes_tie}
@@ -82,6 +83,18 @@ pub view ConditionFields(side: Side, definition: Definition, measure: Measure) {
         <option value={choice}>"{2 * choice + 1}-day window"</option>
       }
     </select>
+  }
+  if measure is not :rain {
+    <span>
+      "averaged over "
+      <select
+        aria-label="{@name} averaged over"
+        value={condition.averaged_over}
+        on.change={set(Condition { ..condition, averaged_over: value })}
+      >
+        for choice in 1..=max_mean_days { <option value={choice}>{days_text(choice)}</option> }
+      </select>
+    </span>
   }
 }
 

@@ -15,6 +15,9 @@ pub view MethodNotes() {
       <Note title="Percentiles">
         "They're nearest-rank, and come only from the reference years. A window wraps round the year, and a real 29 February shares the threshold of the 28th. There's no bootstrap for days inside the reference years."
       </Note>
+      <Note title="Running means">
+        "A day's mean is over the days that end with it, in season or not, and uses those that have a reading. A day with no reading of its own has no mean. A percentile is of the means too, and those that it pools leave out any day before the reference years. Peaks are daily readings."
+      </Note>
       <Note title="Nights">
         "A day's night is the low that's given for the same date. Readings are rounded to a hundredth of a degree or a millimeter."
       </Note>

@@ -1,6 +1,7 @@
 import test_tabs { BrowserTab, css, wait }
 import ../page_helpers {
-  add_season, enter, open_gappy_years, open_late_lows, open_three_spells, open_worked_example,
+  add_season, downloaded, enter, open_gappy_years, open_late_lows, open_three_spells,
+  open_worked_example,
 }
 import ../state/examples { Example }
 
@@ -10,13 +11,6 @@ const percent = "A complete year's percent"
 
 fn row(tab: BrowserTab, number: Int) -> Text {
   tab.texts(css(".yearly tbody tr:nth-child({number}) > *")).join("|")
-}
-
-fn downloaded(tab: BrowserTab, button: Str = "Download yearly CSV") -> List<Text> {
-  earlier = tab.downloads().size
-  tab.click(button)
-  wait(200ms)  // A browser begins only ten downloads in 1.2 seconds.
-  tab.downloads()[earlier].text().lines().map(line => "{line}")
 }
 
 fn lines_for(tab: BrowserTab, letter: Str) -> List<Text> {
