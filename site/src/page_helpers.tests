@@ -136,8 +136,8 @@ pub fn open_late_lows() -> BrowserTab {
   )
 }
 
-// 2001–2002 has highs of 20 °C, but for 36, 36, 27, 36 and 36 from 10 July 2001. Its lows are 10 °C,
-// but for 25 on the first three of those days.
+// 2001–2002 has highs of 20 °C, but for 36, 36, 27, 36 and 36 from 10 July 2001. Its lows are 10
+// °C, but for 25 on the first three of those days.
 pub fn lull_table() -> Text {
   rows = table_of(:standard, 2001, 2002, date => match date.iso() {
     "2001-07-10" | "2001-07-11" => "36,25"

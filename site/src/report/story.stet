@@ -57,8 +57,9 @@ fn reason_against(series: Series, scan: Scan, at: Int) -> Text? {
 
 // A day can be hot, and still fall short by its mean.
 fn complaint(definition: Definition, measure: Measure) -> Text {
-  if definition.condition(measure) is some(condition) and condition.averaged_over > 1 {
-    "too cool by the {tested_text(measure, condition.averaged_over)}"
+  over = definition.averaged_over(measure)
+  if over > 1 {
+    "too cool by the {tested_text(measure, over)}"
   } else {
     complaint_of_reading(measure)
   }

@@ -51,6 +51,11 @@ pub fn Definition.condition(self, measure: Measure) -> Condition? {
   }
 }
 
+// This is 1 for a measure that isn't tested.
+pub fn Definition.averaged_over(self, measure: Measure) -> MeanDays {
+  @condition(measure)?.averaged_over else 1
+}
+
 pub fn Definition.is_in_season(self, month: Month) -> Bool {
   if @season is some(season) { season.has(month) } else { true }
 }

@@ -1,5 +1,7 @@
 import test_tabs { BrowserTab, css, role, wait }
-import ../page_helpers { enter, open_short, open_late_lows, open_worked_example, style_of }
+import ../page_helpers {
+  enter, open_averaged, open_short, open_late_lows, open_worked_example, style_of, table_of,
+}
 
 with test_tabs
 
@@ -195,4 +197,76 @@ test "a walk visits an event that the rival has no data for, whichever side find
       + "{rival} counts 0 of its 3 days (3 without data).",
   ]
   expect tab.is_visible("1 of 3")
+}
+
+fn figures_of(tab: BrowserTab, day: Str) -> Text {
+  tab.attribute(css(".hover-days [data-tip^='{day}']"), "data-tip") else ""
+}
+
+test "a day's figures give its reading, and the mean that it was judged by" {
+  tab = open_averaged()
+  tab.click("Walk through the events")
+  expect title(tab) == "B | 11–15 Jul 2001 | 5-day heat wave | Missed by A"
+  expect figures_of(tab, "12 Jul") == """
+    12 Jul 2001
+    Daily high 27 °C (A's threshold 30)
+    B's 3-day mean high 33 °C (threshold 30)
+    A: falls short
+    B: counts
+    """
+
+  for offset, mean in ["25.33", "30.67", "33", "33", "33", "30.67", "25.33"] {
+    expect figures_of(tab, "{10 + offset} Jul").contains("B's 3-day mean high {mean} °C")
+  }
+}
+
+test "each definition has its own mean of each measure" {
+  tab = open_averaged()
+  tab.type("A's high averaged over", "2 days")
+  tab.click("Add Warm nights to B")
+  tab.type("B's low averaged over", "4 days")
+  tab.click("Walk through the events")
+  expect figures_of(tab, "13 Jul") == """
+    13 Jul 2001
+    Daily high 36 °C
+    A's 2-day mean high 31.5 °C (threshold 30)
+    B's 3-day mean high 33 °C (threshold 30)
+    Nightly low 10 °C
+    B's 4-day mean low 21.25 °C (threshold 20)
+    A: counts
+    B: counts
+    """
+
+  drawn = [".measure-high .mean.side-a", ".measure-high .mean.side-b", ".measure-low .mean.side-b"]
+  expect drawn.all(it => tab.count(css(it)) == 1) and tab.count(css(".mean")) == 3
+}
+
+test "the mean is drawn beside the readings, and neither is drawn on a missing day" {
+  tab = open_averaged(table: "2001-07-01,39\n2001-07-02,21\n2001-07-03,39\n2001-07-05,25")
+  tab.click("Walk through the events")
+
+  // The scale runs from 20 to 40 °C, and the means are 39, 30, 33, none and 32.
+  expect tab.attribute(css(".measure-high > .line"), "d") == "M0.5 5L1.5 95L2.5 5M4.5 75"
+  expect tab.attribute(css(".mean.side-b .line"), "d") == "M0.5 5L1.5 50L2.5 35M4.5 40"
+  expect tab.count(css(".mean")) == 1 and tab.has_text(css(".key"), "the thin ones are means")
+  expect lane(tab, "b") == "###?o"
+  expect figures_of(tab, "4 Jul").contains("B's 3-day mean high missing")
+}
+
+test "the first mean that's drawn takes in days before those shown, and fits the scale" {
+  rows = table_of(:standard, 2001, 2001, date => match date.iso() {
+    "2001-06-28" => "-30"
+    "2001-07-12" | "2001-07-13" | "2001-07-14" => "50"
+    else => "30"
+  })
+
+  tab = open_averaged(table: rows)
+  enter(tab, "A's high threshold", "40")
+  enter(tab, "B's high threshold", "40")
+  tab.click("Walk through the events")
+
+  // The days shown begin on 29 June, whose mean is 10 °C. So the scale runs from 9 to 51 °C.
+  expect tab.attribute(css(".hover-days span:first-child"), "data-tip") == figures_of(tab, "29 Jun")
+  expect figures_of(tab, "29 Jun").contains("mean high 10 °C")
+  expect tab.attribute(css(".mean .line"), "d")?.starts_with("M0.5 97.6L1.5 97.6L2.5 50") == true
 }

@@ -18,6 +18,11 @@ path { fill: none; vector-effect: non-scaling-stroke; }
 .limit { stroke: var(--side); stroke-width: 2; }
 .limit.side-b { stroke-dasharray: 5 4; }
 
+/* Likewise for the means, and B's dots are smaller. */
+.mean { color: var(--side); }
+.mean.side-b .line { stroke-dasharray: 3 2; }
+.mean.side-b .dots { stroke-width: clamp(1.5px, 140px / var(--days), 3.5px); }
+
 .verdicts { position: relative; display: flex; height: 1.05rem; }
 .verdicts .tick { color: var(--side-text); font-size: 0.8rem; }
 .band { position: absolute; inset-block: 0; border-radius: 0.3rem; background: var(--side); }

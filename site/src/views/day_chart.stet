@@ -2,7 +2,7 @@
 import ../report/plots {
   bars_path, dots_path, line_path, rain_scale, steps_path, temperature_scale,
 }
-import ../report/wording { date_text, day_text, number_text, reading_text }
+import ../report/wording { date_text, day_text, number_text, reading_text, tested_text }
 import ../rules/comparison { Side }
 import ../rules/fates { overlapping }
 import ../rules/series { Measure, Reading }
@@ -38,7 +38,11 @@ pub view DayChart(window: Span, start: Int) {
     <DayReadouts key={start} window={window} start={start} measures={@tested}/>
   </div>
   <p class="key">
-    "The colored lines are thresholds, and the bands are events. "
+    if @tested.all(measure => sides_averaging(measure).is_empty()) {
+      "The colored lines are thresholds, and the bands are events. "
+    } else {
+      "The thick colored lines are thresholds, the thin ones are means, and the bands are events. "
+    }
     if window.length() > max_days_with_dots {
       "A stripe in a band is a break, and gray days are missing."
     } else {
@@ -88,11 +92,28 @@ fn limits_in(window: Span, measure: Measure, side: Side) -> List<Reading?> {
   )
 }
 
+fn sides_averaging(measure: Measure) -> List<Side> {
+  Side.all.filter(side => workbench.setup.definition(side).averaged_over(measure) > 1)
+}
+
+fn means_in(window: Span, measure: Measure, side: Side) -> List<Reading?> {
+  scan = workbench.compared.scan(side)
+  List.filled_by(
+    window.length(),
+    offset => scan.tested_at(workbench.series, window.first + offset, measure),
+  )
+}
+
+// A mean can take in days before the window, so it may lie outside the readings that are drawn.
+fn drawn_in(window: Span, measure: Measure) -> List<Reading?> {
+  readings_in(window, measure)
+    + Side.all.flat_map(side => limits_in(window, measure, side))
+    + sides_averaging(measure).flat_map(side => means_in(window, measure, side))
+}
+
 view Plot(window: Span, measures: List<Measure>) {
   is_rain = measures.has(:rain)
-  drawn = measures
-    .flat_map(it => readings_in(window, it) + limits_in(window, it, :a) + limits_in(window, it, :b))
-    .filter_map(it => it)
+  drawn = measures.flat_map(it => drawn_in(window, it)).filter_map(it => it)
   scale = if is_rain { rain_scale(drawn) } else { temperature_scale(drawn) }
 
   <div class="plot" class.rain={is_rain}>
@@ -126,6 +147,13 @@ view Plot(window: Span, measures: List<Measure>) {
               d={steps_path(limits_in(window, measure, side), scale)}
             />
           }
+          for side in sides_averaging(measure) {
+            means = means_in(window, measure, side)
+            <g class="mean side-{side.name}">
+              <path class="line" d={line_path(means, scale)}/>
+              <path class="dots" d={dots_path(means, scale)}/>
+            </g>
+          }
         </g>
       }
     </svg>
@@ -158,7 +186,12 @@ view Verdicts(window: Span, side: Side) {
 
 fn readout(at: Size, measures: [Measure]) -> Text {
   day = workbench.series.days[at]
-  var lines = [date_text(day.date)] + measures.map(measure => measure_readout(at, measure))
+  var lines: List<Text> = [date_text(day.date)]
+  for measure in measures {
+    lines.push(measure_readout(at, measure))
+    for side in sides_averaging(measure) { lines.push(mean_readout(at, measure, side)) }
+  }
+
   for side in Side.all {
     lines.push("{side.letter}: {verdict_text(workbench.compared.scan(side).verdicts[at])}")
   }
@@ -166,19 +199,32 @@ fn readout(at: Size, measures: [Measure]) -> Text {
   lines.join("\n")
 }
 
+// A threshold is given beside what it tests, so one that tests a mean is left for that line.
 fn measure_readout(at: Size, measure: Measure) -> Text {
   reading =
     workbench.series.days[at].reading(measure).map(it => reading_text(it, measure)) else "missing"
-  limits = Side.all.filter_map(
-    side => workbench.compared.scan(side)
-      .limit_at(workbench.series, at, measure)
-      .map(limit => "{side.letter}'s threshold {number_text(limit)}")
-  )
+  limits = Side.all
+    .filter(side => not sides_averaging(measure).has(side))
+    .filter_map(
+      side => workbench.compared.scan(side)
+        .limit_at(workbench.series, at, measure)
+        .map(limit => "{side.letter}'s threshold {number_text(limit)}")
+    )
   if limits.is_empty() {
     "{measure.label} {reading}"
   } else {
     "{measure.label} {reading} ({limits.join(", ")})"
   }
+}
+
+fn mean_readout(at: Size, measure: Measure, side: Side) -> Text {
+  scan = workbench.compared.scan(side)
+  name = tested_text(measure, scan.definition.averaged_over(measure))
+  mean = scan.tested_at(workbench.series, at, measure).map(it => reading_text(it, measure))
+    else "missing"
+  limit =
+    scan.limit_at(workbench.series, at, measure).map(it => " (threshold {number_text(it)})") else ""
+  "{side.letter}'s {name} {mean}{limit}"
 }
 
 table verdict_text(verdict: Verdict) -> Str {
