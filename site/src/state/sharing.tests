@@ -1,7 +1,8 @@
 import json
 import test_tabs { BrowserTab, css, open_blank_tab, open_tab }
 import ../page_helpers {
-  enter, open_short, open_worked_example, short_setup, worked_setup, worked_table,
+  downloaded, enter, open_averaged, open_short, open_worked_example, short_setup, worked_setup,
+  worked_table,
 }
 import ../rules/helpers { hot_for }
 import ../rules/series { Years }
@@ -278,4 +279,78 @@ test "two tabs keep each other's settings" {
   first.type("Year starts in", "July")
   enter(second, "A complete year's percent", "80")
   expect settings(first) == "7 80" and settings(second) == "7 80"
+}
+
+fn averaging(tab: BrowserTab) -> Text {
+  "{tab.value("A's high averaged over")} {tab.value("B's high averaged over")}"
+}
+
+test "a mean is saved, swapped and shared with its clause, and a preset gives 1" {
+  tab = open_averaged()
+  address = copied_address(tab)
+  tab.reload()
+  expect averaging(tab) == "1 3"
+  tab.click("Swap A and B")
+  expect averaging(tab) == "3 1"
+
+  tab.visit(address)
+  expect tab.texts(css("dialog li"))[1]
+    == "B: A heat wave is at least 3 days with 3-day mean high at least 30 °C; no breaks."
+  tab.click("Use the link")
+  expect averaging(tab) == "1 3"
+  expect tab.texts(css(".definition h2")) == ["Three days at 30 °C", "The rival"]
+
+  tab.click("Presets for B")
+  tab.click("Three days at 30 °C")
+  expect averaging(tab) == "1 1"
+}
+
+test "a link is damaged if its mean isn't over 1 to 7 days, or is of dry days" {
+  tab = open_averaged()
+  (clause, days, is_damaged) = each(
+    ("hot_days", "7", false),
+    ("hot_days", "8", true),
+    ("hot_days", "0", true),
+    ("warm_nights", "2.5", true),
+    ("dry_days", "1", false),
+    ("dry_days", "3", true),
+  )
+
+  definition = `{"`
+    + clause
+    + `":{"threshold":{"fixed":100},"averaged_over":`
+    + days
+    + `},`
+    + `"minimum":{"days":3},"reference":{"first":1991,"last":2020}}`
+  link = `{"recipe":{},"a":` + definition + `,"b":` + definition + "}"
+  tab.visit("/?setup={link.percent_encode()}")
+  expect tab.is_visible("That link is damaged, so nothing was loaded from it.") == is_damaged
+  expect tab.is_visible("Use the link") == not is_damaged and averaging(tab) == "1 3"
+}
+
+// The release before running means gave these downloads.
+test "a link or a save from before there were means gives 1, and the same downloads" {
+  older = `{"recipe":{},"uses_pasted":true,`
+    + `"a":{"hot_days":{"threshold":{"fixed":3000},"includes_tie":true},`
+    + `"minimum":{"days":3},"breaks":{"days":1},"reference":{"first":1991,"last":2020}},`
+    + `"b":{"warm_nights":{"threshold":{"year_round":990},"includes_tie":false},`
+    + `"minimum":{"days":3},"reference":{"first":2001,"last":2001}}}`
+  tab = open_averaged()
+  if each(true, false) {
+    tab.store(:local, "setup", older)
+    tab.reload()
+  } else {
+    tab.visit("/?setup={older.percent_encode()}")
+    tab.click("Use the link")
+  }
+
+  expect tab.value("A's high averaged over") == "1" and tab.value("B's low averaged over") == "1"
+  expect downloaded(tab, button: "Download CSV")[1..] == [
+    "A,2001-07-10,2001-07-14,5,4,36.00,,Redated by B,false",
+    "B,2001-07-10,2001-07-12,3,3,36.00,,Redated by A,false",
+  ]
+  expect downloaded(tab)[1..] == [
+    "A,2001,1,365,365,true,1,5,5,36.00", "B,2001,1,365,365,true,1,3,3,36.00",
+    "A,2002,1,365,365,true,0,0,,", "B,2002,1,365,365,true,0,0,,",
+  ]
 }

@@ -1,6 +1,6 @@
 import test_tabs { css, open_tab }
 import ../page_helpers {
-  enter, open_late_lows, open_worked_example, rows_for, style_of, worked_setup,
+  enter, open_averaged, open_late_lows, open_worked_example, rows_for, style_of, worked_setup,
 }
 import ../rules/series { Years }
 import ../state/presets { Preset }
@@ -83,4 +83,14 @@ test "a clause can't judge an event that it has no data for, and adds one that A
   expect tab.texts(css(".trials .words small")) == ["It drops 2 and can't judge 1."]
   tab.click("Swap A and B")
   expect tab.texts(css(".trials .words small")) == ["It adds 3."]
+}
+
+test "a mean is tried and adopted with its clause, and one Undo takes that back" {
+  tab = open_averaged()
+  expect tab.texts(css(".trials .words > *"))
+    == ["Hot days", "high at least 30 °C → 3-day mean high at least 30 °C", "It adds 1."]
+  tab.click("Adopt B's Hot days")
+  expect tab.is_visible("1 Same in B") and tab.value("A's high averaged over") == "3"
+  tab.click("Undo")
+  expect tab.is_visible("1 Missed by A") and tab.value("A's high averaged over") == "1"
 }
