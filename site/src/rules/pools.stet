@@ -98,6 +98,68 @@ pub proof fn percentiles_were_measured(
   }
 }
 
+// Nor to a percentile of means that's beyond all that was measured in them.
+pub proof fn percentiles_of_means_are_in_range(
+  series: Series,
+  measure: Measure,
+  threshold: Threshold,
+  reference: Years,
+  over: MeanDays,
+) {
+  require threshold is not :fixed(_)
+
+  spec days = series.days.filter(day => reference.first <= day.date.year <= reference.last)
+
+  claim every limit in limits_for(series, measure, threshold, reference, over) {
+    if limit is some(value) { is_in_range(value, days, measure) }
+  }
+
+  spec means = averaged(days, measure, over)
+  prove every limit in limits_for(series, measure, threshold, reference, over) {
+    limit is none or any day in means { day.reading(measure) == limit }
+  }
+}
+
+// Like is compared with like. The mean that's pooled for a day is the one that it's judged by,
+// unless that takes in a day before the reference years.
+pub proof fn pooled_means_are_those_judged(
+  series: Series,
+  measure: Measure,
+  reference: Years,
+  over: MeanDays,
+) {
+  spec days = series.days.filter(day => reference.first <= day.date.year <= reference.last)
+  spec before = series.days.partition_point(day => day.date.year < reference.first)
+
+  claim days == series.days[before..before + days.size]
+  claim every at in 0..days.size {
+    if at >= over - 1 or before == 0 {
+      mean_at(days, at, measure, over) == mean_at(series.days, before + at, measure, over)
+    }
+  }
+
+  spec end = series.days.partition_point(day => day.date.year <= reference.last)
+  prove every at, day in series.days {
+    (before <= at < end) == (reference.first <= day.date.year <= reference.last)
+  }
+
+  years_are_a_slice(series.days, reference, before, end)
+}
+
+proof fn years_are_a_slice(days: [Weather], reference: Years, from: Int, to: Int) {
+  require 0 <= from <= to <= days.size
+  require every at, day in days {
+    (from <= at < to) == (reference.first <= day.date.year <= reference.last)
+  }
+
+  claim days.filter(day => reference.first <= day.date.year <= reference.last) == days[from..to]
+
+  if not days.is_empty() {
+    last = days.size - 1
+    years_are_a_slice(days[..last], reference, min(from, last), min(to, last))
+  }
+}
+
 spec fn readings_near(
   calendar: Calendar,
   days: [Weather],
@@ -222,6 +284,38 @@ proof fn years_can_be_chosen_first(
 
   if not days.is_empty() {
     years_can_be_chosen_first(calendar, days[..days.size - 1], measure, threshold, reference, place)
+  }
+}
+
+// Pooling the first `count` of the averaged days pools those days' means.
+proof fn means_are_pooled(
+  calendar: Calendar,
+  days: [Weather],
+  means: [Weather],
+  measure: Measure,
+  threshold: Threshold,
+  reference: Years,
+  over: MeanDays,
+  place: Int,
+  count: Int,
+) {
+  require 0 <= count <= days.size and means.size == days.size
+  require every day in days { reference.has(day.date.year) }
+  require every at, day in means {
+    day.date == days[at].date and day.reading(measure) == mean_at(days, at, measure, over)
+  }
+
+  decreases count
+  claim range_list(0, count)
+      .filter_map(at => if is_pooled(calendar, threshold, reference, place, days[at].date) {
+        mean_at(days, at, measure, over)
+      } else {
+        none
+      })
+    == readings_near(calendar, means[..count], measure, threshold, place)
+
+  if count > 0 {
+    means_are_pooled(calendar, days, means, measure, threshold, reference, over, place, count - 1)
   }
 }
 

@@ -94,6 +94,18 @@ pub fn Scan.new(series: Series, definition: Definition) -> Scan {
     }
   }
 
+  // So are its means, and each depends on no clause but its own.
+  claim every at in 0..series.days.size {
+    every measure: Measure {
+      result.tested_at(series, at, measure)
+        == if definition.condition(measure) is some(condition) {
+          mean_at(series.days, at, measure, condition.averaged_over)
+        } else {
+          none
+        }
+    }
+  }
+
   // No spell that lasts long enough is left out.
   claim result.events == find_spells(result.verdicts, definition.breaks)
     .filter(spell => lasts_long_enough(result.verdicts, spell, definition.minimum))

@@ -3,7 +3,7 @@ import json { Json }
 import sorted
 import ./calendar { Calendar, Date }
 import ./coverage { year_has }
-import ./means { MeanDays, averaged, mean_at }
+import ./means { MeanDays, averaged, is_in_range, mean_at }
 import ./series { Measure, Reading, Series, Weather, Years }
 
 part pools
@@ -60,6 +60,23 @@ pub fn limits_for(
 
   // The years are chosen before the means are taken, so that none reaches into an earlier year.
   days = averaged(reference_days(series, reference), measure, over)
+  prove every place in 0..series.calendar.places {
+    means_pooled_at(series, measure, threshold, reference, over, place)
+      == readings_near(series.calendar, days, measure, threshold, place)
+  } by {
+    means_are_pooled(
+      series.calendar,
+      reference_days(series, reference),
+      days,
+      measure,
+      threshold,
+      reference,
+      over,
+      place,
+      days.size,
+    )
+  }
+
   limits_from(series.calendar, days, measure, threshold)
 }
 
