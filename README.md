@@ -17,7 +17,8 @@ It's written in Stet, whose pages are experimental. It has only been tried in Ch
    real one, or a model's of 365 days, 366 days or twelve thirty-day months.
 2. **Word definitions A and B.** The clauses are hot days, warm nights, dry days, a minimum
    duration, tolerated breaks, a season and reference years. A threshold is fixed, a percentile for
-   the date, or a percentile of the whole year. Presets and Examples give you somewhere to start.
+   the date, or a percentile of the whole year. Hot days and warm nights can test a running mean.
+   Presets and Examples give you somewhere to start.
 3. **Read the years.** Each row has A's events above B's, and A's are colored by what B does to
    them. Press a bar to see its days against the thresholds, and why the two definitions differ.
    Point at a day for its figures, or reach it with Tab and the arrow keys.
@@ -57,8 +58,8 @@ Hot days and Warm nights can each be **averaged over** 1 to 7 days, and 1 at fir
 - **Above 1,** the page says "3-day mean high" for "high", and likewise for the low. The close-up
   draws each definition's mean as a thin line in its color, and gives it among a day's figures.
 - **The choice is part of its clause,** and goes with it in a trial, Adopt, a swap, saving, Undo and
-  links. Presets, examples, and older saves and links mean 1. A link is damaged if it holds any
-  other number than 1 to 7, or averages dry days.
+  links. Presets, examples, and older saves and links mean 1. A link is damaged if it averages over
+  anything but 1 to 7 whole days, or averages dry days.
 
 ## Yearly figures
 
@@ -101,9 +102,15 @@ report. A proof says nothing of a call that panics or never ends.
   just if a year is complete for both, and trends just if ten are. A mean is that of all those
   years, rounded as above. That a trend is the least-squares slope is only tested.
 - **Missing days never count as hot or dry.** A day counts exactly when it's in season and has
-  every reading that the definition tests, on the right side of its threshold. Only such days begin
-  or end an event, or go toward its minimum. An event has a total of rain just if none is missing.
-  This is about the days that are known to be missing: see the choices on codes below.
+  every reading that the definition tests, and each of those, or its mean if the clause is averaged,
+  is on the right side of its threshold. Only such days begin or end an event, or go toward its
+  minimum. An event has a total of rain just if none is missing. This is about the days that are
+  known to be missing: see the choices on codes below.
+- **A day's mean is that of just its own days' readings,** rounded as above, and lies between the
+  least and the greatest of them. A day has one just if it has a reading. It never depends on a
+  later day, or on another clause. The close-up is given the very means that the days were judged by.
+- **Averaged over 1 day, a clause tests the reading itself,** and its percentile is of the readings.
+  That the words and the downloads are then as they were before is only tested.
 - **A series has each date from its first to its last, once.** So a gap can't close up, and the end
   of a record can't be dropped. How long each calendar's months are is only tested.
 - **A pasted table's missing days stay missing.** Each row becomes the day of its date, and each
@@ -119,9 +126,11 @@ report. A proof says nothing of a call that panics or never ends.
   years, a date that's there twice, dates that don't fit the calendar, or, with no calendar chosen,
   a 29 February that isn't real. Whether such a day is a stray one is only tested.
 - **Percentile thresholds come only from the reference years, and from all of them.** A percentile
-  is the nearest rank of exactly those years' readings, each taken once: all of them for the whole
-  year, or those in a date's window. Two series that agree in those years get the same thresholds.
-  Days are judged by those thresholds, and the close-up is given the same ones to draw.
+  is the nearest rank of exactly those years' readings or means, each taken once: all of them for
+  the whole year, or those in a date's window. Two series that agree in those years get the same
+  thresholds, however they're averaged. A mean that's pooled is the one that its day is judged by,
+  unless that reaches back before those years. Days are judged by those thresholds, and the close-up
+  is given the same ones to draw.
 - **A percentile that rests on fewer years than you chose gets a warning,** on the Reference years
   clause, and there's no warning there otherwise. It rests on a year if a reading of that year is
   pooled for at least one date. So a year with a single reading gets no warning, though most dates'
@@ -137,7 +146,8 @@ report. A proof says nothing of a call that panics or never ends.
 - **A comparison lists each event of each side once,** in order of their first days, and its count
   of each outcome is exact.
 - **Giving A one of B's clauses changes no other,** except that a first percentile brings B's
-  reference years. Which clauses are tried, and what's said of each, is only tested.
+  reference years. A clause brings its averaging. Which clauses are tried, and what's said of each,
+  is only tested.
 
 The rest is only tested: an invented series' weather and outages, the explanations, the + on an
 event that may be longer, the table's other figures, saving, Undo, links and when they ask, that
@@ -151,10 +161,10 @@ Generated tables are written out in many layouts and read back, and the chart's 
 against generated series. Page tests read the figures and drawings back against examples worked out
 by hand.
 
-The limits on the month, the percent, and a definition's and a recipe's numbers are checked at run
-time, when one is typed or is loaded from a link or from the browser's storage. Only a typed
-threshold has to be plausible weather, and only a typed reference year has to be from 0 to 9999, so
-a link that's edited by hand can go past those two.
+The limits on the month, the percent, and a definition's and a recipe's numbers, and that dry days
+aren't averaged, are checked at run time, when one is typed or is loaded from a link or from the
+browser's storage. Only a typed threshold has to be plausible weather, and only a typed reference
+year has to be from 0 to 9999, so a link that's edited by hand can go past those two.
 
 ## Choices that the brief left open
 
