@@ -108,7 +108,7 @@ report. A proof says nothing of a call that panics or never ends.
   known to be missing: see the choices on codes below.
 - **A day's mean is that of just its own days' readings,** rounded as above, and lies between the
   least and the greatest of them. A day has one just if it has a reading. It never depends on a
-  later day, or on another clause. The close-up is given the very means that the days were judged by.
+  later day, or on another clause. The close-up is given the very means that days were judged by.
 - **Averaged over 1 day, a clause tests the reading itself,** and its percentile is of the readings.
   That the words and the downloads are then as they were before is only tested.
 - **A series has each date from its first to its last, once.** So a gap can't close up, and the end

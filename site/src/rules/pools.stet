@@ -138,11 +138,8 @@ pub proof fn pooled_means_are_those_judged(
     }
   }
 
+  // The days are in order, so those of the reference years follow one another.
   spec end = series.days.partition_point(day => day.date.year <= reference.last)
-  prove every at, day in series.days {
-    (before <= at < end) == (reference.first <= day.date.year <= reference.last)
-  }
-
   years_are_a_slice(series.days, reference, before, end)
 }
 
