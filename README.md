@@ -87,74 +87,86 @@ Hot days and Warm nights can each be **averaged over** 1 to 7 days, and 1 at fir
 ## The rules that it keeps
 
 These are proved for every series and definition, by the claims in site/src/rules, sources and
-report. A proof says nothing of a call that panics or never ends.
+report. The proofs cover what's worked out. That the page shows it, and does so for the series and
+definitions that you chose, is only tested. A proof says nothing of a call that panics or never
+ends.
+
+### Events
 
 - **Events under one definition never overlap.**
-- **An event that crosses New Year is counted once.** An event is always a whole spell, and never a
-  piece of one. Whichever month the year starts in, the yearly figures put it and all its days in
-  the year that it begins in, so the years' events and days add up to the totals. The chart is given
-  the same figures as the table. Where its bars go is only tested.
-- **A year without data never reads as 0.** Its figures are blank just if it has no day with data,
-  and it's then never complete. Each year's count of days with data is exact, and the year is
-  complete just if that reaches your percent of its days in season. The count of days in season, the
-  longest event, the peak high, and how the figures are listed and downloaded are only tested.
-- **A year that's incomplete for either definition never enters a mean or a trend.** There are means
-  just if a year is complete for both, and trends just if ten are. A mean is that of all those
-  years, rounded as above. That a trend is the least-squares slope is only tested.
-- **Missing days never count as hot or dry.** A day counts exactly when it's in season and has
-  every reading that the definition tests, and each of those, or its mean if the clause is averaged,
-  is on the right side of its threshold. Only such days begin or end an event, or go toward its
-  minimum. An event has a total of rain just if none is missing. This is about the days that are
-  known to be missing: see the choices on codes below.
-- **A day's mean is that of just its own days' readings,** rounded as above, and lies between the
-  least and the greatest of them. A day has one just if it has a reading. It never depends on a
-  later day, or on another clause. The close-up is given the very means that days were judged by.
-- **Averaged over 1 day, a clause tests the reading itself,** and its percentile is of the readings.
-  That the words and the downloads are then as they were before is only tested.
-- **A series has each date from its first to its last, once.** So a gap can't close up, and the end
-  of a record can't be dropped. How long each calendar's months are is only tested.
-- **A pasted table's missing days stay missing.** Each row becomes the day of its date, and each
-  reading is its own cell's number, in the chosen unit and calendar. A cell is missing just if it's
-  blank, left off its row, one of the marks listed in sources/cells.stet, or one of your own codes.
-  Neither such a cell nor a date that's left out can make a day count for a definition that tests
-  it, or enter a percentile. Your codes change how no other cell is read. A code that's neither
-  listed nor yours is refused if it couldn't be weather, and is otherwise taken as a reading.
-  The proof starts from the cells. Splitting the text into them, naming the columns, reading a date,
-  the units' factors, the dialog's count of matches and which calendar is guessed are only tested.
-- **Once a table is split into named cells, it isn't refused without cause.** That takes a row with
-  no date, a cell that's neither a reading nor a missing mark, no reading at all, more than 300
-  years, a date that's there twice, dates that don't fit the calendar, or, with no calendar chosen,
-  a 29 February that isn't real. Whether such a day is a stray one is only tested.
-- **Percentile thresholds come only from the reference years, and from all of them.** A percentile
-  is the nearest rank of exactly those years' readings or means, each taken once: all of them for
-  the whole year, or those in a date's window. Two series that agree in those years get the same
-  thresholds, however they're averaged. A mean that's pooled is the one that its day is judged by,
-  unless that reaches back before those years. Days are judged by those thresholds, and the close-up
-  is given the same ones to draw.
-- **A percentile that rests on fewer years than you chose gets a warning,** on the Reference years
-  clause, and there's no warning there otherwise. It rests on a year if a reading of that year is
-  pooled for at least one date. So a year with a single reading gets no warning, though most dates'
-  percentiles take nothing from it.
-- **Taking the years that are offered never leaves a warning on that clause.** The warning's words,
-  its counts, and which years it offers are only tested.
+- **An event that crosses New Year is counted once,** whole, in the year that it begins in. That
+  holds whichever month the year starts in, so the years' events and days add up to the totals.
+- **Missing days never count as hot or dry.** A day counts exactly when it's in season, has every
+  reading that the definition tests, and meets every threshold, by its mean if the clause is
+  averaged. Only such days begin or end an event, or go toward its minimum. An event has a total of
+  rain only if its days all have one.
 - **No event is left out, and none is made up.** The events are exactly the whole spells that meet
   the minimum, in all or in a row, and have no break that the definition doesn't tolerate.
 - **Split, merged and missed mean what the page says.** An event is missed if it shares no day with
-  one of the rival's, split if it shares days with several, and merged if one of those also shares a
-  day with another event of its own definition. It can be both split and merged. One that would be
-  missed has "No data" instead just when the rule above says so.
+  one of the rival's, unless the rule above gives it "No data". It's split if it shares days with
+  several of the rival's events. It's merged if a rival's event shares days with both it and another
+  of its own definition's. It can be both split and merged.
 - **A comparison lists each event of each side once,** in order of their first days, and its count
   of each outcome is exact.
 - **Giving A one of B's clauses changes no other,** except that a first percentile brings B's
   reference years. A clause brings its averaging. Which clauses are tried, and what's said of each,
   is only tested.
 
-The rest is only tested: an invented series' weather and outages, the explanations, the + on an
-event that may be longer, the table's other figures, saving, Undo, links and when they ask, that
-the month and the percent change no event (the scan is never given them), and all that the page
-draws, including that it draws the series and definitions that you chose. So are the look-ups that
-the claims share with the code, such as an event's length, and which reading and which clause belong
-to a measure.
+### Running means and percentiles
+
+- **A running mean is the mean of the readings in its days,** rounded as above. After a gap, that
+  may be a single reading. A day has a mean exactly when it has a reading, and that mean never
+  depends on a later day or another clause.
+- **The close-up is given the very means and thresholds that each day was judged by.**
+- **Averaged over 1 day, a clause tests the reading itself,** and its percentile is of the readings.
+- **Percentile thresholds come only from the reference years.** A percentile is the nearest rank of
+  all the readings or means that those years have, or of those in a date's window. What other years
+  hold never changes it. A mean that's pooled is the one that its day is judged by, unless that
+  reaches back before the reference years.
+- **The Reference years clause warns exactly when one of its years gives a percentile nothing.** One
+  reading is enough for a year. So a table of summers gets no warning there, though its "percentile
+  of the whole year" comes from summers alone.
+- **Taking the years that are offered ends that warning.** The warning's words, its counts, and
+  which years it offers are only tested.
+
+### Years
+
+- **A year without data never reads as 0.** Its figures are blank, and it's never complete. Any
+  other year has figures, and is complete exactly when it has data on at least your percent of its
+  days in season. Its count of days with data is exact. Its count of days in season is only tested.
+- **A year that's incomplete for either definition never enters a mean or a trend.** There are means
+  as soon as one year is complete for both, and trends as soon as ten are. A mean is that of all
+  those years, rounded as above. That a trend is the least-squares slope is only tested.
+
+### Pasted tables
+
+These proofs start from a table that's already split into cells, with its columns named. Splitting
+it, naming the columns, reading a date, the units' factors, the lengths of the months and which
+calendar is guessed are only tested. So check the calendar and the ranges that the dialog shows.
+
+- **A series has each date of its calendar once, from its first to its last.** So a gap stays a gap,
+  if the calendar is the right one. A real record that's taken for a 365-day model's has no missing
+  29 February, and an event can run over it.
+- **Each row becomes the day of its date,** and each reading is its own cell's number, in the chosen
+  unit.
+- **A table's missing days stay missing.** A cell is missing exactly when it's blank, left off the
+  end of its row, a mark that's listed in sources/cells.stet, or one of your own codes. Neither such
+  a cell nor a date that's left out can make a day count for a definition that tests it, or enter a
+  percentile. Your codes change how no other cell is read.
+- **A code that the page doesn't know can pass for weather.** It's refused if it isn't a number, or
+  is outside −100 to 70 °C or 0 to 3,000 mm. So −88.8 °C and 888.8 mm are readings until you name
+  them.
+- **A table's rows aren't refused without cause.** It takes a row with no date that the page can
+  read, a cell that's neither a reading nor a missing mark, no reading at all, more than 300 years,
+  a date that's there twice, or dates that don't fit the calendar. With no calendar chosen, a stray
+  29 February is a cause too. Whether one is stray is only tested.
+
+### What's only tested
+
+Everything else is only tested. That includes an invented series' weather and outages, the
+explanations, the + on an event that may be longer, peak highs, a year's longest event, the
+downloads, saving, Undo and links. It also includes the small look-ups that the claims share with
+the code, such as an event's length, and which reading and which clause belong to a measure.
 
 The scan, the yearly figures and the trends are compared with slow, plain models on generated input.
 Generated tables are written out in many layouts and read back, and the chart's rows are checked
