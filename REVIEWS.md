@@ -79,3 +79,50 @@ Each of these is allowed by README.md, or is left open, and could mislead someon
   on the first visit's page, where the scoreboard says 36. The Outcome filter is exact.
 
 A year that lacks all of July is still complete, but the owner has already decided that.
+
+## 2027-01-09, a second review, of c3312f3
+
+The code is as it was above, so those two bugs are still open. I looked where that review didn't,
+on the built page in Chromium, and found no new bug in a count.
+
+- **Drawings, explanations and the download.** I compared 40 generated tables and pairs of
+  definitions with a model of my own. They had all four calendars, gaps, frosts, means, breaks and
+  seasons, and fixed thresholds only. It agreed with 2,783 downloaded events (peaks, rain and the
+  +), the chart's bars and gaps, and 906 close-ups' marks, plotted highs and explanations' numbers.
+- **Ways in.** I tried the form that invents a series, the years 0 and 1, links edited to huge years
+  and thresholds, and files that have a byte-order mark, are in UTF-16, are cut short or are joined.
+- **Handling.** I tried double clicks, the wheel, the keyboard, touch, a small phone in dark mode,
+  and Back after another tab's change. No work was lost.
+- **Size.** A 29 MB file of 300 years opened in a second. With three percentiles a side, 31-day
+  windows and 7-day means, a rewording took 2 s.
+
+### Bugs
+
+**1. A complete year's percent can't be read when it's 100.** This one is small, and the figures
+are right. Under "Year by year", type 100 for the percent and press Tab, in a window of 1400 by 900.
+
+It should read "at least 100 percent", since README.md allows 1 to 100, and nothing else on the page
+says which percent the means and trends go by. It reads "at least 1.. percent". While the field has
+the focus it cuts off the 1, and looks like ".00". Two digits fit.
+
+### For the owner to decide
+
+Each of these is allowed by README.md, or is left open, and could mislead someone. I saw each one.
+
+- **A percentile of rain can make the driest days "too wet".** Choose the example "Is drizzle
+  rain?", and change A's "mm" to "percentile for the date". Summer's threshold is then 0 mm, and no
+  day is below that. A's 206 dry spells become 38, with none in summer. Of 19 July to 6 August 1991,
+  which had no rain at all, the close-up says "A counts 0 of its 19 days (19 too wet)". The card
+  says "Here that's 0 to 2.1 mm", and doesn't warn. With "at most" there are 207.
+- **A header's own unit is ignored, with no warning.** A year of 0.5 under `date,prcp (in)` is read
+  as 0.5 mm a day. So it's one dry spell of 365 days, and the dialog's range looks plausible.
+- **A new table gets the last one's unit,** even after Clear. Use a table in tenths of °C, and then
+  open one with three days of 33.1. They're read as 3.31 °C, and there's no heat wave. The dialog
+  shows the unit and the range, but doesn't warn.
+- **Of two joined files, the second's commented header isn't checked.** With `# date,tmax,tmin` and
+  its rows, and then `# date,tmin,tmax` and its rows, the second's lows are read as highs, and its
+  heat wave is lost. The same line at the top is refused.
+- **A decimal comma works in a table, but not in a clause.** In a browser that's set to English,
+  typing `0,2` for the rain gives 2 mm. The field shows 2, and nothing warns.
+- **A touch screen can't get a day's figures.** With touch emulated, neither a tap nor a long press
+  on a day of the close-up shows them, and they're the only place that gives a day's mean.
