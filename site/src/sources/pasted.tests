@@ -2,6 +2,8 @@ import sim { Sim }
 import ../page_helpers { rows_for }
 import ../rules/definition { Condition }
 import ../rules/helpers { hot_for }
+import ../rules/series { Years }
+import ../state/presets { Preset }
 import ./invent { Recipe, invent }
 
 fn read(text: Str, calendar: Calendar? = none) -> Series { read_series(Pasted { text, calendar }) }
@@ -219,4 +221,54 @@ test "a stray 29 February counts once, and leaves the other guesses alone" {
   expect read(with_highs("{disagreeing} 2003-02-30")).calendar == :thirty_day
   expect complaint(with_highs("{disagreeing} 2003-02-30 2003-03-31"))
     == "Line 1: 2001-02-29 isn't a date in the standard calendar."
+}
+
+// Writes rows for 1 to 3 August, with the same cells after each date.
+fn three_days(cells: Str, year: Int = 2003) -> Text {
+  [1, 2, 3].map(day => "{year}-08-0{day}{cells}\n").join("")
+}
+
+// Returns the peak of each event of "Three days at 30 °C".
+fn peaks(series: Series) -> List<Reading?> {
+  definition = Preset.three_at_thirty.definition(Years { first: 1991, last: 2020 })
+  Scan(series, definition).events.map(event => series.peak_high(event))
+}
+
+fn comment_at(line: Int, columns: Str = "date, daily high, nightly low") -> Text {
+  "Line {line}: this comment doesn't match the rows, which are read as {columns}. "
+    + "Give the table a header, or remove the comment."
+}
+
+test "a comment that names other readings is refused, however it names the date" {
+  comment = each(
+    "# datetime,tmin,tmax",
+    "# Date/Time,tmin,tmax",
+    "# Columns: date, tmin, tmax",
+    "# Datum;TN;TX",
+    "## date tmin tmax",
+    "# datetime,tmean,tmax",
+  )
+
+  expect complaint("{comment}\n{three_days(",19.4,33.1")}") == comment_at(1)
+}
+
+test "rain under a comment doesn't become a heat wave" {
+  expect complaint("# day,rain\n{three_days(",35")}") == comment_at(1, columns: "date, daily high")
+}
+
+test "a comment that names the same readings, or none, loses no heat wave" {
+  comment = each("# datetime,tmax,tmin", "# Max and min by date", "# Paris")
+  expect peaks(read("{comment}\n{three_days(",33.1,19.4")}")) == [some(3310)]
+}
+
+test "prose that names a reading is refused, unless the table has a header" {
+  rows = three_days(",33.1,19.4")
+  expect peaks(read("# Rain gauge moved\ndate,tmax,tmin\n{rows}")) == [some(3310)]
+  expect complaint("# Rain gauge moved\n{rows}") == comment_at(1)
+}
+
+test "of two joined files, the second's commented header is checked too" {
+  first = "# date,tmax,tmin\n{three_days(",33.1,19.4")}"
+  second = "# date,tmin,tmax\n{three_days(",19.4,33.1", year: 2004)}"
+  expect complaint(first + second) == comment_at(5)
 }
