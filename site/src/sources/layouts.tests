@@ -187,3 +187,66 @@ test "under a header that's a comment, no reading is taken from another's column
       == if after_date.has(:reading(measure)) { day.reading(measure) } else { none }
   }
 }
+
+// None of these is a name for a reading, though most have one inside them.
+const other_words: List<Text> = [
+  "datetime", "Datum", "2003", "tmean", "tmax2", "highway", "Maximilian", "Pré", "Prévessin",
+  "Pr\u{30c}erov", "Łtx",
+]
+
+const word_breaks: List<Text> = [
+  ",",
+  ", ",
+  ";",
+  "\t",
+  " ",
+  "|",
+  "/",
+  "_",
+  " (",
+  ") ",
+  "—",
+  "\u{a0}",
+]
+
+// Writes a comment that names these readings in this order, among other words.
+fn comment_naming(measures: [Measure]) -> Text {
+  var words = measures.map(measure => name_of(:reading(measure)))
+  for _ in 0..Sim.below(4) { words.insert(Sim.below(words.size + 1), one_of(other_words)) }
+  one_of(["#", "# ", "## ", "  # "]) + words.map(word => word + one_of(word_breaks)).join("")
+}
+
+test "with no header, a table is refused at the first comment that names other readings" (
+  separator: Separator,
+  ending: Ending,
+  has_header: Bool,
+) {
+  read_as = Measure.all[..1 + Sim.below(3)].list()
+  cells = ["33", "19", "2"][..read_as.size].join(separator.mark)
+  var lines = [1, 2, 3].map(day => "2003-08-0{day}{separator.mark}{cells}")
+  if has_header {
+    lines.insert(0, ["date", "tmax", "tmin", "rain"][..1 + read_as.size].join(separator.mark))
+  }
+
+  plain = read_series(Pasted { text: lines.join(ending.mark) })
+  var misleading = List<Text>()
+  for _ in 0..=Sim.below(3) {
+    any_readings = List.filled_by(Sim.below(4), _ => Measure.all[Sim.below(3)])
+    named = [read_as, shuffled(read_as), any_readings][Sim.below(3)]
+    comment = comment_naming(named)
+    lines.insert(Sim.below(lines.size + 1), comment)
+    if not has_header and not named.is_empty() and named != read_as { misleading.push(comment) }
+  }
+
+  pasted = Pasted { text: lines.join(ending.mark) }
+  if lines.find_where(line => misleading.has(line)) is some(at) {
+    expect refusal_of(pasted).starts_with("Line {at + 1}: this comment doesn't match the rows")
+  } else {
+    expect read_series(pasted) == plain
+  }
+}
+
+fn refusal_of(pasted: Pasted) -> Text {
+  _ = read_series(pasted) catch problem { return problem.reason }
+  "It was read."
+}
