@@ -38,8 +38,21 @@ columns for the year, month and day. Blanks, `NA`, codes such as −999 and 1e20
 left out are missing days. Any other code, such as 99.9 or `***`, goes in the dialog's "Other codes
 for a missing day". Units are chosen there too, and never guessed.
 
-A line that begins with `#` is a comment. A table with no header is read in the order above, and is
-refused if a comment at its top looks like a header that says otherwise.
+A line that begins with `#` is a comment, and a table with no header is read in the order above.
+
+## Tables that could be misread
+
+The page refuses these, and gives the line. A table that was saved before one of these rules is held
+to it too: the page gives the line, and keeps the table in the dialog.
+
+- **A comment that names other readings, in a table with no header.** A comment's words are its runs
+  of letters and digits, in any case. If any are names for a high, a low or rain, they must name
+  exactly the readings that the first row is read as, in that order, blank cells included. The table
+  is refused at the first comment where they don't, wherever it stands. So is one above the first
+  row that lists the date and then other columns, as `# date,tmean,wind` does. Give the table a
+  header, or remove the comment. With a real header, comments are ignored.
+  - Prose can be refused too, such as `# Rain gauge moved` over highs and lows.
+  - A comment in other words, such as `# Datum;Tiefstwert;Höchstwert`, goes unnoticed.
 
 ## Running means
 

@@ -2,6 +2,7 @@
 import crc
 import csv
 import json { Json }
+import unicode
 import ../rules/calendar { Calendar, Date }
 import ../rules/definition { Definition }
 import ../rules/scan { Scan }
@@ -210,15 +211,36 @@ fn read_table(written: Str) -> Table fails Unreadable {
 // Many programs write a header as a comment. A comment may as well be prose, so it's never trusted
 // to name the columns, but nor is the table read against it.
 fn refuse_hidden_header(text: Str, top: Row, assumed: [Column]) fails Unreadable {
+  read_as = assumed[1..top.cells.size]
   for at, line in text.lines() {
-    if at + 1 >= top.line { return }
-    named = names_in(line.trim().strip_prefix("#") else continue).map(name => column_named(name))
-    is_header = named.first() == :date
-      and (named.size == top.cells.size or named.any(column => column is :reading(_)))
-    if is_header and named != assumed[..min(named.size, assumed.size)] {
-      fail at_line(at + 1, "this looks like the header. Take out its # so that it's read.")
+    comment = line.trim().strip_prefix("#") else continue
+    named = readings_in(comment)
+    if (not named.is_empty() and named != read_as)
+        or (at + 1 < top.line and is_other_header(comment, top, assumed)) {
+      labels = Measure.all[..read_as.size].map(measure => ", {measure.label.lower_ascii()}")
+      fail at_line(
+        at + 1,
+        "this comment doesn't match the rows, which are read as date{labels.join("")}. "
+          + "Give the table a header, or remove the comment.",
+      )
     }
   }
+}
+
+// A word has letters of any alphabet, or "Prévessin" would begin with a name for rain.
+fn readings_in(comment: Str) -> List<Column> {
+  unicode
+    .split_where(comment, char => not unicode.is_word_char(char))
+    .map(word => column_called(word.lower_ascii()))
+    .filter(column => column is :reading(_))
+}
+
+// A header can disagree by a column that's no reading, as in "date, wind, tmax".
+fn is_other_header(comment: Str, top: Row, assumed: [Column]) -> Bool {
+  named = names_in(comment).map(name => column_named(name))
+  named.first() == :date
+    and (named.size == top.cells.size or named.any(column => column is :reading(_)))
+    and named != assumed[..min(named.size, assumed.size)]
 }
 
 fn names_in(comment: Str) -> List<Text> {
@@ -313,7 +335,11 @@ fn named_columns(header: Row) -> List<Column> fails Unreadable {
 fn column_named(name: Str) -> Column {
   letters =
     name.cut('(').0.cut('[').0.lower_ascii().bytes.filter(byte => byte is 'a'..='z' | '0'..='9')
-  match letters.utf8_lossy() {
+  column_called(letters.utf8_lossy())
+}
+
+fn column_called(word: Str) -> Column {
+  match word {
     "date" | "time" | "yyyymmdd" => :date
     "year" => :year
     "month" => :month

@@ -118,13 +118,19 @@ test "a reading that follows a time of day isn't taken for part of it" {
 }
 
 test "a header that's written as a comment isn't passed over" {
-  expect complaint("# A station\n# date tmin tmax\n2003-08-01 19 33")
-    == "Line 2: this looks like the header. Take out its # so that it's read."
+  names = each("date tmin tmax", "date tmean wind", "date, wind, tmax, tmin")
+  expect complaint("# A station\n# {names}\n2003-08-01 19 33") == comment_at(2)
 }
 
 test "a comment that's prose, or agrees with the usual order, is passed over" {
   note = each("# Max and min by date", "# Date of download: 1 May", "# date, tmax, tmin", "#")
   expect read("{note}\n2003-08-01,33,19").days[0].low == 1900
+}
+
+test "a blank cell of the first row is still one of its readings" {
+  expect read("# day,tmax,tmin,rain\n2003-08-01,33,,").days[0].high == 3300
+  expect complaint("# day,tmax,tmin\n2003-08-01,33,19,")
+    == comment_at(1, columns: "date, daily high, nightly low, rain")
 }
 
 expect read("date,tmax\r2003-08-01,30\r2003-08-02,31\r").days.size == 2
