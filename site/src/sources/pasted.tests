@@ -278,3 +278,22 @@ test "of two joined files, the second's commented header is checked too" {
   second = "# date,tmin,tmax\n{three_days(",19.4,33.1", year: 2004)}"
   expect complaint(first + second) == comment_at(5)
 }
+
+fn unnamed_at(line: Int, cell: Str) -> Text {
+  "Line {line}: “{cell}” has no name above it. The header has an unnamed column or an extra tab."
+}
+
+test "a table that's lined up with tabs isn't read one column off" {
+  rows = three_days("\t33.1\t19.4{each("", "\t")}")
+  expect complaint("date\t\ttmax\ttmin\n{rows}") == unnamed_at(2, "33.1")
+}
+
+test "a column needs no name if it's blank, comes first, or isn't between tabs" {
+  text = each(
+    "date\t\ttmax\ttmin\n{three_days("\t\t33.1\t19.4")}",
+    "\tdate\ttmax\n0\t2003-08-01\t33.1\n1\t2003-08-02\t33.1\n2\t2003-08-03\t33.1",
+    "date,,tmax\n{three_days(",x,33.1")}",
+  )
+
+  expect peaks(read(text)) == [some(3310)]
+}
