@@ -250,3 +250,53 @@ fn refusal_of(pasted: Pasted) -> Text {
   _ = read_series(pasted) catch problem { return problem.reason }
   "It was read."
 }
+
+type Gap = Int where 0 <= it <= 2
+
+// `gaps` says how many other cells come before each of the named ones, and after the last.
+fn with_gaps(named: [Text], gaps: [Gap], other_in: fn(Int) -> Text) -> List<Text> {
+  var cells = List<Text>()
+  for place, gap in gaps {
+    cells += List.filled_by(gap, _ => other_in(place))
+    if named.get(place) is some(cell) { cells.push(cell) }
+  }
+
+  cells
+}
+
+test "between tabs, an unnamed column with names on both sides has to be blank" (
+  separator: Separator,
+  gaps: [Gap; 4],
+  is_quoted: Bool,
+) {
+  // Between spaces, only quotes can make an empty cell.
+  empty = if is_quoted or separator is :spaces { `""` } else { one_of(["", " "]) }
+  var rows = [with_gaps(["date", "tmax", "tmin"], gaps, _ => empty)].list(), stray: Int? = none
+  for day in 1..=3 {
+    if Sim.below(4) == 0 { rows.push([one_of(["", "# A note"])]) }
+    (filled, cell) = (Sim.below(8), one_of(["7", "NA", "x"]))
+    named: List<Text> = ["2003-08-0{day}", "33", "19"]
+    rows.push(with_gaps(named, gaps, place => if place == filled { cell } else { empty }))
+    if separator is :tab and filled is 1 | 2 and gaps[filled] > 0 { stray = stray else rows.size }
+  }
+
+  pasted = Pasted { text: rows.map(cells => cells.join(separator.mark)).join("\n") }
+  if stray is some(line) {
+    expect refusal_of(pasted).starts_with("Line {line}: ")
+    expect refusal_of(pasted).ends_with("The header has an unnamed column or an extra tab.")
+  } else {
+    expect read_series(pasted).days.map(day => [day.high, day.low])
+      == List.filled(3, [some(3300), 1900])
+  }
+}
+
+test "however many tabs line up a header and its rows, no reading is taken for another" {
+  tabs = [each(1..=3), each(1..=3), each(1..=3), each(1..=3)].map(count => "\t".repeat(count))
+  text = "date{tabs[0]}tmax{tabs[1]}tmin\n2003-08-01{tabs[2]}33{tabs[3]}19"
+  series = read_series(Pasted { text }) catch _ {
+    expect tabs[..2] != tabs[2..]
+    return
+  }
+
+  expect series.days[0].high == 3300 and series.days[0].low == 1900
+}
