@@ -53,6 +53,13 @@ to it too: the page gives the line, and keeps the table in the dialog.
   header, or remove the comment. With a real header, comments are ignored.
   - Prose can be refused too, such as `# Rain gauge moved` over highs and lows.
   - A comment in other words, such as `# Datum;Tiefstwert;Höchstwert`, goes unnoticed.
+- **A cell under no name, in a table with tabs.** Each tab ends a cell, even one that only lines the
+  columns up. So a column with no name, between two that have names, must be blank in every row, and
+  the table is refused at the first row where it isn't. `NA` isn't blank.
+  - An unnamed column before the first name or after the last is ignored, as is any in a table with
+    another separator.
+  - An extra tab in a row goes unnoticed if it moves a reading under another name, or if there's no
+    header, since it looks just like a missing reading.
 
 ## Running means
 

@@ -38,6 +38,9 @@ const max_years = 300
 data Row { line: Int, cells: List<Text> }
 data Entry { line: Int, weather: Weather }
 
+// `rows` includes any header, and `has_tabs` says that tabs were written between the cells.
+data Grid { rows: List<Row> = [], has_tabs: Bool = false }
+
 // `rows` leaves out the header.
 data Table { columns: List<Column> = [], rows: List<Row> = [] }
 
@@ -200,12 +203,34 @@ fn read_entries(table: Table, pasted: Pasted) -> List<Entry> fails Unreadable {
 
 fn read_table(written: Str) -> Table fails Unreadable {
   text = written.replace("\r\n", "\n").replace("\r", "\n")
-  var rows = read_rows(text)
-  top = rows.first() else return Table {}
-  has_header = read_date(top.cells[0]) is none
-  columns = if has_header { named_columns(top) } else { usual_columns(top) }
-  if has_header { _ = rows.remove(0) } else { refuse_hidden_header(text, top, columns) }
-  Table { columns, rows }
+  var grid = read_grid(text)
+  top = grid.rows.first() else return Table {}
+  if read_date(top.cells[0]) is not none {
+    columns = usual_columns(top)
+    refuse_hidden_header(text, top, columns)
+    return Table { columns, rows: take grid.rows }
+  }
+
+  header = grid.rows.remove(0)
+  columns = named_columns(header)
+  if grid.has_tabs { refuse_unnamed_cells(header, grid.rows) }
+  Table { columns, rows: take grid.rows }
+}
+
+// A tab that only lines a name up with its readings still ends a cell, and moves the name off them.
+fn refuse_unnamed_cells(header: Row, rows: [Row]) fails Unreadable {
+  first = header.cells.find_where(name => not name.is_empty()) else return
+  last = header.cells.find_last_where(name => not name.is_empty()) else return
+  for row in rows {
+    for at, cell in row.cells {
+      if first < at < last and header.cells[at].is_empty() and not cell.is_empty() {
+        fail at_line(
+          row.line,
+          "“{cell.first_bytes(30)}” has no name above it. The header has an unnamed column or an extra tab.",
+        )
+      }
+    }
+  }
 }
 
 // Many programs write a header as a comment. A comment may as well be prose, so it's never trusted
@@ -252,15 +277,16 @@ fn names_in(comment: Str) -> List<Text> {
 }
 
 // Lines that begin with # are comments. They're blanked, so that the others keep their numbers.
-fn read_rows(text: Str) -> List<Row> fails Unreadable {
+fn read_grid(text: Str) -> Grid fails Unreadable {
   var lines: List<Text> = text.lines()
     .map(line => if line.trim().starts_with("#") or line.is_blank() { "" } else { line })
-  top = lines.first_where(line => not line.is_empty()) else return []
+  top = lines.first_where(line => not line.is_empty()) else return Grid {}
   is_spaced = has_only_spaces_between_cells(top)
   if is_spaced { lines = lines.map(line => line.words().list().join("\t")) }
   table_text = lines.join("\n")
 
-  var reader = csv.reader(table_text, csv.guess_separator(table_text)), rows = List<Row>()
+  separator = csv.guess_separator(table_text)
+  var reader = csv.reader(table_text, separator), rows = List<Row>()
   while (reader.next() catch error {
     fail at_line(error.line, "this can't be split into cells. Check its quotes.")
   }) {
@@ -276,7 +302,7 @@ fn read_rows(text: Str) -> List<Row> fails Unreadable {
     rows.push(row)
   }
 
-  rows
+  Grid { rows, has_tabs: separator == '\t' and not is_spaced }
 }
 
 // A comma is a decimal one if the row is plainly a date and then cells with spaces between them.
