@@ -297,3 +297,21 @@ test "a column needs no name if it's blank, comes first, or isn't between tabs" 
 
   expect peaks(read(text)) == [some(3310)]
 }
+
+test "highs in °C aren't read as tenths" {
+  text = "date,tmax [°C]\n{three_days(",33.1")}"
+  expect read_series(Pasted { text, temperature_unit: :tenths_celsius }) fails Unreadable {
+    reason: "Line 1: “tmax [°C]” is in °C, but the chosen unit is Tenths of °C. Change one or the other.",
+  }
+}
+
+test "a header's unit may be the chosen one, and anything else in brackets is ignored" {
+  (name, cell, temperature_unit) = each(
+    ("tmax [°C]", "33.1", Unit.celsius),
+    ("TX (0.1 °C)", "331", :tenths_celsius),
+    ("tmax (2 m)", "33.1", :celsius),
+  )
+
+  text = "date,{name}\n{three_days(",{cell}")}"
+  expect peaks(read_series(Pasted { text, temperature_unit })) == [some(3310)]
+}

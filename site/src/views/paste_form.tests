@@ -1,5 +1,5 @@
 import test_tabs { BrowserTab, css }
-import ../page_helpers { open_worked_example, worked_setup }
+import ../page_helpers { open_worked_example, rows_for, worked_setup }
 import ../rules/definition { Condition, Definition }
 import ../rules/helpers { hot_for }
 import ../rules/series { Years }
@@ -115,4 +115,18 @@ test "a table that was saved before there were codes still loads, and has none" 
   expect tab.is_visible("Your own series") and tab.texts(css(".year")) == ["1980"]
   tab.click("Change data")
   expect tab.value(codes_field) == ""
+}
+
+test "a year of rain in inches isn't taken for a dry spell in mm" {
+  tab = open_form(a: Preset.dry_spell.definition(Years { first: 1991, last: 2020 }))
+  tab.click("Clear")
+  tab.paste("Daily table", "date,prcp (in)\n{rows_for(2001, 2001, "0.5")}")
+  expect tab.texts(css("dialog [role=status] > p"))
+    == ["Line 1: “prcp (in)” is in Inches, but the chosen unit is mm. Change one or the other."]
+  expect tab.is_disabled("Use this series") and tab.value("Rain in") == "millimeters"
+
+  tab.type("Rain in", "Inches")
+  expect tab.texts(css(".summary li"))[2] == "Rain: 12.7 mm"
+  tab.click("Use this series")
+  expect tab.is_visible("Your own series") and tab.texts(css(".total strong"))[0] == "0"
 }

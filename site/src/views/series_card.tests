@@ -118,3 +118,18 @@ test "a saved table with a stray 29 February says so, and is taken once its cale
   expect series_shown(tab)
     == ["Your own series", "2001–2002 · 366-day calendar · 398 days, 394 with missing data"]
 }
+
+test "a saved table that could be misread says why, and is kept in the dialog" {
+  set_time_limit(120s)
+  (table, reason) = each(
+    ("# datetime,tmin,tmax\n2003-08-01,19.4,33.1", "Line 1: this comment doesn't match the rows"),
+    ("date\t\ttmax\ttmin\n2003-08-01\t33.1\t19.4", "Line 2: “33.1” has no name above it."),
+    ("date,prcp (in)\n2003-08-01,0.5", "Line 1: “prcp (in)” is in Inches"),
+  )
+
+  tab = open_worked_example(table: table, calendar: none)
+  expect series_shown(tab)[0] == "Continental city (invented)"
+  expect tab.has_text(css(".series .warning"), "so this series is invented. {reason}")
+  open_paste_form(tab)
+  expect tab.value("Daily table") == table and tab.is_disabled("Use this series")
+}
