@@ -21,6 +21,30 @@ pub Unit is Json
 pub const temperature_units = [Unit.celsius, :fahrenheit, :kelvin, :tenths_celsius]
 pub const rain_units = [Unit.millimeters, :inches, :tenths_millimeter, :flux]
 
+// Returns the known units of this measure that a column's name has in round or square brackets.
+pub fn units_in(name: Str, measure: Measure) -> List<Unit> {
+  plain = unicode.fold_simple(unicode.words(name).join(""))
+  (bracketed(plain, '(', ')') + bracketed(plain, '[', ']'))
+    .filter_map(text => unit_spelled(text))
+    .filter(unit => rain_units.has(unit) == (measure is :rain))
+}
+
+fn bracketed(text: Str, open: Ascii, close: Ascii) -> List<Str> {
+  text.split(open).list()[1..].filter(part => part.has(close)).map(part => part.cut(close).0)
+}
+
+table unit_spelled(text: Str) -> Unit? {
+  "c" or "°c" or "degc"      => :celsius
+  "0.1°c"                    => :tenths_celsius
+  "f" or "°f" or "degf"      => :fahrenheit
+  "k"                        => :kelvin
+  "mm" or "mm/day"           => :millimeters
+  "0.1mm"                    => :tenths_millimeter
+  "in" or "inch" or "inches" => :inches
+  "kg/m²/s" or "kgm-2s-1"    => :flux
+  else                       => none
+}
+
 pub type Cell = reading(Reading) | missing | not_a_number | implausible
 
 const missing_words: List<Text> = ["", "na", "n/a", "nan", "null", "none", "m", "-", "--", "_"]

@@ -61,3 +61,9 @@ test "a person's code matches the same text in any case, or the same number" {
   expect codes.has(each("99.9", "99,90", "+9.99e1", "−9,999", "***", "FEHLT", "Н/Д", "-0.0"))
   expect not codes.has(each("", "99", "99.91", "-99.9", "9.99", "**", "****", "fehlte", "10"))
 }
+
+test "only a known unit that's alone in its brackets counts" {
+  expect units_in(each("tmax", "tmax F", "tmax (F", "tmax F)", "tmax (in F)", "tmax ()"), :high)
+    == []
+  expect units_in("tmax (°C) [K]", :high) == [:celsius, :kelvin]
+}

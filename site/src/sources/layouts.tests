@@ -3,6 +3,7 @@
 import sim { Sim }
 import ../rules/calendar { Calendar, Date }
 import ../rules/series { Measure, Reading, Weather }
+import ./cells { Unit, rain_units, temperature_units }
 import ./pasted { Pasted, read_series }
 
 table Separator | mark: Str {
@@ -299,4 +300,47 @@ test "however many tabs line up a header and its rows, no reading is taken for a
   }
 
   expect series.days[0].high == 3300 and series.days[0].low == 1900
+}
+
+const known_units: List<(Text, Unit)> = [
+  ("C", :celsius), ("°C", :celsius), ("degC", :celsius), ("0.1 °C", :tenths_celsius),
+  ("F", :fahrenheit), ("°F", :fahrenheit), ("degF", :fahrenheit), ("K", :kelvin),
+  ("mm", :millimeters), ("mm/day", :millimeters), ("0.1 mm", :tenths_millimeter), ("in", :inches),
+  ("inch", :inches), ("inches", :inches), ("kg/m²/s", :flux), ("kg m-2 s-1", :flux),
+]
+
+// Puts a unit in brackets, in any case and with any spaces, and perhaps beside or inside others.
+fn in_brackets(unit: Str) -> Text {
+  cased = one_of([unit, unit.upper_ascii(), unit.lower_ascii()]).replace(" ", one_of(["", " "]))
+  spaced = cased.char_list().map(char => "{one_of(["", "", " ", "\u{a0}"])}{char}").join("")
+  one_of(["(?)", " [? ]", " (2 m) (?)", "[?] (daily)", " (at 2 m [?])"]).replace("?", spaced)
+}
+
+// Returns a number that is plausible weather in this unit.
+fn cell_in(unit: Unit) -> Str {
+  if unit is :kelvin { "300" } else { "0.01" }
+}
+
+test "a table is refused just if a reading's name has a known unit that isn't the chosen one" {
+  (spelling, stated) = each(known_units)
+  measure = each(Measure.all)
+  choices = if measure is :rain { rain_units } else { temperature_units }
+  chosen = each(choices)
+  simulate(only: [], () => {
+    name = name_of(:reading(measure)).cut('(').0.cut('[').0 + in_brackets(spelling)
+    pasted = Pasted {
+      text: "# A note\nwind (in) (K),date,{name}\n3,2003-08-01,{cell_in(chosen)}",
+      temperature_unit: if measure is :rain { :fahrenheit } else { chosen },
+      rain_unit: if measure is :rain { chosen } else { :flux },
+    }
+
+    if choices.has(stated) and stated != chosen {
+      expect refusal_of(pasted).starts_with(
+        "Line 2: “{name}” is in {stated.label}, but the chosen unit is {chosen.label}."
+      )
+    } else {
+      unmarked = pasted.text.replace(name, ["tmax", "tmin", "rain"][Int(measure)])
+      expect read_series(pasted) == read_series(Pasted { ..pasted, text: unmarked })
+    }
+  })
 }

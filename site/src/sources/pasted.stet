@@ -7,7 +7,7 @@ import ../rules/calendar { Calendar, Date }
 import ../rules/definition { Definition }
 import ../rules/scan { Scan }
 import ../rules/series { Measure, Reading, Series, Weather }
-import ./cells { Cell, OwnCodes, Unit, date_from, is_own_code, marks_missing, read_cell, read_date }
+import ./cells { Cell, OwnCodes, Unit, date_from, is_own_code, marks_missing, read_cell, read_date, units_in }
 
 part provenance
 
@@ -42,12 +42,15 @@ data Entry { line: Int, weather: Weather }
 data Grid { rows: List<Row> = [], has_tabs: Bool = false }
 
 // `rows` leaves out the header.
-data Table { columns: List<Column> = [], rows: List<Row> = [] }
+data Table { header: Row? = none, columns: List<Column> = [], rows: List<Row> = [] }
 
 pub fn read_series(pasted: Pasted) -> Series fails Unreadable {
   claim if succeeds {
     read_table(pasted.text) returns table and is_read_from(result, table, pasted)
   }
+
+  // No reading is taken in a unit that its header's known unit contradicts.
+  claim if succeeds { read_table(pasted.text) returns table and agrees_on_units(table, pasted) }
 
   claim if succeeds and pasted.calendar is some(calendar) { result.calendar == calendar }
 
@@ -214,7 +217,7 @@ fn read_table(written: Str) -> Table fails Unreadable {
   header = grid.rows.remove(0)
   columns = named_columns(header)
   if grid.has_tabs { refuse_unnamed_cells(header, grid.rows) }
-  Table { columns, rows: take grid.rows }
+  Table { header, columns, rows: take grid.rows }
 }
 
 // A tab that only lines a name up with its readings still ends a cell, and moves the name off them.

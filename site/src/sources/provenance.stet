@@ -81,6 +81,16 @@ spec fn unit_of(pasted: Pasted, measure: Measure) -> Unit {
   if measure is :rain { pasted.rain_unit } else { pasted.temperature_unit }
 }
 
+// Any known unit in the name of a reading's column is the one that the reading is taken in.
+spec fn agrees_on_units(table: Table, pasted: Pasted) -> Bool {
+  header = table.header else return true
+  every at, name in header.cells {
+    if table.columns.get(at) is some(:reading(measure)) {
+      every unit in units_in(name, measure) { unit == unit_of(pasted, measure) }
+    }
+  }
+}
+
 spec fn holds_just(series: Series, entries: [Entry]) -> Bool {
   (every entry in entries { series.days.has(entry.weather) }) and every day in series.days {
     day == Weather { date: day.date } or any entry in entries { entry.weather == day }
