@@ -60,6 +60,16 @@ to it too: the page gives the line, and keeps the table in the dialog.
     another separator.
   - An extra tab in a row goes unnoticed if it moves a reading under another name, or if there's no
     header, since it looks just like a missing reading.
+- **A header whose unit isn't the chosen one.** If a reading's name has a known unit in round or
+  square brackets, and another is chosen, the table is refused at the header's line. The page never
+  changes the choice for you. Ignoring case and spaces, it knows `C`, `°C`, `degC`, `0.1 °C`, `F`,
+  `°F`, `degF` and `K` for a high or low. For rain it knows `mm`, `mm/day`, `0.1 mm`, `in`, `inch`,
+  `inches`, `kg/m²/s` and `kg m-2 s-1`.
+  - Anything else in brackets is ignored, such as `(2 m)`, `(Fahrenheit)` or `(in F)`. So is a unit
+    in a comment, even one that stands for a header.
+  - With only spaces between cells, a unit has to touch its name, as in `prcp(in)`, since a space
+    begins another column.
+  - Highs and lows share one choice, so a header that gives them different units is always refused.
 
 ## Running means
 
@@ -161,14 +171,17 @@ ends.
 ### Pasted tables
 
 These proofs start from a table that's already split into cells, with its columns named. Splitting
-it, naming the columns, reading a date, the units' factors, the lengths of the months and which
-calendar is guessed are only tested. So check the calendar and the ranges that the dialog shows.
+it, naming the columns, refusing a comment or a cell under no name, reading a date, the units'
+factors, the lengths of the months and which calendar is guessed are only tested. So check the
+calendar and the ranges that the dialog shows.
 
 - **A series has each date of its calendar once, from its first to its last.** So a gap stays a gap,
   if the calendar is the right one. A real record that's taken for a 365-day model's has no missing
   29 February, and an event can run over it.
 - **Each row becomes the day of its date,** and each reading is its own cell's number, in the chosen
   unit.
+- **No reading is taken in a unit that its header's known unit contradicts.** Finding the known
+  units in a column's name is only tested.
 - **A table's missing days stay missing.** A cell is missing exactly when it's blank, left off the
   end of its row, a mark that's listed in sources/cells.stet, or one of your own codes. Neither such
   a cell nor a date that's left out can make a day count for a definition that tests it, or enter a
@@ -176,10 +189,11 @@ calendar is guessed are only tested. So check the calendar and the ranges that t
 - **A code that the page doesn't know can pass for weather.** It's refused if it isn't a number, or
   is outside −100 to 70 °C or 0 to 3,000 mm. So −88.8 °C and 888.8 mm are readings until you name
   them.
-- **A table's rows aren't refused without cause.** It takes a row with no date that the page can
-  read, a cell that's neither a reading nor a missing mark, no reading at all, more than 300 years,
-  a date that's there twice, or dates that don't fit the calendar. With no calendar chosen, a stray
-  29 February is a cause too. Whether one is stray is only tested.
+- **A table's rows aren't refused without cause.** It takes a header with another unit than the
+  chosen one, a row with no date that the page can read, a cell that's neither a reading nor a
+  missing mark, no reading at all, more than 300 years, a date that's there twice, or dates that
+  don't fit the calendar. With no calendar chosen, a stray 29 February is a cause too. Whether one
+  is stray is only tested.
 
 ### What's only tested
 

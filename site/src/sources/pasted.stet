@@ -7,7 +7,9 @@ import ../rules/calendar { Calendar, Date }
 import ../rules/definition { Definition }
 import ../rules/scan { Scan }
 import ../rules/series { Measure, Reading, Series, Weather }
-import ./cells { Cell, OwnCodes, Unit, date_from, is_own_code, marks_missing, read_cell, read_date, units_in }
+import ./cells {
+  Cell, OwnCodes, Unit, date_from, is_own_code, marks_missing, read_cell, read_date, units_in,
+}
 
 part provenance
 
@@ -50,7 +52,9 @@ pub fn read_series(pasted: Pasted) -> Series fails Unreadable {
   }
 
   // No reading is taken in a unit that its header's known unit contradicts.
-  claim if succeeds { read_table(pasted.text) returns table and agrees_on_units(table, pasted) }
+  claim if succeeds {
+    read_table(pasted.text) returns table and agrees_on_units(table, pasted)
+  }
 
   claim if succeeds and pasted.calendar is some(calendar) { result.calendar == calendar }
 
@@ -72,10 +76,31 @@ pub fn count_coded_cells(pasted: Pasted) -> Int? {
 
 fn series_from(table: Table, pasted: Pasted) -> Series fails Unreadable {
   claim succeeds == can_be_used(table, pasted)
-  claim if succeeds { is_read_from(result, table, pasted) }
+  claim if succeeds {
+    is_read_from(result, table, pasted) and agrees_on_units(table, pasted)
+  }
+
   claim if succeeds and pasted.calendar is some(calendar) { result.calendar == calendar }
 
+  refuse_other_units(table, pasted)
   series_of(read_entries(table, pasted), pasted.calendar)
+}
+
+// The header could be the one that's wrong, so the choice of unit is left to the person.
+fn refuse_other_units(table: Table, pasted: Pasted) fails Unreadable {
+  claim succeeds == agrees_on_units(table, pasted)
+
+  header = table.header else return
+  for at, name in header.cells {
+    some(:reading(measure)) = table.columns.get(at) else continue
+    chosen = if measure is :rain { pasted.rain_unit } else { pasted.temperature_unit }
+    if units_in(name, measure).first_where(unit => unit != chosen) is some(stated) {
+      fail at_line(
+        header.line,
+        "“{name.first_bytes(80)}” is in {stated.label}, but the chosen unit is {chosen.label}. Change one or the other.",
+      )
+    }
+  }
 }
 
 fn series_of(entries: [Entry], chosen: Calendar?) -> Series fails Unreadable {
@@ -360,7 +385,7 @@ fn named_columns(header: Row) -> List<Column> fails Unreadable {
   columns
 }
 
-// A unit in brackets is ignored, and so are capitals and punctuation.
+// Capitals, punctuation and whatever is in brackets are no part of the name.
 fn column_named(name: Str) -> Column {
   letters =
     name.cut('(').0.cut('[').0.lower_ascii().bytes.filter(byte => byte is 'a'..='z' | '0'..='9')

@@ -105,7 +105,9 @@ spec fn can_be_read(row: Row, columns: [Column], pasted: Pasted) -> Bool {
 }
 
 spec fn can_be_used(table: Table, pasted: Pasted) -> Bool {
-  read_entries(table, pasted) returns entries and is_usable(entries, pasted.calendar)
+  agrees_on_units(table, pasted)
+    and read_entries(table, pasted) returns entries
+    and is_usable(entries, pasted.calendar)
 }
 
 // Rows that could be read are refused only if they have no reading at all, run over more than 300
