@@ -1,7 +1,7 @@
 import json
 import test_tabs { BrowserTab, css }
 import ../page_helpers {
-  enter, open_short, open_worked_example, rows_for, short_setup, worked_setup,
+  add_season, enter, open_short, open_worked_example, rows_for, short_setup, table_of, worked_setup,
 }
 import ../rules/definition { Condition, Minimum, Season }
 import ../rules/series { Years }
@@ -185,4 +185,53 @@ test "a percentile follows the card's reference years, from the first to the las
   enter(tab, "A's high percentile", "0.1")
   expect tab.is_visible("Here that's 21 °C.")
   expect tab.texts(css(".count.side-a")) == ["0", "0", "1", "0"]
+}
+
+const below_zero = "No day can be below 0 mm. Try “at most”, so that days with no rain count."
+
+// 2001 has no rain in June to August, and 5 mm on every other day. Both sides want 15 dry days.
+fn open_dry_summer() -> BrowserTab {
+  rows = table_of(:standard, 2001, 2001, date => if 6 <= date.month <= 8 { "0" } else { "5" })
+  both = Preset.dry_spell.definition(Years { first: 2001, last: 2001 })
+  open_worked_example(
+    setup: Setup { ..worked_setup(), a: both, b: both },
+    table: "date,rain\n{rows}",
+    calendar: none,
+  )
+}
+
+fn dry_warnings(tab: BrowserTab) -> List<Text> {
+  tab.texts(css("[data-clause=dry_days] .remark.warning"))
+}
+
+test "a percentile of rain that comes to 0 mm warns, and no dry day is called too wet" {
+  tab = open_dry_summer()
+  expect tab.texts(css(".total strong")) == ["1", "1"] and dry_warnings(tab) == []
+  tab.type("A's rain kind of threshold", "percentile for the date")
+  expect tab.texts(css(".total strong")) == ["0", "1"]
+  expect dry_warnings(tab) == ["Here that's 0 to 5 mm. {below_zero}"]
+  tab.click("Walk through the events")
+  expect tab.texts(css(".close-up h2")) == ["1 Jun – 31 Aug 2001"]
+  expect tab.has_text(css(".story"), "A counts 8 of its 92 days (84 not below 0 mm).")
+}
+
+test "there's no such warning with “at most”, or in a season whose thresholds are above 0 mm" {
+  tab = open_dry_summer()
+  tab.type("A's rain kind of threshold", "percentile for the date")
+  tab.type("A's rain comparison", "at most")
+  expect dry_warnings(tab) == [] and tab.is_visible("Here that's 0 to 5 mm.")
+  expect tab.texts(css(".total strong"))[0] == "1"
+  expect tab.texts(css(".total small"))[0].starts_with("365 days in all")
+
+  tab.type("A's rain comparison", "below")
+  add_season(tab, "A", "October", "December")
+  expect dry_warnings(tab) == [] and tab.is_visible("Here that's 5 mm.")
+}
+
+test "below a fixed 0 mm warns too" {
+  tab = open_dry_summer()
+  enter(tab, "A's rain threshold", "0")
+  expect dry_warnings(tab) == [below_zero]
+  tab.click("Walk through the events")
+  expect tab.has_text(css(".story"), "A counts 0 of its 92 days (92 not below 0 mm).")
 }
