@@ -81,6 +81,32 @@ pub proof fn warns_of_unused_years(series: Series, scan: Scan) {
   }
 }
 
+pub proof fn warns_of_dry_days(series: Series, definition: Definition) {
+  // Dry days warns exactly when there's no rain to test, or a day in season has no threshold, or
+  // one would have to be below 0 mm.
+  claim if definition.dry_days is some(condition)
+      and Scan(series, definition) returns scan
+      and remark_on(series, scan, :dry_days) returns remark {
+    warns(remark)
+      == (not series.has(:rain) or any at, day in series.days {
+        definition.is_in_season(day.date.month)
+          and (scan.limit_at(series, at, :rain) is none
+            or (scan.limit_at(series, at, :rain) == 0 and not condition.includes_tie))
+      })
+  }
+
+  // A day with no rain never fails on rain in silence. Only an edited link has a negative
+  // threshold.
+  claim if Scan(series, definition) returns scan
+      and remark_on(series, scan, :dry_days) returns remark {
+    every at, day in series.days {
+      if day.rain == 0 and scan.falls_short_on(series, at, :rain) {
+        warns(remark) or (scan.limit_at(series, at, :rain) is some(limit) and limit < 0)
+      }
+    }
+  }
+}
+
 spec fn warns(remark: Remark?) -> Bool { remark is some(it) and it.is_warning }
 
 // Each reference year gives at least one reading to each of the definition's percentiles.

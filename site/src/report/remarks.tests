@@ -1,9 +1,10 @@
 import sim { Sim }
 import ../page_helpers { rows_for }
 import ../rules/calendar { Calendar }
-import ../rules/definition { Condition }
+import ../rules/definition { Condition, Season }
 import ../rules/helpers { series_of }
 import ../rules/series { Weather }
+import ../rules/thresholds { Threshold, limits_for }
 import ../sources/pasted { Pasted, read_series }
 import ../state/presets { Preset }
 
@@ -164,4 +165,51 @@ test "the remark agrees with a plain reading of the rule" (calendar: Calendar) {
 
   judged = [0, 1, 2].filter(measure => picked[measure] < 2)
   expect shown_for(series, definition) == plain_remark(held, judged, first, last)
+}
+
+// A month's days all have the same rain, or none has a reading.
+table Rainfall | reading: Reading? {
+  unknown      | none
+  dry          | 0
+  wet          | 500
+}
+
+test "Dry days adds its warning to any other just when a day in season has to be below 0 mm" (
+  months: [Rainfall; 3],
+  includes_tie: Bool,
+  season: Season?,
+) {
+  threshold = each(Threshold.fixed(-1), :fixed(0), :fixed(1), :seasonal(750, 0), :year_round(500))
+  series = series_of(:thirty_day, 2001, 2001, date => Weather {
+    date,
+    high: 0,
+    rain: months[(date.month - 1) / 4].reading,
+  })
+
+  // Hot days are tested against 0 too, which is no cause to warn.
+  lenient = Definition {
+    ..ctx90(first: 2001, last: 2001),
+    hot_days: Condition { threshold: :fixed(0) },
+    dry_days: Condition { threshold, includes_tie: true },
+    season,
+  }
+
+  scan = Scan(series, Definition { ..lenient, dry_days: Condition { threshold, includes_tie } })
+  limits = limits_for(series, :rain, threshold, lenient.reference, 1)
+  meets_zero = series.days.any(
+    day => lenient.is_in_season(day.date.month) and limits[series.calendar.place(day.date)] == 0
+  )
+
+  otherwise = remark_on(series, Scan(series, lenient), :dry_days)
+  remark = remark_on(series, scan, :dry_days)
+  expect remark_on(series, scan, :hot_days) is none
+  expect otherwise?.text.contains("below 0 mm") != true
+  if meets_zero and not includes_tie {
+    expect remark is some(it)
+      and it.is_warning
+      and it.text.starts_with(otherwise?.text else "")
+      and it.text.contains("No day can be below 0 mm. Try “at most”")
+  } else {
+    expect remark == otherwise
+  }
 }

@@ -2,7 +2,9 @@ import ../page_helpers { worked_setup, worked_table }
 import ../rules/calendar { Date }
 import ../rules/definition { Condition, Definition, Minimum, Season }
 import ../rules/helpers { hot_for, series_from }
+import ../rules/series { Years }
 import ../rules/spells { Breaks }
+import ../rules/thresholds { Threshold }
 import ../sources/pasted { Pasted, read_series }
 
 fn stories(series: Series, a: Definition, b: Definition) -> List<Text> {
@@ -69,4 +71,20 @@ test "a day that falls short by a mean says which" {
 
   rival = Definition { ..hot_for(1), hot_days, warm_nights }
   expect stories_in("..###", hot_for(3), rival)[0].ends_with("B counts {reasons}.")
+}
+
+test "a day that fails on rain is too wet if it had any, and otherwise not below 0 mm" {
+  rain = each("0", "0.004", "0.01", "5")
+  series = read_series(Pasted { text: "2003-08-01,{each(20, 35)},{each(10, 22)},{rain}" })
+  threshold = each(Threshold.fixed(-1), :fixed(0), :fixed(100), :seasonal(750, 7), :year_round(10))
+  scan = Scan(series, Definition {
+    ..hot_for(1).adding(:warm_nights),
+    dry_days: Condition { threshold, includes_tie: each(false, true) },
+    reference: Years { first: 2003, last: 2003 },
+  })
+
+  told = tally(series, scan, "B", Span { first: 0, last: 0 })
+  (has_failed, had_rain) = (scan.falls_short_on(series, 0, :rain), rain is "0.01" | "5")
+  expect told.contains("too wet") == (has_failed and had_rain)
+  expect told.contains("not below 0 mm") == (has_failed and not had_rain)
 }
