@@ -91,6 +91,16 @@ Hot days and Warm nights can each be **averaged over** 1 to 7 days, and 1 at fir
   links. Presets, examples, and older saves and links mean 1. A link is damaged if it averages over
   anything but 1 to 7 whole days, or averages dry days.
 
+## A threshold of 0 mm
+
+No day can be below 0 mm, and a percentile of rain often comes to just that.
+
+- **Dry days warns** exactly when it says "below" and its threshold, fixed or not, is 0 mm on any of
+  the series' days in season, even a missing one. It suggests "at most". That's added to whatever
+  else the clause says, and the counts still follow your wording. A trial's line doesn't give this
+  warning.
+- **In explanations,** a day of 0 mm that fails on rain is "not below 0 mm", and never "too wet".
+
 ## Yearly figures
 
 - **The year** starts in the month that you choose, January at first. One from July 2003 is labeled
@@ -142,7 +152,7 @@ ends.
   reference years. A clause brings its averaging. Which clauses are tried, and what's said of each,
   is only tested.
 
-### Running means and percentiles
+### Running means and thresholds
 
 - **A running mean is the mean of the readings in its days,** rounded as above. After a gap, that
   may be a single reading. A day has a mean exactly when it has a reading, and that mean never
@@ -158,6 +168,10 @@ ends.
   of the whole year" comes from summers alone.
 - **Taking the years that are offered ends that warning.** The warning's words, its counts, and
   which years it offers are only tested.
+- **Dry days has a warning exactly when the series has no rain readings, or a day in season has no
+  threshold or would have to be below 0 mm.** So a day of 0 mm never fails on rain with no warning,
+  unless a link that's edited by hand makes the threshold negative. Which warnings it gives, and
+  their words, are only tested.
 
 ### Years
 

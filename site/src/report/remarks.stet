@@ -25,6 +25,7 @@ pub fn remark_on(series: Series, scan: Scan, clause: Clause) -> Remark? {
   }
 
   if clause is :reference { return on_reference(series, scan.definition) }
+  if clause is :dry_days { return on_dry_days(series, scan) }
   on_condition(series, scan, try clause.measure)
 }
 
@@ -109,6 +110,13 @@ pub proof fn warns_of_dry_days(series: Series, definition: Definition) {
 
 spec fn warns(remark: Remark?) -> Bool { remark is some(it) and it.is_warning }
 
+// One of the days before `end` is in season, and has no threshold.
+spec fn lacks_limit(series: Series, scan: Scan, measure: Measure, end: Size) -> Bool {
+  any at in 0..end {
+    scan.verdicts[at] is not :out_of_season and scan.limit_at(series, at, measure) is none
+  }
+}
+
 // Each reference year gives at least one reading to each of the definition's percentiles.
 spec fn rests_on_every_year(series: Series, definition: Definition) -> Bool {
   every measure: Measure {
@@ -120,7 +128,30 @@ spec fn rests_on_every_year(series: Series, definition: Definition) -> Bool {
   }
 }
 
+fn on_dry_days(series: Series, scan: Scan) -> Remark? {
+  remark = on_condition(series, scan, :rain)
+  if not asks_for_below_zero(series, scan) { return remark }
+  warning = "No day can be below 0 mm. Try “at most”, so that days with no rain count."
+  Remark { text: remark.map(other => "{other.text} {warning}") else warning, is_warning: true }
+}
+
+fn asks_for_below_zero(series: Series, scan: Scan) -> Bool {
+  if (scan.definition.dry_days else return false).includes_tie { return false }
+  for at, verdict in scan.verdicts {
+    if verdict is not :out_of_season and scan.limit_at(series, at, :rain) == 0 { return true }
+  }
+
+  false
+}
+
 fn on_condition(series: Series, scan: Scan, measure: Measure) -> Remark? {
+  claim if scan.definition.condition(measure) is some(condition) {
+    warns(result)
+      == (not series.has(measure)
+        or (condition.threshold is not :fixed(_)
+          and lacks_limit(series, scan, measure, scan.verdicts.size)))
+  }
+
   if not series.has(measure) {
     return Remark {
       text: "This series has no {measure.label.lower_ascii()}, so no day can count.",
@@ -131,6 +162,8 @@ fn on_condition(series: Series, scan: Scan, measure: Measure) -> Remark? {
   if (try scan.definition.condition(measure)).threshold is :fixed(_) { return none }
   var limits = List<Reading>(), lacks_some = false
   for at, verdict in scan.verdicts {
+    invariant lacks_some == lacks_limit(series, scan, measure, at)
+
     if verdict is :out_of_season { continue }
     if scan.limit_at(series, at, measure) is some(limit) {
       limits.push(limit)

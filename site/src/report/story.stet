@@ -3,7 +3,7 @@ import ../rules/comparison { Comparison, Event }
 import ../rules/definition { Definition }
 import ../rules/fates { overlapping }
 import ../rules/scan { Scan, longest_run }
-import ../rules/series { Measure, Series }
+import ../rules/series { Measure, Series, Weather }
 import ../rules/spells { Span, find_spells }
 import ./wording { clause_text, days_text, listed, span_text, tested_text }
 
@@ -49,14 +49,16 @@ fn reason_against(series: Series, scan: Scan, at: Int) -> Text? {
     :out_of_season => "out of season"
     :falls_short => {
       faults = Measure.all.filter(measure => scan.falls_short_on(series, at, measure))
-      listed(faults.map(measure => complaint(scan.definition, measure)))
+      listed(faults.map(measure => complaint(scan.definition, series.days[at], measure)))
         .replace("day and too cool at", "day and")
     }
   }
 }
 
-// A day can be hot, and still fall short by its mean.
-fn complaint(definition: Definition, measure: Measure) -> Text {
+fn complaint(definition: Definition, day: Weather, measure: Measure) -> Text {
+  if measure is :rain and day.rain == 0 { return "not below 0 mm" }
+
+  // A day can be hot, and still fall short by its mean.
   over = definition.averaged_over(measure)
   if over > 1 {
     "too cool by the {tested_text(measure, over)}"
