@@ -65,6 +65,9 @@ html, body { background: light-dark(#faf7f2, #171412); }
 .setting { display: block; margin: 0.3rem 0; font-size: 0.85rem; font-weight: 400; }
 .setting :is(select, input) { display: inline-block; width: auto; height: 1.8rem; min-height: 0; margin-inline: 0.4rem; padding-block: 0; font-size: inherit; }
 
+/* A number field's width allows for its digits and its arrows, and for only this much padding. */
+.setting input { padding-inline: 0.35rem; }
+
 dialog form { max-width: none; }
 .field-grid { display: grid; grid-template-columns: repeat(auto-fill, minmax(var(--field-width, 14rem), 1fr)); align-items: start; gap: 1rem; }
 
