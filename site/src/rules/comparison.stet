@@ -61,7 +61,6 @@ proof fn sides_are_kept(events: [Event], of_a: [Event], of_b: [Event]) {
     // Picking out a side keeps all of its own events, and none of the others.
     filter_all(own, event => event.side == side)
     filter_none(others, event => event.side == side)
-    filter_join(of_a, of_b, event => event.side == side)
 
     // Sorting keeps each side's events, and so their spans.
     permutation_filter(events, of_a + of_b, event => event.side == side)
