@@ -1,7 +1,7 @@
 import sim { Sim }
 import ../rules/calendar { Calendar, Date, Month }
 import ../rules/definition { Definition, Season }
-import ../rules/helpers { hot_for, series_from }
+import ../rules/helpers { hot_for, series_from_picture }
 import ../rules/scan { Scan }
 import ../rules/spells { Breaks }
 
@@ -11,7 +11,7 @@ fn are_marked(series: Series, definition: Definition) -> List<Bool> {
 }
 
 test "an event that begins with both the series and the season can't have been longer" {
-  series = series_from(:standard, Date { year: 2001, month: 7, day: 1 }, "###.")
+  series = series_from_picture(:standard, Date { year: 2001, month: 7, day: 1 }, "###.")
   in_july = Definition { ..hot_for(3), season: Season { first: 7, last: 7 } }
   expect are_marked(series, in_july) == [false, false]
 }
@@ -29,8 +29,8 @@ test "the days outside a series are marked just as missing days inside it would 
 
   new_year = Date { year: 2003, month: 1, day: 1 }
   lead = "?".repeat(calendar.days_in_year(2003) + calendar.day_of_year(first))
-  padded = series_from(calendar, new_year, lead + picture + "?".repeat(40))
+  padded = series_from_picture(calendar, new_year, lead + picture + "?".repeat(40))
   definition = Definition { ..hot_for(1), season, breaks }
-  expect are_marked(series_from(calendar, first, picture), definition)
+  expect are_marked(series_from_picture(calendar, first, picture), definition)
     == are_marked(padded, definition)
 }

@@ -2,7 +2,7 @@ import sim { Sim }
 import ../page_helpers { rows_for }
 import ../rules/calendar { Calendar }
 import ../rules/definition { Condition, Season }
-import ../rules/helpers { series_of }
+import ../rules/helpers { series_of_years }
 import ../rules/series { Weather }
 import ../rules/thresholds { Threshold, limits_for }
 import ../sources/pasted { Pasted, read_series }
@@ -138,7 +138,7 @@ test "the remark agrees with a plain reading of the rule" (calendar: Calendar) {
   gaps_in_100 = [0, 2, 20, 70][Sim.below(4)]
   held = List.filled_by(1 + Sim.below([4, 45][Sim.below(2)]), _ => pick_year(gaps_in_100))
   month = 1 + Sim.below(12)
-  series = series_of(calendar, 2000, 1999 + held.size, date => {
+  series = series_of_years(calendar, 2000, 1999 + held.size, date => {
     [high, low, rain] = held[date.year - 2000].map(
       is_held => if is_held and date.month == month and date.day == 1 { some(100) } else { none }
     ) else panic("there are three measures")
@@ -180,7 +180,7 @@ test "Dry days adds its warning to any other just when a day in season has to be
   season: Season?,
 ) {
   threshold = each(Threshold.fixed(-1), :fixed(0), :fixed(1), :seasonal(750, 0), :year_round(500))
-  series = series_of(:thirty_day, 2001, 2001, date => Weather {
+  series = series_of_years(:thirty_day, 2001, 2001, date => Weather {
     date,
     high: 0,
     rain: months[(date.month - 1) / 4].reading,

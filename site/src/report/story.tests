@@ -1,7 +1,7 @@
 import ../page_helpers { worked_setup, worked_table }
 import ../rules/calendar { Date }
 import ../rules/definition { Condition, Definition, Minimum, Season }
-import ../rules/helpers { hot_for, series_from }
+import ../rules/helpers { hot_for, series_from_picture }
 import ../rules/series { Years }
 import ../rules/spells { Breaks }
 import ../rules/thresholds { Threshold }
@@ -13,7 +13,7 @@ fn stories(series: Series, a: Definition, b: Definition) -> List<Text> {
 }
 
 fn stories_in(picture: Str, a: Definition, b: Definition) -> List<Text> {
-  stories(series_from(:standard, Date { year: 2003, month: 7, day: 28 }, picture), a, b)
+  stories(series_from_picture(:standard, Date { year: 2003, month: 7, day: 28 }, picture), a, b)
 }
 
 test "each fate has its story" {

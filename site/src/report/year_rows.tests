@@ -1,6 +1,6 @@
 import sim { Sim }
 import ../rules/definition { Season }
-import ../rules/helpers { hot_for, series_from }
+import ../rules/helpers { hot_for, series_from_picture }
 import ../rules/scan { Scan }
 import ../rules/spells { Breaks }
 
@@ -11,7 +11,7 @@ fn rows_of(series: Series, months: [Month]) -> List<YearRow> {
 }
 
 test "an event that crosses New Year has a piece in each row, and is counted in the first" {
-  series = series_from(:thirty_day, Date { year: 2000, month: 12, day: 28 }, ".#####.#??")
+  series = series_from_picture(:thirty_day, Date { year: 2000, month: 12, day: 28 }, ".#####.#??")
   [before, after] = rows_of(series, all_months) else panic("there are two years")
   expect (before.start, before.width, after.start) == (-357, 360, 3)
   expect before.lanes[0].pieces.map(it => it.shown) == [Span { first: 1, last: 2 }]
@@ -23,7 +23,7 @@ test "an event that crosses New Year has a piece in each row, and is counted in 
 }
 
 test "a row can show just some months, which the series needn't reach" {
-  series = series_from(:standard, Date { year: 2004, month: 1, day: 1 }, "###")
+  series = series_from_picture(:standard, Date { year: 2004, month: 1, day: 1 }, "###")
   [row] = rows_of(series, [2, 3]) else panic("there's one year")
   expect (row.start, row.width) == (31, 60) and row.month_starts == [31, 60]
   expect row.recorded is none
@@ -41,7 +41,7 @@ test "each day is drawn once, in its own year and month" (
 ) {
   picture =
     List.filled_by(1 + Sim.below(250), _ => "{["###", "##.", "#?#", "..."][Sim.below(4)]}").join("")
-  series = series_from(
+  series = series_from_picture(
     calendar,
     Date { year: 2003, month: 1 + Sim.below(12), day: 1 + Sim.below(28) },
     picture,
@@ -86,7 +86,7 @@ test "a piece is picked out just if its whole event has the outcome, or shares a
   sides_are_swapped: Bool,
 ) {
   picture = List.filled_by(16, _ => "{["#", "#", "."][Sim.below(3)]}").join("")
-  series = series_from(:standard, Date { year: 2003, month: 12, day: 24 }, picture)
+  series = series_from_picture(:standard, Date { year: 2003, month: 12, day: 24 }, picture)
   strict = Scan(series, hot_for(2))
   lenient = Scan(series, Definition { ..hot_for(3), breaks: Breaks { days: 1 } })
   comparison = if sides_are_swapped {

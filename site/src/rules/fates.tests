@@ -1,19 +1,10 @@
+import ./helpers { verdicts_of }
 import ./spells { find_spells }
 
-// "#" counts, "?" is missing, "_" is out of season and "." falls short.
-fn verdicts_in(picture: Str) -> List<Verdict> {
-  picture.bytes.map(mark => match mark {
-    '#' => Verdict.counts
-    '?' => :missing
-    '_' => :out_of_season
-    else => :falls_short
-  })
-}
-
-fn events_in(picture: Str) -> List<Span> { find_spells(verdicts_in(picture), none) }
+fn events_in(picture: Str) -> List<Span> { find_spells(verdicts_of(picture), none) }
 
 fn fates(own: Str, rival: Str) -> List<Fate> {
-  fates_of(events_in(own), events_in(rival), verdicts_in(rival))
+  fates_of(events_in(own), events_in(rival), verdicts_of(rival))
 }
 
 expect fates("", "###") == []
@@ -38,5 +29,5 @@ test "it's still a miss if the rival judged one day, or has none of them in its 
 
 test "a rival's break that spans the missing days is still a counterpart" {
   event = Span { first: 1, last: 2 }
-  expect fate_of(event, [event], [Span { first: 0, last: 3 }], verdicts_in("#??#")) == :shifted
+  expect fate_of(event, [event], [Span { first: 0, last: 3 }], verdicts_of("#??#")) == :shifted
 }

@@ -1,10 +1,11 @@
-// Series for the other tests to work on.
+// Series, verdicts and a definition for the other tests to work on.
 import ./calendar { Calendar, Date }
 import ./definition { Condition, Definition, Minimum, MinimumDays }
 import ./series { Series, Weather, Years }
+import ./spells { Verdict }
 
 // Builds whole years, with the weather that `weather_on` gives for each date.
-pub fn series_of(
+pub fn series_of_years(
   calendar: Calendar,
   first_year: Int,
   last_year: Int,
@@ -23,7 +24,7 @@ pub fn series_of(
 
 // Builds a series of the days from `first` on. In the picture, "#" is a hot, dry day with a warm
 // night, "." is a cool, wet one, and "?" is missing.
-pub fn series_from(calendar: Calendar, first: Date, picture: Str) -> Series {
+pub fn series_from_picture(calendar: Calendar, first: Date, picture: Str) -> Series {
   var known = Map<Date, Weather>(), date = first
   for at, mark in picture.bytes {
     if at > 0 { date = calendar.next(date) }
@@ -37,6 +38,17 @@ pub fn series_from(calendar: Calendar, first: Date, picture: Str) -> Series {
   }
 
   Series(calendar, first, date, known)
+}
+
+// In the picture, "#" counts, "." falls short, "?" is missing and "_" is out of season.
+pub fn verdicts_of(picture: Str) -> List<Verdict> {
+  picture.bytes.map(mark => match mark {
+    '#' => Verdict.counts
+    '.' => :falls_short
+    '?' => :missing
+    '_' => :out_of_season
+    else => panic("that mark is no verdict")
+  })
 }
 
 // A day counts if it's above 30 °C.

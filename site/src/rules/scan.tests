@@ -1,6 +1,6 @@
 import ./calendar { Date }
 import ./definition { Condition, Season }
-import ./helpers { hot_for, series_from, series_of }
+import ./helpers { hot_for, series_from_picture, series_of_years }
 import ./means { MeanDays }
 import ./series { Years }
 import ./spells { BreakDays, Breaks }
@@ -18,19 +18,19 @@ fn count_by_year(series: Series, definition: Definition, first_month: Month) -> 
 }
 
 fn count_in(picture: Str, definition: Definition) -> Int {
-  Scan(series_from(:standard, july, picture), definition).events.size
+  Scan(series_from_picture(:standard, july, picture), definition).events.size
 }
 
 test "an event that crosses New Year is counted once, in the year that it begins in" {
   calendar = each(Calendar.all)
-  series = series_from(calendar, Date { year: 2000, month: 12, day: 27 }, ".########.")
+  series = series_from_picture(calendar, Date { year: 2000, month: 12, day: 27 }, ".########.")
   events = Scan(series, hot_for(3)).events
   expect events == [Span { first: 1, last: 8 }]
   expect count_by_year(series, hot_for(3), 1) == [1, 0]
 }
 
 test "a season can run over New Year, and its end stops an event" {
-  series = series_of(:thirty_day, 2000, 2001, date => Weather { date, high: 3500 })
+  series = series_of_years(:thirty_day, 2000, 2001, date => Weather { date, high: 3500 })
   summer = Definition { ..hot_for(3), season: Season { first: 11, last: 2 } }
   expect dates_of(series, summer)
     == ["2000-01-01 2000-02-30", "2000-11-01 2001-02-30", "2001-11-01 2001-12-30"]
@@ -53,13 +53,13 @@ fn hot_on_average(averaged_over: MeanDays) -> Definition {
 }
 
 test "a missing day isn't hot, however hot the days of its mean would be" {
-  series = series_from(:standard, july, "##?#")
+  series = series_from_picture(:standard, july, "##?#")
   expect Scan(series, hot_on_average(each(2, 3, 7))).verdicts
     == [:counts, :counts, :missing, :counts]
 }
 
 test "a day is judged by its whole mean, whatever the season and the reference years" {
-  series = series_from(each(Calendar.all), Date { year: 2000, month: 12, day: 30 }, "..##")
+  series = series_from_picture(each(Calendar.all), Date { year: 2000, month: 12, day: 30 }, "..##")
   january = Definition {
     ..hot_on_average(4),
     season: Season { first: 1, last: 1 },
@@ -75,7 +75,8 @@ test "the minimum can be of days in all, or of days in a row" {
   in_a_row = Definition { ..in_all, minimum: Minimum { days: 3, is_in_a_row: true } }
   expect count_in("##.##", in_all) == 1
   expect count_in("##.##", in_a_row) == 0
-  expect dates_of(series_from(:standard, july, "#.###"), in_a_row) == ["2001-07-01 2001-07-05"]
+  expect dates_of(series_from_picture(:standard, july, "#.###"), in_a_row)
+    == ["2001-07-01 2001-07-05"]
 }
 
 test "a tie counts only if the wording says so" {
@@ -88,14 +89,18 @@ test "a tie counts only if the wording says so" {
 
 test "a hot day with a cool night falls short, and one with no low is missing" {
   lows: List<Reading?> = [2100, 1900, none]
-  series =
-    series_of(:standard, 2001, 2001, date => Weather { date, high: 3500, low: lows[date.day % 3] })
+  series = series_of_years(:standard, 2001, 2001, date => Weather {
+    date,
+    high: 3500,
+    low: lows[date.day % 3],
+  })
+
   definition = Definition { ..hot_for(1), warm_nights: Condition { threshold: :fixed(2000) } }
   expect Scan(series, definition).verdicts[..3] == [:falls_short, :missing, :counts]
 }
 
 test "a percentile follows the reference years" {
-  series = series_of(:no_leap, 2001, 2003, date => Weather { date, high: date.year })
+  series = series_of_years(:no_leap, 2001, 2003, date => Weather { date, high: date.year })
   median = Definition { ..hot_for(3), hot_days: Condition { threshold: :seasonal(500, 7) } }
   early = Definition { ..median, reference: Years { first: 1990, last: 2001 } }
   late = Definition { ..median, reference: Years { first: 2002, last: 2002 } }
@@ -115,7 +120,7 @@ test "an event may be longer if a gap in the data is within its reach" {
     ("?..###..", 1, false),
   )
   breaks = BreakDays.of(break_days).map(days => Breaks { days })
-  series = series_from(:standard, july, picture)
+  series = series_from_picture(:standard, july, picture)
   scan = Scan(series, Definition { ..hot_for(3), breaks })
   expect scan.may_be_longer(series, scan.events[0]) == expected
 }
@@ -131,11 +136,11 @@ test "an event may be longer just if hot weather in the gaps would lengthen it" 
   picture = ".{marks.map(mark => "{["#", ".", "?"][Int(mark)]}").join("")}"
   breaks = break_days.map(days => Breaks { days, spans_missing })
   definition = Definition { ..hot_for(1), breaks }
-  series = series_from(:standard, july, picture)
+  series = series_from_picture(:standard, july, picture)
   scan = Scan(series, definition)
 
   // The days on either side of the series are unknown too.
-  filled = Scan(series_from(:standard, july, "#{picture.replace("?", "#")}#"), definition)
+  filled = Scan(series_from_picture(:standard, july, "#{picture.replace("?", "#")}#"), definition)
   for event in scan.events {
     unchanged = Span { first: event.first + 1, last: event.last + 1 }
     expect scan.may_be_longer(series, event) == not filled.events.has(unchanged)

@@ -1,19 +1,11 @@
-// "#" counts, "." falls short, "?" is missing and "|" is out of season.
-pub fn verdicts_of(picture: Str) -> List<Verdict> {
-  picture.bytes.map(mark => match mark {
-    '#' => Verdict.counts
-    '.' => :falls_short
-    '?' => :missing
-    else => :out_of_season
-  })
-}
+import ./helpers { verdicts_of }
 
 fn spells_in(picture: Str, breaks: Breaks? = none) -> List<(Int, Int)> {
   find_spells(verdicts_of(picture), breaks).map(spell => (Int(spell.first), Int(spell.last)))
 }
 
 expect spells_in("") == []
-expect spells_in("..?|") == []
+expect spells_in("..?_") == []
 expect spells_in("##.###") == [(0, 1), (3, 5)]
 
 test "a break is tolerated up to its limit, and no further" {
@@ -33,5 +25,5 @@ test "a missing day ends a spell, unless it may be part of a break" {
 }
 
 test "the end of the season always ends a spell" {
-  expect spells_in("#|#", Breaks { days: 30, spans_missing: true }) == [(0, 0), (2, 2)]
+  expect spells_in("#_#", Breaks { days: 30, spans_missing: true }) == [(0, 0), (2, 2)]
 }

@@ -1,4 +1,4 @@
-import ./helpers { series_of }
+import ./helpers { series_of_years }
 
 expect percentile_of([], 900) is none
 expect percentile_of([7], 1) == 7
@@ -8,7 +8,7 @@ expect percentile_of([50, 10, 40, 20, 30], 999) == 50
 
 // Each reading spells its date, so 3 February of year 2 reads 20203.
 fn dated(calendar: Calendar) -> Series {
-  series_of(calendar, 1, 5, date => Weather {
+  series_of_years(calendar, 1, 5, date => Weather {
     date,
     high: date.year * 10_000 + date.month * 100 + date.day,
   })

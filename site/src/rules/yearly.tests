@@ -1,13 +1,13 @@
 import sim { Sim }
 import ./calendar { Date }
 import ./definition { Condition, Season }
-import ./helpers { hot_for, series_from, series_of }
+import ./helpers { hot_for, series_from_picture, series_of_years }
 import ./series { Weather, Years }
 import ./spells { Breaks }
 
 test "a year has the whole of an event that begins in it, and the next has none of it" {
   highs: List<Reading?> = [3100, none, 3200, 3900]
-  series = series_of(:thirty_day, 2001, 2002, date => Weather {
+  series = series_of_years(:thirty_day, 2001, 2002, date => Weather {
     date,
     high: highs.get((date.year - 2001) * 360 + Calendar.thirty_day.day_of_year(date) - 359)
       else 2000,
@@ -21,7 +21,7 @@ test "a year has the whole of an event that begins in it, and the next has none 
 }
 
 test "readings without a threshold aren't data" {
-  series = series_of(:standard, 2004, 2004, date => Weather { date, high: 3500 })
+  series = series_of_years(:standard, 2004, 2004, date => Weather { date, high: 3500 })
   definition = Definition {
     ..hot_for(3),
     hot_days: Condition { threshold: :year_round(900) },
@@ -33,7 +33,7 @@ test "readings without a threshold aren't data" {
 }
 
 test "a dry spell with no highs has no peak" {
-  series = series_of(:no_leap, 2001, 2001, date => Weather { date, rain: 0 })
+  series = series_of_years(:no_leap, 2001, 2001, date => Weather { date, rain: 0 })
   dry = Definition { ..hot_for(3), hot_days: none, dry_days: Condition { threshold: :fixed(100) } }
   expect figures_by_year(series, Scan(series, dry), 1, 100)[0].tally
     == Tally { events: 1, days: 365, longest: 365, peak_high: none }
