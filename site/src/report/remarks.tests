@@ -1,11 +1,11 @@
 import sim { Sim }
-import ../page_helpers { rows_for }
 import ../rules/calendar { Calendar }
 import ../rules/definition { Condition, Season }
 import ../rules/helpers { series_of_years }
 import ../rules/series { Weather }
 import ../rules/thresholds { Threshold, limits_for }
 import ../sources/pasted { Pasted, read_series }
+import ../sources/table_helpers { rows_for }
 import ../state/presets { Preset }
 
 fn shown(table: Text, definition: Definition) -> Text {

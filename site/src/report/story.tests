@@ -1,4 +1,4 @@
-import ../page_helpers { worked_setup, worked_table }
+import ../fixtures/worked_example { worked_setup, worked_table }
 import ../rules/calendar { Date }
 import ../rules/definition { Condition, Definition, Minimum, Season }
 import ../rules/helpers { hot_for, series_from_picture }

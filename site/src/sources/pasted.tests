@@ -1,10 +1,10 @@
 import sim { Sim }
-import ../page_helpers { rows_for }
 import ../rules/definition { Condition }
 import ../rules/helpers { hot_for }
 import ../rules/series { Years }
 import ../state/presets { Preset }
 import ./invent { Recipe, invent }
+import ./table_helpers { rows_for }
 
 fn read(text: Str, calendar: Calendar? = none) -> Series { read_series(Pasted { text, calendar }) }
 

@@ -1,8 +1,10 @@
 import json
 import test_tabs { BrowserTab, css, open_blank_tab, open_tab }
+import ../fixtures/running_means { open_averaged }
+import ../fixtures/setups { short_setup }
+import ../fixtures/worked_example { worked_setup, worked_table }
 import ../page_helpers {
-  downloaded, enter, open_averaged, open_short, open_worked_example, short_setup, worked_setup,
-  worked_table,
+  downloaded, enter, open_saved, open_short, open_worked_example, open_worked_table,
 }
 import ../rules/helpers { hot_for }
 import ../rules/series { Years }
@@ -71,7 +73,7 @@ fn work_shown(tab: BrowserTab) -> Text {
 
 test "a link replaces my table and definitions only once I agree, and one Undo takes it back" {
   set_time_limit(120s)
-  tab = open_worked_example(setup: Setup { ..worked_setup(), a: hot_for(4) })
+  tab = open_worked_table(Setup { ..worked_setup(), a: hot_for(4) })
   other = open_tab("/")
   tab.visit(address_of(colleagues_link()))
   expect work_shown(other) == "Your own series, 4 days"
@@ -142,7 +144,7 @@ test "no link changes what's saved until I agree, and I'm asked just if it would
     :recipe => link.recipe.seed = 2
   }
 
-  tab = open_worked_example(setup: mine, table: if series is :lost { "" } else { worked_table() })
+  tab = open_saved(mine, if series is :lost { "" } else { worked_table() }, calendar: :thirty_day)
   before = saved_work(tab)
   tab.visit(address_of(link))
   expect saved_work(tab) == before and tab.is_disabled("Undo")

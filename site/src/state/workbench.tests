@@ -1,5 +1,6 @@
 import test_tabs { BrowserTab, css, open_tab }
-import ../page_helpers { enter, open_worked_example, worked_setup }
+import ../fixtures/worked_example { worked_setup }
+import ../page_helpers { enter, open_worked_table }
 
 with test_tabs
 
@@ -18,7 +19,7 @@ fn press_if_enabled(tab: BrowserTab, label: Str) {
 test "the next visit scans the table that was in use, or says that it can't" {
   set_time_limit(120s)
   steps = [each(Step.all), each(Step.all)]
-  tab = open_worked_example(setup: Setup { ..worked_setup(), recipe: Recipe { years: 1 } })
+  tab = open_worked_table(Setup { ..worked_setup(), recipe: Recipe { years: 1 } })
   paste_year(tab, 1970)
   paste_year(tab, 1971)
   for at, step in steps {

@@ -1,5 +1,7 @@
 import test_tabs { BrowserTab, css }
-import ../page_helpers { add_season, downloaded, enter, open_averaged, table_of }
+import ../fixtures/running_means { open_averaged }
+import ../page_helpers { add_season, downloaded, enter }
+import ../sources/table_helpers { table_of }
 
 with test_tabs
 

@@ -1,7 +1,9 @@
 import test_tabs { BrowserTab, css, role, wait }
-import ../page_helpers {
-  enter, open_averaged, open_short, open_late_lows, open_worked_example, style_of, table_of,
-}
+import ../fixtures/running_means { open_averaged }
+import ../fixtures/worked_example { worked_setup }
+import ../fixtures/years { open_late_lows }
+import ../page_helpers { enter, open_saved, open_short, open_worked_example, style_of }
+import ../sources/table_helpers { table_of }
 
 with test_tabs
 
@@ -136,8 +138,10 @@ test "an event that lasts for years is drawn in part, and says so" {
 }
 
 test "a seasonal threshold, the rain and the bands are each drawn on their own days" {
-  tab = open_worked_example(
-    table: "2001-07-01,21,15,0\n2001-07-02,31,22,0.11\n2001-07-03,39,22,9.9\n2001-07-04,31,22,0\n2001-07-05,21,15,10"
+  tab = open_saved(
+    worked_setup(),
+    "2001-07-01,21,15,0\n2001-07-02,31,22,0.11\n2001-07-03,39,22,9.9\n2001-07-04,31,22,0\n2001-07-05,21,15,10",
+    calendar: :thirty_day,
   )
   tab.click("Add Dry days to B")
 

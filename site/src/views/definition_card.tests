@@ -1,11 +1,12 @@
 import json
 import test_tabs { BrowserTab, css }
-import ../page_helpers {
-  add_season, enter, open_short, open_worked_example, rows_for, short_setup, table_of, worked_setup,
-}
+import ../fixtures/setups { short_setup }
+import ../fixtures/worked_example { worked_setup }
+import ../page_helpers { add_season, enter, open_saved, open_short, open_worked_example }
 import ../rules/definition { Condition, Minimum, Season }
 import ../rules/series { Years }
 import ../rules/spells { Breaks }
+import ../sources/table_helpers { rows_for, table_of }
 import ../state/presets { Preset }
 import ../state/setup { Setup }
 
@@ -122,12 +123,9 @@ test "a clause that the series can't support says so, and offers a way out" {
 
 test "a gap in the reference years is warned of, and the years that are offered mend it" {
   set_time_limit(120s)
-  tab = open_worked_example(
-    setup: Setup {
-      ..worked_setup(),
-      a: Preset.ctx90.definition(Years { first: 1961, last: 1990 }),
-    },
-    table: rows_for(1950, 1960, "25") + rows_for(1990, 2020, "25"),
+  tab = open_saved(
+    Setup { ..worked_setup(), a: Preset.ctx90.definition(Years { first: 1961, last: 1990 }) },
+    rows_for(1950, 1960, "25") + rows_for(1990, 2020, "25"),
     calendar: :standard,
   )
 
@@ -168,12 +166,9 @@ test "a percentile follows the card's reference years, from the first to the las
     + rows_for(2001, 2001, "21")
     + rows_for(2002, 2002, "22")
     + rows_for(2003, 2003, "40")
-  tab = open_worked_example(
-    setup: Setup {
-      ..worked_setup(),
-      a: Preset.ctx90.definition(Years { first: 2001, last: 2002 }),
-    },
-    table: table,
+  tab = open_saved(
+    Setup { ..worked_setup(), a: Preset.ctx90.definition(Years { first: 2001, last: 2002 }) },
+    table,
     calendar: :standard,
   )
   tab.type("A's high kind of threshold", each("percentile for the date", "percentile of the year"))
@@ -193,11 +188,7 @@ const below_zero = "No day can be below 0 mm. Try “at most”, so that days wi
 fn open_dry_summer() -> BrowserTab {
   rows = table_of(:standard, 2001, 2001, date => if 6 <= date.month <= 8 { "0" } else { "5" })
   both = Preset.dry_spell.definition(Years { first: 2001, last: 2001 })
-  open_worked_example(
-    setup: Setup { ..worked_setup(), a: both, b: both },
-    table: "date,rain\n{rows}",
-    calendar: none,
-  )
+  open_saved(Setup { ..worked_setup(), a: both, b: both }, "date,rain\n{rows}")
 }
 
 fn dry_warnings(tab: BrowserTab) -> List<Text> {

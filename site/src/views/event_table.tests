@@ -1,5 +1,7 @@
 import test_tabs { BrowserTab, css, wait }
-import ../page_helpers { open_late_lows, open_worked_example, worked_setup }
+import ../fixtures/worked_example { worked_setup }
+import ../fixtures/years { open_late_lows }
+import ../page_helpers { open_saved, open_worked_example }
 import ../rules/definition { Condition, Definition }
 import ../rules/helpers { hot_for }
 import ../rules/spells { Breaks }
@@ -32,9 +34,10 @@ test "the download has every page of the table, in its order" {
 test "an event with a missing day has no total of rain" {
   lenient = Definition { ..hot_for(2), breaks: Breaks { days: 1, spans_missing: true } }
   table = "2001-07-01,31,20,0.25\n2001-07-02,32.5,20,1\n2001-07-04,33,20,0"
-  tab = open_worked_example(
-    setup: Setup { ..worked_setup(), a: hot_for(2), b: lenient },
-    table: table,
+  tab = open_saved(
+    Setup { ..worked_setup(), a: hot_for(2), b: lenient },
+    table,
+    calendar: :thirty_day,
   )
   expect row(tab, 1) == "2001-07-01 | 2001-07-02 | A | 2+ | 2 | 32.5 | 1.25 | Redated by B"
   expect row(tab, 2) == "2001-07-01 | 2001-07-04 | B | 4+ | 3 | 33 | – | Redated by A"
@@ -53,9 +56,10 @@ test "no kind of missing day is counted as dry, or as no rain" {
   dry = Definition { ..hot_for(2), hot_days: none, dry_days: Condition { threshold: :fixed(100) } }
   lenient = Definition { ..dry, breaks: Breaks { days: 1, spans_missing: true } }
   gap = each("2001-07-03,\n", "2001-07-03\n", "2001-07-03,NA\n", "2001-07-03,-999\n", "")
-  tab = open_worked_example(
-    setup: Setup { ..worked_setup(), a: dry, b: lenient },
-    table: "date,rain\n2001-07-01,0\n2001-07-02,0.2\n{gap}2001-07-04,0\n2001-07-05,5",
+  tab = open_saved(
+    Setup { ..worked_setup(), a: dry, b: lenient },
+    "date,rain\n2001-07-01,0\n2001-07-02,0.2\n{gap}2001-07-04,0\n2001-07-05,5",
+    calendar: :thirty_day,
   )
   expect tab.texts(css(".total .noun")) == ["dry spell", "dry spell"]
   tab.click("Download CSV")

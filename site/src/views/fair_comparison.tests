@@ -1,8 +1,8 @@
 import test_tabs { BrowserTab, css }
-import ../page_helpers {
-  add_season, enter, open_gappy_years, open_late_lows, open_three_spells, open_worked_example,
-  table_of, twin_setup,
-}
+import ../fixtures/setups { twin_setup }
+import ../fixtures/years { open_gappy_years, open_late_lows, open_three_spells }
+import ../page_helpers { add_season, enter, open_saved }
+import ../sources/table_helpers { table_of }
 
 with test_tabs
 
@@ -46,7 +46,7 @@ fn open_julys(left_out: [Int], length_in: fn(Int) -> Int) -> BrowserTab {
     if date.month == 7 and date.day <= length_in(date.year) { "35" } else { "20" }
   })
 
-  open_worked_example(setup: twin_setup(), table: "date,tmax\n{rows}", calendar: none)
+  open_saved(twin_setup(), "date,tmax\n{rows}")
 }
 
 test "ten complete years give a trend, which a gap between them doesn't steepen" {

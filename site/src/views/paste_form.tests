@@ -1,8 +1,10 @@
 import test_tabs { BrowserTab, css }
-import ../page_helpers { open_worked_example, rows_for, worked_setup }
+import ../fixtures/worked_example { worked_setup }
+import ../page_helpers { open_worked_table }
 import ../rules/definition { Condition, Definition }
 import ../rules/helpers { hot_for }
 import ../rules/series { Years }
+import ../sources/table_helpers { rows_for }
 import ../state/presets { Preset }
 import ../state/setup { Setup }
 
@@ -11,7 +13,7 @@ with test_tabs
 const codes_field = "Other codes for a missing day"
 
 fn open_form(a: Definition = hot_for(3)) -> BrowserTab {
-  tab = open_worked_example(setup: Setup { ..worked_setup(), a })
+  tab = open_worked_table(Setup { ..worked_setup(), a })
   tab.click("Change data")
   tab.type("Calendar", "Go by the dates")
   tab
@@ -105,7 +107,7 @@ test "matches are counted in a table that's refused, and a wrong code gets none"
 }
 
 test "a table that was saved before there were codes still loads, and has none" {
-  tab = open_worked_example(setup: Setup { ..worked_setup(), table_checksum: 3121176354 })
+  tab = open_worked_table(Setup { ..worked_setup(), table_checksum: 3121176354 })
   tab.store(
     :local,
     "pasted",

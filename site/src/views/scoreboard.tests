@@ -1,5 +1,7 @@
 import test_tabs { css }
-import ../page_helpers { enter, open_late_lows, open_worked_example, style_of, worked_setup }
+import ../fixtures/worked_example { worked_setup }
+import ../fixtures/years { open_late_lows }
+import ../page_helpers { enter, open_saved, open_worked_example, style_of }
 import ../rules/definition { Condition, Definition }
 import ../rules/helpers { hot_for }
 import ../state/setup { Setup }
@@ -57,9 +59,10 @@ test "an event that's both split and merged is counted once, as that" {
   }
 
   days = ["35,22", "35,15", "35,22", "25,22", "35,22", "35,15", "35,15"]
-  tab = open_worked_example(
-    setup: Setup { ..worked_setup(), b: by_night },
-    table: List.filled_by(days.size, at => "2001-07-0{at + 1},{days[at]}").join("\n"),
+  tab = open_saved(
+    Setup { ..worked_setup(), b: by_night },
+    List.filled_by(days.size, at => "2001-07-0{at + 1},{days[at]}").join("\n"),
+    calendar: :thirty_day,
   )
   expect tab.texts(css(".outcomes button")) == [
     "0 Same in B", "0 Redated by B", "0 Split by B", "1 Merged by B", "1 Split and merged by B",
@@ -77,7 +80,7 @@ test "an event that's both split and merged is counted once, as that" {
 test "a counterpart that crosses New Year is picked out in both years" {
   // A finds 28–30 December, and B carries on to 2 January.
   days = ["2000-12-28,35", "2000-12-29,35", "2000-12-30,35", "2001-01-01,29", "2001-01-02,29"]
-  tab = open_worked_example(table: days.map(day => "{day},22").join("\n"))
+  tab = open_saved(worked_setup(), days.map(day => "{day},22").join("\n"), calendar: :thirty_day)
   tab.click("1 Redated by B")
   expect tab.count(css(".side-b .event:not(.dimmed)")) == 2
 }

@@ -1,5 +1,6 @@
 import test_tabs { BrowserTab, css }
-import ../page_helpers { open_short, open_worked_example }
+import ../fixtures/worked_example { worked_setup }
+import ../page_helpers { open_saved, open_short, open_worked_example }
 
 with test_tabs
 
@@ -102,10 +103,7 @@ test "an earlier table doesn't stand in for one that was too large to save" {
 
 test "a saved table with a stray 29 February says so, and is taken once its calendar is chosen" {
   set_time_limit(120s)
-  tab = open_worked_example(
-    table: "2001-02-29,20\n2002-02-28,20\n2002-03-01,20\n2002-03-31,20",
-    calendar: none,
-  )
+  tab = open_saved(worked_setup(), "2001-02-29,20\n2002-02-28,20\n2002-03-01,20\n2002-03-31,20")
   reason = "Line 1: 2001-02-29 isn't a real date. Remove that line or choose the calendar."
   expect tab.texts(css(".series .warning")) == [
     "Your own table couldn't be loaded, so this series is invented. {reason} The table is still under Change data.",
@@ -127,7 +125,7 @@ test "a saved table that could be misread says why, and is kept in the dialog" {
     ("date,prcp (in)\n2003-08-01,0.5", "Line 1: “prcp (in)” is in Inches"),
   )
 
-  tab = open_worked_example(table: table, calendar: none)
+  tab = open_saved(worked_setup(), table)
   expect series_shown(tab)[0] == "Continental city (invented)"
   expect tab.has_text(css(".series .warning"), "so this series is invented. {reason}")
   open_paste_form(tab)

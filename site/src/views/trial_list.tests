@@ -1,8 +1,10 @@
 import test_tabs { css, open_tab }
-import ../page_helpers {
-  enter, open_averaged, open_late_lows, open_worked_example, rows_for, style_of, worked_setup,
-}
+import ../fixtures/running_means { open_averaged }
+import ../fixtures/worked_example { worked_setup }
+import ../fixtures/years { open_late_lows }
+import ../page_helpers { enter, open_saved, open_worked_example, style_of }
 import ../rules/series { Years }
+import ../sources/table_helpers { rows_for }
 import ../state/presets { Preset }
 import ../state/setup { Setup }
 
@@ -52,13 +54,13 @@ test "reference years are only tried when both definitions have percentiles" {
 }
 
 test "a trial warns if its percentile rests on fewer years, unless a card already says so" {
-  tab = open_worked_example(
-    setup: Setup {
+  tab = open_saved(
+    Setup {
       ..worked_setup(),
       a: Preset.ctx90.definition(Years { first: 2000, last: 2002 }),
       b: Preset.no_relief.definition(Years { first: 2002, last: 2002 }),
     },
-    table: rows_for(2000, 2001, "25,NA") + rows_for(2002, 2002, "25,15"),
+    rows_for(2000, 2001, "25,NA") + rows_for(2002, 2002, "25,15"),
     calendar: :standard,
   )
 

@@ -1,8 +1,6 @@
 import test_tabs { BrowserTab, css, open_tab, wait }
-import ../page_helpers {
-  add_season, downloaded, enter, open_gappy_years, open_late_lows, open_three_spells,
-  open_worked_example,
-}
+import ../fixtures/years { open_gappy_years, open_late_lows, open_three_spells }
+import ../page_helpers { add_season, downloaded, enter, open_saved }
 import ../state/examples { Example }
 
 with test_tabs
@@ -84,7 +82,7 @@ fn column_sum(lines: [Text], at: Int) -> Text {
 
 test "neither setting changes an event, and the years add up to the totals" {
   set_time_limit(240s)
-  tab = open_worked_example(setup: Example.moving_normal.setup(), table: "")
+  tab = open_saved(Example.moving_normal.setup(), "", calendar: :thirty_day)
   events = downloaded(tab, button: "Download CSV")
   enter(tab, percent, each("1", "100"))
   for month in 1..=12 {
