@@ -35,7 +35,22 @@ pub fn add_season(tab: BrowserTab, letter: Str, first: Str, last: Str) {
   tab.type("{letter}'s last month", last)
 }
 
-pub fn downloaded(tab: BrowserTab, button: Str = "Download yearly CSV") -> List<Text> {
+pub fn open_paste_form(tab: BrowserTab) {
+  tab.click("Change data")
+  tab.click("Paste your own")
+}
+
+pub fn paste_table(tab: BrowserTab, table: Str) {
+  open_paste_form(tab)
+  tab.type("Daily table", table)
+  tab.click("Use this series")
+}
+
+pub fn download_events(tab: BrowserTab) -> List<Text> { download(tab, "Download CSV") }
+pub fn download_years(tab: BrowserTab) -> List<Text> { download(tab, "Download yearly CSV") }
+
+// Returns the lines of the file that this button downloads.
+fn download(tab: BrowserTab, button: Str) -> List<Text> {
   earlier = tab.downloads().size
   tab.click(button)
   wait(200ms)  // A browser begins only ten downloads in 1.2 seconds.

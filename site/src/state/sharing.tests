@@ -4,7 +4,8 @@ import ../fixtures/running_means { open_averaged }
 import ../fixtures/setups { short_setup }
 import ../fixtures/worked_example { worked_setup, worked_table }
 import ../page_helpers {
-  downloaded, enter, open_saved, open_short, open_worked_example, open_worked_table,
+  download_events, download_years, enter, open_saved, open_short, open_worked_example,
+  open_worked_table, paste_table,
 }
 import ../rules/helpers { hot_for }
 import ../rules/series { Years }
@@ -189,10 +190,7 @@ test "the question follows what another tab does meanwhile, and Undo brings that
   other = open_tab("/")
   tab.visit(address_of(Setup { ..colleagues_link(), recipe: Recipe { years: 2 } }))
   expect tab.is_visible("The series would stay as it is.")
-  other.click("Change data")
-  other.click("Paste your own")
-  other.type("Daily table", "1980-07-01,31")
-  other.click("Use this series")
+  paste_table(other, "1980-07-01,31")
   enter(other, "A's minimum duration", "7")
   expect tab.is_visible("It would also replace the series with an invented one.")
   tab.click("Use the link")
@@ -259,10 +257,7 @@ test "a preset, a swap and a change of data keep both settings, and an example r
   tab.click("Presets for A")
   tab.click("Fifteen dry days")
   tab.click("Swap A and B")
-  tab.click("Change data")
-  tab.click("Paste your own")
-  tab.type("Daily table", "1980-07-01,31")
-  tab.click("Use this series")
+  paste_table(tab, "1980-07-01,31")
   expect settings(tab) == "7 80" and tab.texts(css(".year")) == ["1980–81"]
   tab.click("Change data")
   tab.click("Invent a series")
@@ -347,11 +342,11 @@ test "a link or a save from before there were means gives 1, and the same downlo
   }
 
   expect tab.value("A's high averaged over") == "1" and tab.value("B's low averaged over") == "1"
-  expect downloaded(tab, button: "Download CSV")[1..] == [
+  expect download_events(tab)[1..] == [
     "A,2001-07-10,2001-07-14,5,4,36.00,,Redated by B,false",
     "B,2001-07-10,2001-07-12,3,3,36.00,,Redated by A,false",
   ]
-  expect downloaded(tab)[1..] == [
+  expect download_years(tab)[1..] == [
     "A,2001,1,365,365,true,1,5,5,36.00", "B,2001,1,365,365,true,1,3,3,36.00",
     "A,2002,1,365,365,true,0,0,,", "B,2002,1,365,365,true,0,0,,",
   ]

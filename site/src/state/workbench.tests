@@ -1,16 +1,12 @@
 import test_tabs { BrowserTab, css, open_tab }
 import ../fixtures/worked_example { worked_setup }
-import ../page_helpers { enter, open_worked_table }
+import ../page_helpers { enter, open_worked_table, paste_table }
 
 with test_tabs
 
 type Step = paste | paste_without_room | undo | undo_without_room | redo
 
-fn paste_year(tab: BrowserTab, year: Int) {
-  tab.click("Change data")
-  tab.type("Daily table", "{year}-07-01,31")
-  tab.click("Use this series")
-}
+fn paste_year(tab: BrowserTab, year: Int) { paste_table(tab, "{year}-07-01,31") }
 
 fn press_if_enabled(tab: BrowserTab, label: Str) {
   if tab.is_enabled(label) { tab.click(label) }

@@ -1,6 +1,6 @@
 import test_tabs { BrowserTab, css }
 import ../fixtures/running_means { open_averaged }
-import ../page_helpers { add_season, downloaded, enter }
+import ../page_helpers { add_season, download_years, enter }
 import ../sources/table_helpers { table_of }
 
 with test_tabs
@@ -72,7 +72,7 @@ test "a mean follows a model's calendar over New Year, and takes in days out of 
   tab = open_averaged(table: rows)
   expect events(tab)
     == ["2041-12-28 2042-01-02 A 36 Redated by B", "2041-12-29 2042-01-03 B 36 Redated by A"]
-  expect downloaded(tab).filter(line => line.starts_with("B,"))
+  expect download_years(tab).filter(line => line.starts_with("B,"))
     == ["B,2041,1,360,360,true,1,5,5,36.00", "B,2042,1,360,360,true,0,0,,"]
   add_season(tab, "B", "January", "March")
   expect events(tab)[1..] == ["2042-01-01 2042-01-03 B 36 Redated by A"]

@@ -1,7 +1,7 @@
 import test_tabs { BrowserTab, css, wait }
 import ../fixtures/worked_example { worked_setup }
 import ../fixtures/years { open_late_lows }
-import ../page_helpers { open_saved, open_worked_example }
+import ../page_helpers { download_events, open_saved, open_worked_example }
 import ../rules/definition { Condition, Definition }
 import ../rules/helpers { hot_for }
 import ../rules/spells { Breaks }
@@ -23,8 +23,7 @@ test "the table gives each event's figures, and opens it" {
 
 test "the download has every page of the table, in its order" {
   tab = open_worked_example()
-  tab.click("Download CSV")
-  lines = tab.downloads()[0].text().lines().map(line => "{line}")
+  lines = download_events(tab)
   expect lines.size == 15
   expect lines[0]
     == "definition,first_day,last_day,days,days_that_count,peak_high_c,total_rain_mm,outcome,may_be_longer"
@@ -47,8 +46,7 @@ test "the download has only the events that a search finds" {
   tab = open_worked_example()
   tab.type("Search", "missed")
   wait(1s)
-  tab.click("Download CSV")
-  expect tab.downloads()[0].text().lines()[1..].map(line => "{line.first_bytes(12)}")
+  expect download_events(tab)[1..].map(line => "{line.first_bytes(12)}")
     == ["A,2000-12-17", "B,2000-12-22"]
 }
 
@@ -62,8 +60,7 @@ test "no kind of missing day is counted as dry, or as no rain" {
     calendar: :thirty_day,
   )
   expect tab.texts(css(".total .noun")) == ["dry spell", "dry spell"]
-  tab.click("Download CSV")
-  expect tab.downloads()[0].text().lines()[1..].map(line => "{line}") == [
+  expect download_events(tab)[1..] == [
     "A,2001-07-01,2001-07-02,2,2,,0.20,Redated by B,true",
     "B,2001-07-01,2001-07-04,4,3,,,Redated by A,true",
   ]
@@ -72,8 +69,7 @@ test "no kind of missing day is counted as dry, or as no rain" {
 test "the table and its download tell no data from a miss" {
   tab = open_late_lows()
   expect row(tab, 1) == "2002-01-10 | 2002-01-12 | A | 3 | 3 | 35 | – | No data for B"
-  tab.click("Download CSV")
-  expect tab.downloads()[0].text().lines()[1..].map(line => "{line}") == [
+  expect download_events(tab)[1..] == [
     "A,2002-01-10,2002-01-12,3,3,35.00,,No data for B,false",
     "A,2002-12-30,2003-01-02,4,4,36.00,,Missed by B,false",
     "A,2003-06-29,2003-07-03,5,5,31.00,,Missed by B,false",

@@ -1,6 +1,6 @@
 import test_tabs { BrowserTab, css }
 import ../fixtures/worked_example { worked_setup }
-import ../page_helpers { open_worked_table }
+import ../page_helpers { download_events, open_worked_table }
 import ../rules/definition { Condition, Definition }
 import ../rules/helpers { hot_for }
 import ../rules/series { Years }
@@ -27,9 +27,7 @@ fn august_highs(highs: Str, separator: Str = ",") -> Text {
 
 // Returns the first and last day of each event of A.
 fn events_of_a(tab: BrowserTab) -> List<Text> {
-  tab.click("Download CSV")
-  download = tab.downloads().last() else panic("there's a download")
-  download.text().lines().filter(line => line.starts_with("A,")).map(line => "{line[2..23]}")
+  download_events(tab).filter(line => line.starts_with("A,")).map(line => "{line[2..23]}")
 }
 
 test "a station's own code makes no heat wave, and is undone and saved with the table" {

@@ -1,17 +1,12 @@
 import test_tabs { BrowserTab, css }
 import ../fixtures/worked_example { worked_setup }
-import ../page_helpers { open_saved, open_short, open_worked_example }
+import ../page_helpers { open_paste_form, open_saved, open_short, open_worked_example, paste_table }
 
 with test_tabs
 
 const model_run = "date,tasmax\n2050-02-29,303.15\n2050-02-30,304.65\n2050-03-02,305.15"
 
 fn series_shown(tab: BrowserTab) -> List<Text> { tab.texts(css(".series > div > *")) }
-
-fn open_paste_form(tab: BrowserTab) {
-  tab.click("Change data")
-  tab.click("Paste your own")
-}
 
 test "a series can be invented in a model's calendar" {
   tab = open_short()
@@ -80,9 +75,7 @@ test "a dropped file fills the field, unless it isn't text" {
 test "a table that the browser has no room to save is still scanned" {
   tab = open_short()
   tab.set_storage_full(true)
-  open_paste_form(tab)
-  tab.type("Daily table", "1980-07-01,31")
-  tab.click("Use this series")
+  paste_table(tab, "1980-07-01,31")
   tab.click("Remove Season from A")
   expect tab.texts(css(".year")) == ["1980"]
 }

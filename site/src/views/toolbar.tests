@@ -1,5 +1,5 @@
 import test_tabs { css, open_tab }
-import ../page_helpers { enter, open_short, open_worked_example }
+import ../page_helpers { enter, open_short, open_worked_example, paste_table }
 
 with test_tabs
 
@@ -20,9 +20,7 @@ test "Undo and Redo go through rewordings, and skip one that changed nothing" {
 
 test "Undo brings back a table that was pasted over" {
   tab = open_worked_example()
-  tab.click("Change data")
-  tab.type("Daily table", "1980-07-01,31")
-  tab.click("Use this series")
+  paste_table(tab, "1980-07-01,31")
   expect tab.texts(css(".year")) == ["1980"]
   tab.click("Undo")
   tab.reload()
@@ -57,9 +55,7 @@ test "a table that's pasted in one tab is scanned in the other, which can't undo
   first = open_worked_example()
   second = open_tab("/")
   enter(first, "A's minimum duration", "1")
-  second.click("Change data")
-  second.type("Daily table", "1980-07-01,31")
-  second.click("Use this series")
+  paste_table(second, "1980-07-01,31")
   expect first.texts(css(".year")) == ["1980"] and first.texts(css(".total strong")) == ["1", "0"]
   expect first.is_disabled("Undo")
 }

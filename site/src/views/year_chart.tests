@@ -1,6 +1,8 @@
 import test_tabs { BrowserTab, css }
 import ../fixtures/years { open_gappy_years, open_late_lows, open_three_spells }
-import ../page_helpers { add_season, enter, open_short, open_worked_example, style_of }
+import ../page_helpers {
+  add_season, download_events, enter, open_short, open_worked_example, style_of,
+}
 
 with test_tabs
 
@@ -46,7 +48,7 @@ test "months that neither definition looks at are left out" {
 test "a year from July keeps New Year's event in one bar, and cuts the one over 1 July" {
   tab = open_three_spells()
   expect tab.value("Year starts in") == "1"
-  tab.click("Download CSV")
+  events = download_events(tab)
   tab.type("Year starts in", "July")
   expect tab.texts(css(".year")) == ["2000–01", "2001–02", "2002–03", "2003–04"]
   expect tab.attribute(css("#year-2000 svg"), "viewBox") == "-184 0 365 16"
@@ -54,8 +56,7 @@ test "a year from July keeps New Year's event in one bar, and cuts the one over 
   expect bars(tab, 2003, "a") == ["911 3 same"]
   expect tab.count(css("#year-2002 .runs-on")) == 2 and tab.count(css(".runs-on")) == 2
   expect tab.texts(css(".count.side-a")) == ["0 *", "1", "2", "0 *"]
-  tab.click("Download CSV")
-  expect tab.downloads()[1].text() == tab.downloads()[0].text()
+  expect download_events(tab) == events
 }
 
 test "a southern summer is shown whole, without the months on either side" {

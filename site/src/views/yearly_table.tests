@@ -1,6 +1,6 @@
 import test_tabs { BrowserTab, css, open_tab, wait }
 import ../fixtures/years { open_gappy_years, open_late_lows, open_three_spells }
-import ../page_helpers { add_season, downloaded, enter, open_saved }
+import ../page_helpers { add_season, download_events, download_years, enter, open_saved }
 import ../state/examples { Example }
 
 with test_tabs
@@ -12,7 +12,7 @@ fn row(tab: BrowserTab, number: Int) -> Text {
 }
 
 fn lines_for(tab: BrowserTab, letter: Str) -> List<Text> {
-  downloaded(tab).filter(line => line.starts_with("{letter},"))
+  download_years(tab).filter(line => line.starts_with("{letter},"))
 }
 
 test "the download has every year in order, A before B, however the table is sorted" {
@@ -21,7 +21,7 @@ test "the download has every year in order, A before B, however the table is sor
   expect row(tab, 4) == "2002|B|365|365|Yes|2|7|4|36"
   tab.click("Longest")
   expect not row(tab, 1).starts_with("2001")
-  expect downloaded(tab) == [
+  expect download_years(tab) == [
     "definition,year,first_month,days_in_season,days_with_data,complete,events,event_days,longest_days,peak_high_c",
     "A,2001,1,365,365,true,0,0,,",
     "B,2001,1,365,365,true,0,0,,",
@@ -83,11 +83,11 @@ fn column_sum(lines: [Text], at: Int) -> Text {
 test "neither setting changes an event, and the years add up to the totals" {
   set_time_limit(240s)
   tab = open_saved(Example.moving_normal.setup(), "", calendar: :thirty_day)
-  events = downloaded(tab, button: "Download CSV")
+  events = download_events(tab)
   enter(tab, percent, each("1", "100"))
   for month in 1..=12 {
     tab.type("Year starts in", "{month}")
-    expect downloaded(tab, button: "Download CSV") == events
+    expect download_events(tab) == events
     for at, letter in ["A", "B"] {
       lines = lines_for(tab, letter)
       expect lines[1].contains(",{month},36")
