@@ -5,6 +5,7 @@ import ../rules/calendar { Calendar, Date }
 import ../rules/series { Measure, Reading, Weather }
 import ./cells { Unit, rain_units, temperature_units }
 import ./pasted { Pasted, read_series }
+import ./table_helpers { refusal_of }
 
 table Separator | mark: Str {
   comma         | ","
@@ -239,17 +240,12 @@ test "with no header, a table is refused at the first comment that names other r
     if not has_header and not named.is_empty() and named != read_as { misleading.push(comment) }
   }
 
-  pasted = Pasted { text: lines.join(ending.mark) }
+  text = lines.join(ending.mark)
   if lines.find_where(line => misleading.has(line)) is some(at) {
-    expect refusal_of(pasted).starts_with("Line {at + 1}: this comment doesn't match the rows")
+    expect refusal_of(text).starts_with("Line {at + 1}: this comment doesn't match the rows")
   } else {
-    expect read_series(pasted) == plain
+    expect read_series(Pasted { text }) == plain
   }
-}
-
-fn refusal_of(pasted: Pasted) -> Text {
-  _ = read_series(pasted) catch problem { return problem.reason }
-  "It was read."
 }
 
 type Gap = Int where 0 <= it <= 2
@@ -281,12 +277,12 @@ test "between tabs, an unnamed column with names on both sides has to be blank" 
     if separator is :tab and filled is 1 | 2 and gaps[filled] > 0 { stray = stray else rows.size }
   }
 
-  pasted = Pasted { text: rows.map(cells => cells.join(separator.mark)).join("\n") }
+  text = rows.map(cells => cells.join(separator.mark)).join("\n")
   if stray is some(line) {
-    expect refusal_of(pasted).starts_with("Line {line}: ")
-    expect refusal_of(pasted).ends_with("The header has an unnamed column or an extra tab.")
+    expect refusal_of(text).starts_with("Line {line}: ")
+    expect refusal_of(text).ends_with("The header has an unnamed column or an extra tab.")
   } else {
-    expect read_series(pasted).days.map(day => [day.high, day.low])
+    expect read_series(Pasted { text }).days.map(day => [day.high, day.low])
       == List.filled(3, [some(3300), 1900])
   }
 }
@@ -335,7 +331,12 @@ test "a table is refused just if a reading's name has a known unit that isn't th
     }
 
     if choices.has(stated) and stated != chosen {
-      expect refusal_of(pasted).starts_with(
+      refusal = refusal_of(
+        pasted.text,
+        temperature_unit: pasted.temperature_unit,
+        rain_unit: pasted.rain_unit,
+      )
+      expect refusal.starts_with(
         "Line 2: “{name}” is in {stated.label}, but the chosen unit is {chosen.label}."
       )
     } else {

@@ -1,5 +1,7 @@
-// Writes tables for the other tests to read.
+// Writes tables for the other tests, and says why one is refused.
 import ../rules/calendar { Calendar, Date }
+import ./cells { Unit }
+import ./pasted { Pasted, read_series }
 
 // Writes a row for every real day of these years, each with the same "high,low,rain".
 pub fn rows_for(first_year: Int, last_year: Int, readings: Str) -> Text {
@@ -20,4 +22,15 @@ pub fn table_of(
   }
 
   text
+}
+
+pub fn refusal_of(
+  text: Str,
+  calendar: Calendar? = none,
+  temperature_unit: Unit = :celsius,
+  rain_unit: Unit = :millimeters,
+) -> Text {
+  pasted = Pasted { text, calendar, temperature_unit, rain_unit }
+  _ = read_series(pasted) catch problem { return problem.reason }
+  "It was read."
 }
