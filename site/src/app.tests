@@ -1,5 +1,5 @@
 import test_tabs { css, open_tab }
-import ./page_helpers { open_short, open_worked_example }
+import ./page_helpers { download_years, enter, open_short, open_worked_example, paste_table }
 
 with test_tabs
 
@@ -13,6 +13,48 @@ test "the first visit draws a row for each year, and the rows add up to the tota
       .sum(count => count.to_int() else panic("that's a count"))
   )
   expect tab.texts(css(".total strong")) == sums.map(sum => "{sum}")
+}
+
+const nine_days = """
+  date,tmax
+  2003-08-01,25
+  2003-08-02,31
+  2003-08-03,33
+  2003-08-04,32
+  2003-08-05,28
+  2003-08-06,34
+  2003-08-07,35
+  2003-08-08,31
+  2003-08-09,26
+  """
+
+test "the example in README.md runs as it's shown" {
+  set_time_limit(120s)
+  tab = open_tab("/")
+  paste_table(tab, nine_days)
+  for letter in ["A", "B"] {
+    tab.click("Presets for {letter}")
+    tab.click("Three days at 30 °C")
+  }
+
+  tab.click("Add Breaks to B")
+  rows = [1, 2, 3].map(row => tab.texts(css(".events tbody tr:nth-child({row}) > *")).join(" | "))
+  expect tab.texts(css(".total strong")) == ["2", "1"]
+  expect rows == [
+    "2003-08-02 | 2003-08-04 | A | 3 | 3 | 33 | – | Merged by B",
+    "2003-08-02 | 2003-08-08 | B | 7+ | 6 | 35 | – | Split by A",
+    "2003-08-06 | 2003-08-08 | A | 3 | 3 | 35 | – | Merged by B",
+  ]
+  expect tab.texts(css(".trials .words small")) == ["It merges 2."]
+  expect download_years(tab)[1..]
+    == ["A,2003,1,365,9,false,2,6,3,35.00", "B,2003,1,365,9,false,1,7,7,35.00"]
+  expect tab.texts(css(".count")) == ["2 *", "1 *"]
+
+  enter(tab, "A complete year's percent", "2")
+  expect tab.texts(css(".count")) == ["2", "1"]
+  expect tab.texts(css(".summary.side-a p")) == ["Mean: 2.00 events and 6.00 event days a year"]
+  enter(tab, "A complete year's percent", "3")
+  expect tab.texts(css(".count")) == ["2 *", "1 *"] and tab.count(css(".summary")) == 0
 }
 
 test "the page fits a phone, with the close-up open" {

@@ -2,6 +2,7 @@ import ../fixtures/worked_example { worked_setup, worked_table }
 import ../rules/calendar { Date }
 import ../rules/definition { Condition, Definition, Minimum, Season }
 import ../rules/helpers { hot_for, series_from_picture }
+import ../rules/means { MeanDays }
 import ../rules/series { Years }
 import ../rules/spells { Breaks }
 import ../rules/thresholds { Threshold }
@@ -54,6 +55,31 @@ test "a day that fails twice is counted once" {
   lenient = Definition { ..hot_for(2), breaks: Breaks { days: 1 } }
   expect stories_in("##.##", lenient, hot_for(2).adding(:warm_nights))
     == ["B splits it into 2 events. B counts 4 of its 5 days (1 too cool by day and night)."]
+}
+
+test "“by day and night” is said only of a day that fails on just those two readings" {
+  series =
+    read_series(Pasted { text: "2003-08-01,25,15,5\n2003-08-02,25,15,5\n2003-08-03,25,15,5" })
+  mild = Definition {
+    ..hot_for(3),
+    hot_days: Condition { threshold: :fixed(2000), includes_tie: true },
+  }
+
+  (high_over, low_over, dry_days, reason) = each<(MeanDays, MeanDays, Condition?, Text)>(
+    (1, 1, none, "too cool by day and night"),
+    (1, 1, Condition { threshold: :fixed(100) }, "too cool by day, too cool at night and too wet"),
+    (1, 2, none, "too cool by day and too cool by the 2-day mean low"),
+    (3, 1, none, "too cool by the 3-day mean high and too cool at night"),
+  )
+
+  rival = Definition {
+    ..hot_for(3),
+    hot_days: Condition { threshold: :fixed(3000), includes_tie: true, averaged_over: high_over },
+    warm_nights: Condition { threshold: :fixed(2000), includes_tie: true, averaged_over: low_over },
+    dry_days,
+  }
+
+  expect stories(series, mild, rival) == ["B misses it. B counts 0 of its 3 days (3 {reason})."]
 }
 
 test "a day that falls short by a mean says which" {

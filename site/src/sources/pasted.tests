@@ -80,6 +80,18 @@ test "a mistake is named, with its line" {
     .ends_with("the page takes 300 years at most.")
 }
 
+test "a table with several faults is refused at the earliest step, whatever their lines" {
+  lines: List<Text> = [
+    "date\t\ttmax (°F)", "2003-08-01\t\thot", "2003-08-02\tx\t31", "2003-08-03\t\t31\t9",
+  ]
+  expect refusal_of(lines.join("\n")) == "Line 4: this has 4 cells, and the first row has 3."
+  expect refusal_of(lines[..3].join("\n")) == unnamed_at(3, "x")
+  expect refusal_of(lines[..2].join("\n"))
+    == "Line 1: “tmax (°F)” is in °F, but the chosen unit is °C. Change one or the other."
+  expect refusal_of(lines[..2].join("\n"), temperature_unit: :fahrenheit)
+    == "Line 2: “hot” isn't a number."
+}
+
 test "no text makes the reader panic" (text: Text, more: Text) {
   _ = refusal_of(text)
   _ = refusal_of("date,tmax\n{text},{more}\n2003-08-01,{more}")
@@ -129,6 +141,15 @@ test "a column needs no name if it's blank, comes first, or isn't between tabs" 
   )
 
   expect peaks(read(text)) == [some(3310)]
+}
+
+test "a column is read by its name, even if that puts the low above the high" {
+  (text, high, low) = each(
+    ("date,tmax,tmin\n2003-08-01,19,33", 1900, 3300),
+    ("date,min,tmax\n2003-08-01,45,33", 3300, 4500),
+  )
+
+  expect read(text).days.map(day => [day.high, day.low]) == [[some(high), low]]
 }
 
 // Comments in a table with no header.
@@ -188,6 +209,17 @@ test "of two joined files, the second's commented header is checked too" {
   expect refusal_of(first + second) == comment_at(5)
 }
 
+test "a comment that lists other columns is refused above the first row, and ignored below it" {
+  expect refusal_of("# date,tmean,wind\n2003-08-01,33,19") == comment_at(1)
+  expect read("2003-08-01,33,19\n# date,tmean,wind").days
+    == [Weather { date: Date { year: 2003, month: 8, day: 1 }, high: 3300, low: 1900 }]
+}
+
+test "too many columns are refused before any comment is" {
+  expect refusal_of("# day,rain\n2003-08-01,1,2,3,4")
+    == "Line 2: with more than four columns, the table needs a header."
+}
+
 // Units.
 
 test "highs in °C aren't read as tenths" {
@@ -208,12 +240,22 @@ test "a header's unit may be the chosen one, and anything else in brackets is ig
   expect peaks(read_series(Pasted { text, temperature_unit })) == [some(3310)]
 }
 
+test "a unit in a comment is ignored" {
+  expect read("# date,tmax (°F)\n2003-08-01,60").days[0].high == 6000
+}
+
 // Reading the rows, and their missing days.
 
 test "a summary of the day from NOAA has no downpour on its missing days" {
   text = "DATE,MAX,MIN,PRCP\n2003-08-01,95.0,68.0,0.00\n2003-08-02,9999.9,9999.9,99.99"
   series = read_series(Pasted { text, temperature_unit: :fahrenheit, rain_unit: :inches })
   expect series.days[1] == Weather { date: Date { year: 2003, month: 8, day: 2 } }
+}
+
+test "a trace of rain is refused, and so is a model's rain that's just below zero" {
+  expect refusal_of("date,prcp\n2003-08-01,T") == "Line 2: “T” isn't a number."
+  expect refusal_of("time,pr\n2050-02-01,-1e-7", rain_unit: :flux)
+    == "Line 2: -1e-7 is out of range for rain (kg/m²/s). Check the unit."
 }
 
 test "days that are marked 999 mm don't raise a percentile, and then count as dry" {
@@ -253,6 +295,11 @@ test "the calendar is worked out from the dates" {
   expect read(with_highs("2000-02-28 2000-03-01 2004-02-28 2004-03-01")).calendar == :no_leap
   expect read(with_highs("2000-02-28 2000-03-01")).calendar == :standard
   expect read(with_highs("2000-02-28 2000-03-01"), calendar: :no_leap).days.size == 2
+}
+
+test "dates that fit no calendar are held to the standard one" {
+  expect refusal_of("date,tmax\n2003-01-31,20\n2003-02-30,20")
+    == "Line 3: 2003-02-30 isn't a date in the standard calendar."
 }
 
 fn stray_at(line: Int, date: Str) -> Text {

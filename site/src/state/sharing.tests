@@ -3,7 +3,10 @@ import test_tabs { BrowserTab, css, open_blank_tab, open_tab }
 import ../fixtures/running_means { open_averaged }
 import ../fixtures/setups { short_setup }
 import ../fixtures/worked_example { worked_setup, worked_table }
-import ../page_helpers { download_events, download_years, enter, open_saved, open_short, open_worked_example, open_worked_table, paste_table }
+import ../page_helpers {
+  download_events, download_years, enter, open_saved, open_short, open_worked_example,
+  open_worked_table, paste_table,
+}
 import ../rules/helpers { hot_for }
 import ../rules/series { Years }
 import ../sources/invent { Recipe }

@@ -1,8 +1,10 @@
 import json
 import test_tabs { BrowserTab, css }
-import ../fixtures/setups { short_setup }
+import ../fixtures/setups { short_setup, twin_setup }
 import ../fixtures/worked_example { worked_setup }
-import ../page_helpers { add_season, enter, open_saved, open_short, open_worked_example }
+import ../page_helpers {
+  add_season, enter, open_saved, open_short, open_worked_example, paste_table,
+}
 import ../rules/definition { Condition, Minimum, Season }
 import ../rules/series { Years }
 import ../rules/spells { Breaks }
@@ -225,4 +227,16 @@ test "below a fixed 0 mm warns too" {
   expect dry_warnings(tab) == [below_zero]
   tab.click("Walk through the events")
   expect tab.has_text(css(".story"), "A counts 0 of its 92 days (92 not below 0 mm).")
+}
+
+test "the warning of 0 mm is added to that of no rain, and a trial's line doesn't give it" {
+  tab = open_saved(twin_setup(), "date,tmax\n2003-08-01,33\n2003-08-02,33\n2003-08-03,33")
+  tab.click("Add Dry days to B")
+  enter(tab, "B's rain threshold", "0")
+  expect dry_warnings(tab) == ["This series has no rain, so no day can count. {below_zero}"]
+
+  paste_table(tab, "date,tmax,rain\n2003-08-01,33,0\n2003-08-02,33,0\n2003-08-03,33,0")
+  expect tab.texts(css(".side-b .remark.warning")) == [below_zero]
+  expect tab.texts(css(".trials .words > *"))
+    == ["Dry days", "any rain → rain below 0 mm", "It drops 1."]
 }

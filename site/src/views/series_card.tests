@@ -1,6 +1,9 @@
 import test_tabs { BrowserTab, css }
+import ../fixtures/setups { short_setup }
 import ../fixtures/worked_example { worked_setup }
 import ../page_helpers { open_paste_form, open_saved, open_short, open_worked_example, paste_table }
+import ../sources/pasted { Pasted }
+import ../state/setup { Setup }
 
 with test_tabs
 
@@ -123,4 +126,36 @@ test "a saved table that could be misread says why, and is kept in the dialog" {
   expect tab.has_text(css(".series .warning"), "so this series is invented. {reason}")
   open_paste_form(tab)
   expect tab.value("Daily table") == table and tab.is_disabled("Use this series")
+}
+
+test "the card says what became of a saved table, if the setup uses one" {
+  set_time_limit(120s)
+  (good, bad) = ("date,prcp\n2003-08-01,0.5", "date,prcp (in)\n2003-08-01,0.5")
+  lost = "It may have been too large to save. Open it again with Change data."
+  refused = "Line 1: “prcp (in)” is in Inches, but the chosen unit is mm. Change one or the other. "
+    + "The table is still under Change data."
+  (meant, saved, explanation) = each<(Text, Text, Text?)>(
+    (good, good, none),
+    (bad, bad, refused),
+    (good, bad, lost),
+    (bad, good, lost),
+    ("", "", lost),
+  )
+
+  uses_pasted = each(true, false)
+  table_checksum = Pasted { text: meant }.checksum()
+  tab = open_saved(Setup { ..short_setup(), uses_pasted, table_checksum }, saved)
+  expect tab.texts(css(".series .warning"))
+    == if uses_pasted and explanation is some(text) {
+      ["Your own table couldn't be loaded, so this series is invented. {text}"]
+    } else {
+      []
+    }
+
+  // The dialog opens at the form for the series that's shown.
+  is_own = uses_pasted and explanation is none
+  expect series_shown(tab)[0]
+    == if is_own { "Your own series" } else { "Continental city (invented)" }
+  tab.click("Change data")
+  expect tab.is_visible("Use this series") == is_own
 }

@@ -1,6 +1,8 @@
 import test_tabs { BrowserTab, css }
 import ../fixtures/years { open_gappy_years, open_late_lows, open_three_spells }
-import ../page_helpers { add_season, download_events, enter, open_short, open_worked_example, style_of }
+import ../page_helpers {
+  add_season, download_events, enter, open_short, open_worked_example, style_of,
+}
 
 with test_tabs
 
