@@ -289,7 +289,7 @@ another tab. Until then the page says so, and shows an invented series.
 In site/src, `rules` finds and compares events and adds them up by year, `sources` reads or invents
 a series, and `report` works out the words and the geometry. None of those has vars or views.
 `state` has what's saved and what's picked, and `views` draws it. rules/pools.stet and
-sources/provenance.stet hold only specifications and proofs.
+sources/pasted/provenance.stet hold only specifications and proofs.
 
 It uses Stet's look, data table, dialog, tabs, menus, toasts, tooltips, uploads, icons and undo. It
 leaves out range_slider, since reference years are typed exactly and may lie outside the series;
