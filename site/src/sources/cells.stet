@@ -45,6 +45,9 @@ table unit_spelled(text: Str) -> Unit? {
   else                       => none
 }
 
+// Any of these can stand between a row's cells, and so can spaces alone.
+pub const separators = [",", ";", "\t", "|"]
+
 pub type Cell = reading(Reading) | missing | not_a_number | implausible
 
 const missing_words: List<Text> = ["", "na", "n/a", "nan", "null", "none", "m", "-", "--", "_"]
@@ -211,7 +214,7 @@ pub fn read_date(text: Str) -> Date? {
 // Whether this is just a time and its zone. A row that's split in the wrong place leaves a reading
 // after them, which mustn't be ignored too.
 fn is_time_of_day(text: Str) -> Bool {
-  if [",", ";", "\t", "|"].any(mark => text.contains(mark)) { return false }
+  if separators.any(mark => text.contains(mark)) { return false }
   words = text.words().list()
   time = words.first() else return false
   time.has(':') and words[1..].all(word => word[0] is 'A'..='Z' | 'a'..='z' or is_utc_offset(word))

@@ -8,7 +8,8 @@ import ../rules/definition { Definition }
 import ../rules/scan { Scan }
 import ../rules/series { Measure, Reading, Series, Weather }
 import ./cells {
-  Cell, OwnCodes, Unit, date_from, is_own_code, marks_missing, read_cell, read_date, units_in,
+  Cell, OwnCodes, Unit, date_from, is_own_code, marks_missing, read_cell, read_date, separators,
+  units_in,
 }
 
 part pasted/splitting, pasted/columns, pasted/comments, pasted/rows, pasted/dating
@@ -69,13 +70,12 @@ fn series_from(table: Table, pasted: Pasted) -> Series fails Unreadable {
 // `rows` leaves out the header.
 data Table { header: Row? = none, columns: List<Column> = [], rows: List<Row> = [] }
 
-fn read_table(written: Str) -> Table fails Unreadable {
-  text = written.replace("\r\n", "\n").replace("\r", "\n")
+fn read_table(text: Str) -> Table fails Unreadable {
   var grid = read_grid(text)
   top = grid.rows.first() else return Table {}
   if read_date(top.cells[0]) is not none {
     columns = usual_columns(top)
-    refuse_hidden_header(text, top, columns)
+    refuse_hidden_header(grid.comments, top, columns)
     return Table { columns, rows: take grid.rows }
   }
 

@@ -1,18 +1,18 @@
-// Checks the comments of a table that has no header.
+// Checks the comments of a table that has no header. Many programs write a header as a comment. A
+// comment may as well be prose, so it's never trusted to name the columns, but nor is the table
+// read against it.
 part of pasted
 
-// Many programs write a header as a comment. A comment may as well be prose, so it's never trusted
-// to name the columns, but nor is the table read against it.
-fn refuse_hidden_header(text: Str, top: Row, assumed: [Column]) fails Unreadable {
+// It takes both rules, since each finds headers that the other can't. Only the first finds
+// "# Datum;TN;TX", whose name for the date isn't known, and only the second finds
+// "# date,tmean,wind", which names no reading.
+fn refuse_hidden_header(comments: [Comment], top: Row, assumed: [Column]) fails Unreadable {
   read_as = assumed[1..top.cells.size]
-  for at, line in text.lines() {
-    comment = line.trim().strip_prefix("#") else continue
-    named = readings_in(comment)
-    if (not named.is_empty() and named != read_as)
-        or (at + 1 < top.line and is_other_header(comment, top, assumed)) {
+  for comment in comments {
+    if names_other_readings(comment, read_as) or lists_other_columns(comment, top, assumed) {
       labels = Measure.all[..read_as.size].map(measure => ", {measure.label.lower_ascii()}")
       fail at_line(
-        at + 1,
+        comment.line,
         "this comment doesn't match the rows, which are read as date{labels.join("")}. "
           + "Give the table a header, or remove the comment.",
       )
@@ -20,26 +20,31 @@ fn refuse_hidden_header(text: Str, top: Row, assumed: [Column]) fails Unreadable
   }
 }
 
+// This rule goes word by word, so it doesn't matter how the comment is laid out or where it stands.
 // A word has letters of any alphabet, or "Prévessin" would begin with a name for rain.
-fn readings_in(comment: Str) -> List<Column> {
-  unicode
-    .split_where(comment, char => not unicode.is_word_char(char))
+fn names_other_readings(comment: Comment, read_as: [Column]) -> Bool {
+  named = unicode
+    .split_where(comment.text, char => not unicode.is_word_char(char))
     .map(word => column_called(word.lower_ascii()))
     .filter(column => column is :reading(_))
+  not named.is_empty() and named != read_as
 }
 
-// A header can disagree by a column that's no reading, as in "date, wind, tmax".
-fn is_other_header(comment: Str, top: Row, assumed: [Column]) -> Bool {
-  named = names_in(comment).map(name => column_named(name))
-  named.first() == :date
-    and (named.size == top.cells.size or named.any(column => column is :reading(_)))
-    and named != assumed[..min(named.size, assumed.size)]
+// This rule reads a comment above the first row as if it were a header, so it sees each name's
+// place. It can't go by words, since "wind speed (m/s)" is one column.
+fn lists_other_columns(comment: Comment, top: Row, assumed: [Column]) -> Bool {
+  if comment.line >= top.line { return false }
+  listed = as_header_cells(comment.text).map(name => column_named(name))
+  listed.first() == :date
+    and (listed.size == top.cells.size or listed.any(column => column is :reading(_)))
+    and listed != assumed[..min(listed.size, assumed.size)]
 }
 
-fn names_in(comment: Str) -> List<Text> {
-  if [",", ";", "\t", "|"].first_where(mark => comment.contains(mark)) is some(mark) {
-    return comment.trim().split_text(mark).list().map(name => "{name}")
+// With only spaces between the names, a word that opens a bracket is taken for a unit.
+fn as_header_cells(text: Str) -> List<Text> {
+  if separators.first_where(mark => text.contains(mark)) is some(mark) {
+    return text.trim().split_text(mark).list().map(name => "{name}")
   }
 
-  comment.words().list().filter(word => word[0] is not '(' | '[').map(word => "{word}")
+  text.words().list().filter(word => word[0] is not '(' | '[').map(word => "{word}")
 }

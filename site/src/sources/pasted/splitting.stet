@@ -1,15 +1,23 @@
-// Splits the text into rows of cells.
+// Splits the text into comments, and rows of cells.
 part of pasted
 
 data Row { line: Int, cells: List<Text> }
 
-// `rows` includes any header, and `has_tabs` says that tabs were written between the cells.
-data Grid { rows: List<Row> = [], has_tabs: Bool = false }
+// `text` is what follows the #.
+data Comment { line: Int, text: Text }
 
-// Lines that begin with # are comments. They're blanked, so that the others keep their numbers.
+// `rows` includes any header, and `has_tabs` says that tabs were written between the cells.
+data Grid { rows: List<Row> = [], comments: List<Comment> = [], has_tabs: Bool = false }
+
 fn read_grid(text: Str) -> Grid fails Unreadable {
-  var lines: List<Text> = text.lines()
-    .map(line => if line.trim().starts_with("#") or line.is_blank() { "" } else { line })
+  // A comment leaves an empty line behind, so that the others keep their numbers.
+  var lines = List<Text>(), comments = List<Comment>()
+  for at, line in text.replace("\r\n", "\n").replace("\r", "\n").lines() {
+    comment = line.trim().strip_prefix("#")
+    if comment is some(words) { comments.push(Comment { line: at + 1, text: words }) }
+    lines.push(if comment is not none or line.is_blank() { "" } else { line })
+  }
+
   top = lines.first_where(line => not line.is_empty()) else return Grid {}
   is_spaced = has_only_spaces_between_cells(top)
   if is_spaced { lines = lines.map(line => line.words().list().join("\t")) }
@@ -32,12 +40,12 @@ fn read_grid(text: Str) -> Grid fails Unreadable {
     rows.push(row)
   }
 
-  Grid { rows, has_tabs: separator == '\t' and not is_spaced }
+  Grid { rows, comments, has_tabs: separator == '\t' and not is_spaced }
 }
 
 // A comma is a decimal one if the row is plainly a date and then cells with spaces between them.
 fn has_only_spaces_between_cells(line: Str) -> Bool {
-  if [";", "\t", "|"].any(mark => line.contains(mark)) { return false }
+  if separators.any(mark => mark != "," and line.contains(mark)) { return false }
   if not line.has(',') { return true }
   words = line.replace("\"", "").words().list().map(word => "{word}")
 
