@@ -1,4 +1,14 @@
 // Turns a pasted table into a series, or says what's wrong with it and where.
+//
+// Each step goes through the whole table before the next begins. So a table with several faults is
+// refused for the first in this list, even if another is on an earlier line.
+//
+// 1. pasted/splitting: bad quotes, or a row with the wrong number of cells.
+// 2. pasted/columns: columns that can't be named, and then a cell under no name.
+// 3. pasted/comments: with no header, a comment that says that the columns are others.
+// 4. pasted/rows: a header's other unit, and then a row with no date or a cell that's no reading.
+// 5. pasted/dating: no rows, too many years, a stray 29 February, a date that isn't in the calendar
+//    or is there twice, and lastly no reading at all.
 import crc
 import csv
 import json { Json }
@@ -34,6 +44,10 @@ pub fn Pasted.checksum(self) -> u32 {
   crc.crc32(crc.crc32(0, @text), choices + codes)
 }
 
+fn Pasted.unit_for(self, measure: Measure) -> Unit {
+  if measure is :rain { @rain_unit } else { @temperature_unit }
+}
+
 pub data Unreadable { reason: Text }
 
 fn at_line(line: Int, reason: Str) -> Unreadable { Unreadable { reason: "Line {line}: {reason}" } }
@@ -52,17 +66,7 @@ pub fn read_series(pasted: Pasted) -> Series fails Unreadable {
 
   claim succeeds == (read_table(pasted.text) returns table and can_be_used(table, pasted))
 
-  series_from(read_table(pasted.text), pasted)
-}
-
-fn series_from(table: Table, pasted: Pasted) -> Series fails Unreadable {
-  claim succeeds == can_be_used(table, pasted)
-  claim if succeeds {
-    is_read_from(result, table, pasted) and agrees_on_units(table, pasted)
-  }
-
-  claim if succeeds and pasted.calendar is some(calendar) { result.calendar == calendar }
-
+  table = read_table(pasted.text)
   refuse_other_units(table, pasted)
   series_of(read_entries(table, pasted), pasted.calendar)
 }
@@ -70,6 +74,7 @@ fn series_from(table: Table, pasted: Pasted) -> Series fails Unreadable {
 // `rows` leaves out the header.
 data Table { header: Row? = none, columns: List<Column> = [], rows: List<Row> = [] }
 
+// Takes the first three steps. A table has no header if its first row begins with a date.
 fn read_table(text: Str) -> Table fails Unreadable {
   var grid = read_grid(text)
   top = grid.rows.first() else return Table {}

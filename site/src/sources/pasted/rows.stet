@@ -10,7 +10,7 @@ fn refuse_other_units(table: Table, pasted: Pasted) fails Unreadable {
   header = table.header else return
   for at, name in header.cells {
     some(:reading(measure)) = table.columns.get(at) else continue
-    chosen = if measure is :rain { pasted.rain_unit } else { pasted.temperature_unit }
+    chosen = pasted.unit_for(measure)
     if units_in(name, measure).first_where(unit => unit != chosen) is some(stated) {
       fail at_line(
         header.line,
@@ -45,9 +45,9 @@ fn read_weather(row: Row, columns: [Column], pasted: Pasted, codes: OwnCodes) ->
     else fail at_line(row.line, "there's no date here. Write one as 2003-08-01.")
   Weather {
     date,
-    high: read_reading(row, columns, :high, pasted.temperature_unit, codes),
-    low: read_reading(row, columns, :low, pasted.temperature_unit, codes),
-    rain: read_reading(row, columns, :rain, pasted.rain_unit, codes),
+    high: read_reading(row, columns, :high, pasted, codes),
+    low: read_reading(row, columns, :low, pasted, codes),
+    rain: read_reading(row, columns, :rain, pasted, codes),
   }
 }
 
@@ -55,11 +55,12 @@ fn read_reading(
   row: Row,
   columns: [Column],
   measure: Measure,
-  unit: Unit,
+  pasted: Pasted,
   codes: OwnCodes,
 ) -> Reading? fails Unreadable {
   text = row.cell(columns, :reading(measure))
   if codes.has(text) { return none }
+  unit = pasted.unit_for(measure)
   match read_cell(text, measure, unit) {
     :reading(reading) => reading
     :missing => none
