@@ -1,6 +1,6 @@
 // What the person is looking at. None of this is saved.
+import ../report/chart_rows { spans_involved }
 import ../report/walk { event_on, stops }
-import ../report/year_rows { spans_involved }
 import ../rules/calendar { Date }
 import ../rules/comparison { Event, Outcome, Side }
 import ../rules/spells { Span }

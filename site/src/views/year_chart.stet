@@ -1,7 +1,7 @@
 // Draws the events of both definitions, a year to a row.
+import ../report/chart_rows { ChartRow, Lane, chart_rows, months_shown }
 import ../report/walk { nearest }
 import ../report/wording { year_label }
-import ../report/year_rows { Lane, YearRow, months_shown, year_rows }
 import ../rules/calendar { month_name }
 import ../rules/comparison { Side }
 import ../rules/spells { Span }
@@ -15,7 +15,7 @@ const row_height = 2 * (lane_height + row_margin)
 
 pub view YearChart() {
   live months = months_shown(workbench.setup.a, workbench.setup.b, workbench.first_month)
-  live rows = year_rows(
+  live rows = chart_rows(
     workbench.series, workbench.compared, workbench.first_month, workbench.complete_percent,
     @months,
   )
@@ -58,7 +58,7 @@ pub view YearChart() {
   </div>
 }
 
-view Row(row: YearRow, most_in_a_year: Int) {
+view Row(row: ChartRow, most_in_a_year: Int) {
   live picked = if focus.event is some(event) and row.recorded is some(recorded) {
     event.span.within(recorded)
   } else {

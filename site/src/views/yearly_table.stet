@@ -3,14 +3,14 @@ import browser
 import icons { Icon }
 import extra/data_table { column }
 import ../report/wording { number_text, year_label }
-import ../report/yearly_rows { yearly_csv, yearly_rows }
+import ../report/yearly_table_rows { yearly_csv, yearly_table_rows }
 import ../state/workbench
 import ./fair_comparison { FairComparison }
 import ./number_field { NumberField }
 
 pub view YearlyTable() {
   var query = data_table.Query { page_size: 10 }
-  live rows = yearly_rows(workbench.years)
+  live rows = yearly_table_rows(workbench.years)
   live columns = [
     column("year", "Year"),
     column("definition", "Definition"),

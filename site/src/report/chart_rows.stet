@@ -1,5 +1,5 @@
-// Lays a comparison out in rows, one for each year. Everything is measured in positions in the
-// series, so a row is just a window on it.
+// Lays a comparison out in the rows of the chart, one for each year. Everything is measured in
+// positions in the series, so a row is just a window on it.
 import ../rules/calendar { Calendar, Date, Month, months_of }
 import ../rules/comparison { Comparison, Event, Outcome, Side }
 import ../rules/definition { Definition }
@@ -22,7 +22,7 @@ pub data Lane {
 
 // `start` is negative if the series begins partway through the row, and `recorded` is the part of
 // the row that the series covers.
-pub data YearRow {
+pub data ChartRow {
   key year: Int,
   start: Int,
   width: Int,
@@ -63,13 +63,13 @@ pub fn months_shown(a: Definition, b: Definition, first_month: Month) -> List<Mo
   months[from..to + 1]
 }
 
-pub fn year_rows(
+pub fn chart_rows(
   series: Series,
   comparison: Comparison,
   first_month: Month,
   percent: Percent,
   months: [Month],
-) -> List<YearRow> {
+) -> List<ChartRow> {
   // There's a row for each year, and it has that year's own figures.
   claim result.size == series.years_from(first_month).count()
   claim every at, row in result {
@@ -92,14 +92,14 @@ pub fn year_rows(
   rows
 }
 
-fn empty_rows(series: Series, first_month: Month, months: [Month]) -> List<YearRow> {
+fn empty_rows(series: Series, first_month: Month, months: [Month]) -> List<ChartRow> {
   claim result.size == series.years_from(first_month).count()
   claim every at, row in result {
     row.year == series.years_from(first_month).first + at and row.lanes.is_empty()
   }
 
   (calendar, years) = (series.calendar, series.years_from(first_month))
-  var rows = List<YearRow>()
+  var rows = List<ChartRow>()
   var position = 0 - days_into_year(calendar, series.days[0].date, first_month)
   for year in years.first..=years.last {
     var month_starts = List<Int>(), end = 0
@@ -115,7 +115,7 @@ fn empty_rows(series: Series, first_month: Month, months: [Month]) -> List<YearR
 
     start = month_starts[0]
     recorded = series.span_within(start, end - 1)
-    rows.push(YearRow { year, start, width: end - start, month_starts, recorded, lanes: [] })
+    rows.push(ChartRow { year, start, width: end - start, month_starts, recorded, lanes: [] })
   }
 
   rows
@@ -127,7 +127,7 @@ fn days_into_year(calendar: Calendar, date: Date, first_month: Month) -> Int {
   if first.year == date.year { days } else { days + calendar.days_in_year(first.year) }
 }
 
-fn add_lanes(edit rows: List<YearRow>, comparison: Comparison, side: Side, figures: [Figures]) {
+fn add_lanes(edit rows: List<ChartRow>, comparison: Comparison, side: Side, figures: [Figures]) {
   claim rows.size == old rows.size
   claim every at, row in rows {
     row.year == (old rows)[at].year

@@ -6,7 +6,7 @@ import ../rules/comparison { Side }
 import ../rules/yearly { Year }
 import ./event_rows { Amount }
 
-pub data YearlyRow {
+pub data YearlyTableRow {
   definition: Text,
   year: Int,
   days_in_season: Int,
@@ -18,21 +18,22 @@ pub data YearlyRow {
   peak_high: Amount?,
 }
 
-pub YearlyRow is fields.Fields
+pub YearlyTableRow is fields.Fields
 
 // The years stay in order, and each has A before B.
-pub fn yearly_rows(years: [Year]) -> List<YearlyRow> {
+pub fn yearly_table_rows(years: [Year]) -> List<YearlyTableRow> {
   years.flat_map(year => Side.all.map(side => row_for(year, side)))
 }
 
-fn row_for(year: Year, side: Side) -> YearlyRow {
+fn row_for(year: Year, side: Side) -> YearlyTableRow {
   // A year without data has four blanks, and never a 0.
   claim if year.figures(side).tally is none {
-    result is YearlyRow { events: none, event_days: none, longest_days: none, peak_high: none, .. }
+    result
+      is YearlyTableRow { events: none, event_days: none, longest_days: none, peak_high: none, .. }
   }
 
   figures = year.figures(side)
-  YearlyRow {
+  YearlyTableRow {
     definition: side.letter,
     year: year.number,
     days_in_season: figures.days_in_season,
@@ -45,7 +46,7 @@ fn row_for(year: Year, side: Side) -> YearlyRow {
   }
 }
 
-pub fn yearly_csv(rows: [YearlyRow], first_month: Month) -> Text {
+pub fn yearly_csv(rows: [YearlyTableRow], first_month: Month) -> Text {
   var writer = csv.Writer.for_programs(',', line_ending: :lf)
   writer.write_row([
     "definition", "year", "first_month", "days_in_season", "days_with_data", "complete", "events",
