@@ -5,8 +5,8 @@ import ../rules/comparison { Comparison, Event, Outcome, Side }
 import ../rules/definition { Definition }
 import ../rules/fates { overlapping }
 import ../rules/series { Series }
-import ../rules/spells { Span, Verdict, find_spells }
-import ../rules/yearly { Figures, Percent, figures_by_year }
+import ../rules/spells { Span }
+import ../rules/yearly { Figures, Year }
 
 // The part of an event that's in one row.
 pub data Piece { event: Event, shown: Span }
@@ -63,48 +63,32 @@ pub fn months_shown(a: Definition, b: Definition, first_month: Month) -> List<Mo
   months[from..to + 1]
 }
 
+// `years` are all those of the series, when a year starts in `first_month`.
 pub fn chart_rows(
   series: Series,
   comparison: Comparison,
+  years: [Year],
   first_month: Month,
-  percent: Percent,
   months: [Month],
 ) -> List<ChartRow> {
   // There's a row for each year, and it has that year's own figures.
-  claim result.size == series.years_from(first_month).count()
+  claim result.size == years.size
   claim every at, row in result {
-    row.year == series.years_from(first_month).first + at
+    row.year == years[at].number
       and row.lanes.size == 2
       and row.lanes[0].side is :a
       and row.lanes[1].side is :b
-      and row.lanes[0].figures
-        == figures_by_year(series, comparison.scan(:a), first_month, percent)[at]
-      and row.lanes[1].figures
-        == figures_by_year(series, comparison.scan(:b), first_month, percent)[at]
+      and row.lanes[0].figures == years[at].a
+      and row.lanes[1].figures == years[at].b
   }
 
-  var rows = empty_rows(series, first_month, months)
-  for side in Side.all {
-    figures = figures_by_year(series, comparison.scan(side), first_month, percent)
-    add_lanes(edit rows, comparison, side, figures)
-  }
-
-  rows
-}
-
-fn empty_rows(series: Series, first_month: Month, months: [Month]) -> List<ChartRow> {
-  claim result.size == series.years_from(first_month).count()
-  claim every at, row in result {
-    row.year == series.years_from(first_month).first + at and row.lanes.is_empty()
-  }
-
-  (calendar, years) = (series.calendar, series.years_from(first_month))
+  (a, b) = (marks_of(comparison, :a), marks_of(comparison, :b))
   var rows = List<ChartRow>()
-  var position = 0 - days_into_year(calendar, series.days[0].date, first_month)
-  for year in years.first..=years.last {
+  var position = 0 - days_into_year(series.calendar, series.days[0].date, first_month)
+  for year in years {
     var month_starts = List<Int>(), end = 0
-    for first in months_of(year, first_month) {
-      length = calendar.days_in_month(first.year, first.month)
+    for first in months_of(year.number, first_month) {
+      length = series.calendar.days_in_month(first.year, first.month)
       if months.has(first.month) {
         month_starts.push(position)
         end = position + length
@@ -115,7 +99,15 @@ fn empty_rows(series: Series, first_month: Month, months: [Month]) -> List<Chart
 
     start = month_starts[0]
     recorded = series.span_within(start, end - 1)
-    rows.push(ChartRow { year, start, width: end - start, month_starts, recorded, lanes: [] })
+    lanes: List<Lane> = [a.lane_in(year, recorded), b.lane_in(year, recorded)]
+    rows.push(ChartRow {
+      year: year.number,
+      start,
+      width: end - start,
+      month_starts,
+      recorded,
+      lanes,
+    })
   }
 
   rows
@@ -127,28 +119,28 @@ fn days_into_year(calendar: Calendar, date: Date, first_month: Month) -> Int {
   if first.year == date.year { days } else { days + calendar.days_in_year(first.year) }
 }
 
-fn add_lanes(edit rows: List<ChartRow>, comparison: Comparison, side: Side, figures: [Figures]) {
-  claim rows.size == old rows.size
-  claim every at, row in rows {
-    row.year == (old rows)[at].year
-      and row.lanes.size == (old rows)[at].lanes.size + 1
-      and (every lane in 0..row.lanes.size - 1 { row.lanes[lane] == (old rows)[at].lanes[lane] })
-      and row.lanes[row.lanes.size - 1].side == side
-      and row.lanes[row.lanes.size - 1].figures == figures[at]
-  }
+// What there is to draw for one definition, over the whole series.
+data Marks { side: Side, events: List<Event>, counting: List<Span>, missing: List<Span> }
 
+fn marks_of(comparison: Comparison, side: Side) -> Marks {
   scan = comparison.scan(side)
-  events = comparison.events.filter(event => event.side == side)
-  (counting, missing) = (scan.runs_of(:counts), scan.runs_of(:missing))
-  for at, edit row in rows {
-    var lane = Lane { side, pieces: [], counting: [], missing: [], figures: figures[at] }
-    if row.recorded is some(window) {
-      lane.pieces =
-        events.filter_map(event => event.span.within(window).map(shown => Piece { event, shown }))
-      lane.counting = counting.filter_map(run => run.within(window))
-      lane.missing = missing.filter_map(run => run.within(window))
-    }
+  Marks {
+    side,
+    events: comparison.events.filter(event => event.side == side),
+    counting: scan.runs_of(:counts),
+    missing: scan.runs_of(:missing),
+  }
+}
 
-    row.lanes.push(lane)
+fn Marks.lane_in(self, year: Year, recorded: Span?) -> Lane {
+  figures = year.figures(@side)
+  window = recorded else return Lane { side: @side, pieces: [], counting: [], missing: [], figures }
+  Lane {
+    side: @side,
+    pieces: @events.filter_map(event => event.span.within(window)
+      .map(shown => Piece { event, shown })),
+    counting: @counting.filter_map(run => run.within(window)),
+    missing: @missing.filter_map(run => run.within(window)),
+    figures,
   }
 }

@@ -3,11 +3,21 @@ import ../rules/definition { Season }
 import ../rules/helpers { hot_for, series_from_picture }
 import ../rules/scan { Scan }
 import ../rules/spells { Breaks }
+import ../rules/yearly { years_of }
 
 const all_months: List<Month> = [1, 2, 3, 4, 5, 6, 7, 8, 9, 10, 11, 12]
 
+fn laid_out(
+  series: Series,
+  comparison: Comparison,
+  first_month: Month,
+  months: [Month],
+) -> List<ChartRow> {
+  chart_rows(series, comparison, years_of(series, comparison, first_month, 90), first_month, months)
+}
+
 fn rows_of(series: Series, months: [Month]) -> List<ChartRow> {
-  chart_rows(series, Comparison(Scan(series, hot_for(3)), Scan(series, hot_for(9))), 1, 90, months)
+  laid_out(series, Comparison(Scan(series, hot_for(3)), Scan(series, hot_for(9))), 1, months)
 }
 
 test "an event that crosses New Year has a piece in each row, and is counted in the first" {
@@ -50,7 +60,7 @@ test "each day is drawn once, in its own year and month" (
   b = Definition { ..hot_for(2), season: seasons.1 }
   comparison = Comparison(Scan(series, a), Scan(series, b))
   months = months_shown(a, b, first_month)
-  rows = chart_rows(series, comparison, first_month, 90, months)
+  rows = laid_out(series, comparison, first_month, months)
   years = series.days.map(day => (day.date.year * 12 + day.date.month - first_month) / 12)
   expect Set.of(rows.map(row => row.year)) == Set.of(years)
   for end in [months[0], months[months.size - 1]] {
@@ -95,7 +105,7 @@ test "a piece is picked out just if its whole event has the outcome, or shares a
     Comparison(strict, lenient)
   }
 
-  for row in chart_rows(series, comparison, 1, 90, all_months) {
+  for row in laid_out(series, comparison, 1, all_months) {
     for piece in row.lanes.flat_map(lane => lane.pieces) {
       expect spans_involved(comparison, outcome).has(piece.event.span) == comparison.events.any(
         it => it.outcome() == outcome and it.span.overlaps(piece.event.span)

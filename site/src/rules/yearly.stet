@@ -40,7 +40,7 @@ pub fn years_of(
   List.filled_by(a.size, at => Year { number: first_year + at, a: a[at], b: b[at] })
 }
 
-pub fn figures_by_year(
+internal fn figures_by_year(
   series: Series,
   scan: Scan,
   first_month: Month,

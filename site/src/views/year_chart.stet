@@ -16,8 +16,7 @@ const row_height = 2 * (lane_height + row_margin)
 pub view YearChart() {
   live months = months_shown(workbench.setup.a, workbench.setup.b, workbench.first_month)
   live rows = chart_rows(
-    workbench.series, workbench.compared, workbench.first_month, workbench.complete_percent,
-    @months,
+    workbench.series, workbench.compared, workbench.years, workbench.first_month, @months,
   )
   live most_in_a_year =
     @rows.flat_map(row => row.lanes.filter_map(lane => lane.figures.tally?.events)).max() else 0
