@@ -71,6 +71,13 @@ pub fn read_series(pasted: Pasted) -> Series fails Unreadable {
   series_of(read_entries(table, pasted), pasted.calendar)
 }
 
+// This is what `read_series` comes to, as a value that a page can keep.
+pub type Attempt = read(Series) | refused(reason: Text)
+
+pub fn try_reading(pasted: Pasted) -> Attempt {
+  :read(read_series(pasted)) catch problem { :refused(problem.reason) }
+}
+
 // `rows` leaves out the header.
 data Table { header: Row? = none, columns: List<Column> = [], rows: List<Row> = [] }
 

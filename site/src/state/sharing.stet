@@ -13,9 +13,10 @@ pub var waiting_link: Setup? = none
 
 // A link holds an invented series' recipe, and never a pasted table.
 pub fn copy_link() {
-  shared = Setup { ..workbench.setup, uses_pasted: workbench.is_pasted, table_checksum: none }
+  uses_pasted = workbench.table_status is :in_use(_)
+  shared = Setup { ..workbench.setup, uses_pasted, table_checksum: none }
   encoded = json.encode(shared).percent_encode()
-  notice = if workbench.is_pasted {
+  notice = if uses_pasted {
     "Link copied. It has the definitions, but not your data."
   } else {
     "Link copied."

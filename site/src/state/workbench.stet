@@ -8,9 +8,19 @@ import ../rules/scan { Scan }
 import ../rules/series { Series }
 import ../rules/yearly { Percent, years_of }
 import ../sources/invent { Recipe, invent }
-import ../sources/pasted { Pasted, read_series }
+import ../sources/pasted { Pasted, try_reading }
 import ./examples { Example }
 import ./setup { Setup }
+
+// What became of the person's own table. The page shows an invented series unless that's in use.
+pub type TableStatus =
+  // The setup asks for an invented series.
+  | unused
+  | in_use(Series)
+  // An earlier release may have saved a table that this one refuses.
+  | refused(reason: Text)
+  // No table is saved, or it isn't the one that the setup means.
+  | lost
 
 const first_setup = Example.two_scientists.setup()
 
@@ -45,20 +55,25 @@ live definition_a = @setup.a
 live definition_b = @setup.b
 pub live first_month = @setup.first_month
 pub live complete_percent = @setup.complete_percent
-live own_series: Series? = read_series(@pasted) catch _ { none }
+live uses_pasted = @setup.uses_pasted
+live attempt = try_reading(@pasted)
 live checksum = @pasted.checksum()
-live is_table_meant = @setup.table_checksum is none or @setup.table_checksum == @checksum
-pub live is_pasted = @setup.uses_pasted and @is_table_meant and @own_series is not none
-pub live lacks_table = @setup.uses_pasted and not @is_pasted
 
-// An earlier release may have saved a table that this one refuses.
-pub live refusal: Text? = if @lacks_table and @is_table_meant and not @pasted.text.is_empty() {
-  refusal_of(@pasted)
+live has_meant_table = not @pasted.text.is_empty()
+  and (@setup.table_checksum is none or @setup.table_checksum == @checksum)
+
+pub live table_status: TableStatus = if not @uses_pasted {
+  :unused
+} else if not @has_meant_table {
+  :lost
 } else {
-  none
+  match @attempt {
+    :read(own) => :in_use(own)
+    :refused(reason) => :refused(reason)
+  }
 }
 
-pub live series = if @is_pasted and @own_series is some(own) { own } else { invent(@recipe) }
+pub live series = if @table_status is :in_use(own) { own } else { invent(@recipe) }
 live scan_a = Scan(@series, @definition_a)
 live scan_b = Scan(@series, @definition_b)
 pub live compared = Comparison(@scan_a, @scan_b)
@@ -108,11 +123,6 @@ pub fn take_back() {
   @history = earlier
 }
 
-fn refusal_of(table: Pasted) -> Text? {
-  _ = read_series(table) catch problem { return problem.reason }
-  none
-}
-
 fn end_history() {
   @history.clear()
   @history_before = none
@@ -129,6 +139,9 @@ fn commit(changed: Snapshot) {
 fn save(changed: Snapshot) {
   if changed.pasted != @snapshot.pasted { @pasted_store.set(changed.pasted.value) }
   var saved = copy changed.setup
+
+  // A setup from before there were checksums trusts whichever table is saved. Undo can bring one
+  // back while its table fails to save, and the next visit would then scan the wrong table.
   if saved.uses_pasted and saved.table_checksum is none {
     saved.table_checksum = changed.pasted.value.checksum()
   }

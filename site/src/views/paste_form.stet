@@ -3,7 +3,7 @@ import ../report/wording { range_text, series_facts }
 import ../rules/calendar { Calendar }
 import ../rules/series { Measure, Series }
 import ../sources/cells { rain_units, temperature_units }
-import ../sources/pasted { Pasted, count_coded_cells, read_series }
+import ../sources/pasted { Pasted, count_coded_cells, try_reading }
 import ../state/workbench
 
 // A browser is slow to edit a longer text than this, so it's kept out of the field.
@@ -15,11 +15,9 @@ const max_file_bytes = 30_000_000
 const sample =
   "date,tmax,tmin,rain\n2003-08-01,33.1,19.4,0\n2003-08-02,35.6,21.0,0\n2003-08-03,NA,22.3,1.2"
 
-type Preview = read(Series) | refused(Text)
-
 pub view PasteForm(edit table: Pasted, on.done) {
   var file_problem: Text? = none
-  live preview: Preview = :read(read_series(@table)) catch problem { :refused(problem.reason) }
+  live preview = try_reading(@table)
   live coded_cells = count_coded_cells(@table)
 
   action open(file: File) {

@@ -19,22 +19,17 @@ pub view SeriesCard() {
   <section class="series" aria-label="Series">
     <div>
       <h2>
-        if workbench.is_pasted {
+        if workbench.table_status is :in_use(_) {
           "Your own series"
         } else {
           "{workbench.setup.recipe.climate.label} (invented)"
         }
       </h2>
       <p>{@facts.join(" · ")}</p>
-      if workbench.lacks_table {
-        <p class="warning" role="status">
-          "Your own table couldn't be loaded, so this series is invented. "
-          if workbench.refusal is some(reason) {
-            "{reason} The table is still under Change data."
-          } else {
-            "It may have been too large to save. Open it again with Change data."
-          }
-        </p>
+      match workbench.table_status {
+        :unused | :in_use(_) => {}
+        :refused(reason) => <TableWarning text="{reason} The table is still under Change data."/>
+        :lost => <TableWarning text="It may have been too large to save. Open it again with Change data."/>
       }
     </div>
     <button class="small" on.click={@is_choosing = true}>
@@ -44,9 +39,15 @@ pub view SeriesCard() {
   </section>
 }
 
+view TableWarning(text: Str) {
+  <p class="warning" role="status">
+    "Your own table couldn't be loaded, so this series is invented. {text}"
+  </p>
+}
+
 // The drafts are kept here, so that a look at the other tab doesn't lose them.
 view SeriesDialog(on.close) {
-  var source = if workbench.is_pasted { Source.paste } else { :invent }
+  var source = if workbench.table_status is :in_use(_) { Source.paste } else { :invent }
   var recipe = workbench.setup.recipe
   var table = workbench.pasted
 
