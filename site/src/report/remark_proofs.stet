@@ -73,10 +73,18 @@ pub proof fn warns_of_dry_days(series: Series, definition: Definition) {
 
 spec fn warns(remark: Remark?) -> Bool { remark is some(it) and it.is_warning }
 
-// One of the days before `end` is in season, and has no threshold.
-spec fn lacks_limit(series: Series, scan: Scan, measure: Measure, end: Size) -> Bool {
-  any at in 0..end {
-    scan.verdicts[at] is not :out_of_season and scan.limit_at(series, at, measure) is none
+// One of the days in season is held to this limit, or has no threshold if `limit` is none.
+spec fn holds_a_day_to(
+  series: Series,
+  scan: Scan,
+  measure: Measure,
+  threshold: Threshold,
+  limit: Reading?,
+) -> Bool {
+  any at, verdict in scan.verdicts {
+    verdict is not :out_of_season
+      and limit
+        == if threshold is :fixed(value) { some(value) } else { scan.limit_at(series, at, measure) }
   }
 }
 

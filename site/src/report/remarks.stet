@@ -1,9 +1,9 @@
 // What a clause comes to in this series, and a warning where the data can't support it.
 import ../rules/coverage { has_gap, is_unbroken, longest_unbroken, year_has, years_with }
-import ../rules/definition { Clause, Definition }
+import ../rules/definition { Clause, Condition, Definition }
 import ../rules/scan { Scan }
 import ../rules/series { Measure, Reading, Series, Years }
-import ../rules/thresholds { uses_each_reference_year, uses_year }
+import ../rules/thresholds { Threshold, uses_each_reference_year, uses_year }
 import ./wording { range_text, years_text }
 
 part remark_proofs
@@ -27,63 +27,79 @@ pub fn remark_on(series: Series, scan: Scan, clause: Clause) -> Remark? {
   }
 
   if clause is :reference { return on_reference(series, scan.definition) }
-  if clause is :dry_days { return on_dry_days(series, scan) }
   on_condition(series, scan, try clause.measure)
-}
-
-fn on_dry_days(series: Series, scan: Scan) -> Remark? {
-  remark = on_condition(series, scan, :rain)
-  if not asks_for_below_zero(series, scan) { return remark }
-  warning = "No day can be below 0 mm. Try “at most”, so that days with no rain count."
-  Remark { text: remark.map(other => "{other.text} {warning}") else warning, is_warning: true }
-}
-
-fn asks_for_below_zero(series: Series, scan: Scan) -> Bool {
-  if (scan.definition.dry_days else return false).includes_tie { return false }
-  for at, verdict in scan.verdicts {
-    if verdict is not :out_of_season and scan.limit_at(series, at, :rain) == 0 { return true }
-  }
-
-  false
 }
 
 fn on_condition(series: Series, scan: Scan, measure: Measure) -> Remark? {
   claim if scan.definition.condition(measure) is some(condition) {
     warns(result)
       == (not series.has(measure)
-        or (condition.threshold is not :fixed(_)
-          and lacks_limit(series, scan, measure, scan.verdicts.size)))
+        or holds_a_day_to(series, scan, measure, condition.threshold, none)
+        or (measure is :rain
+          and not condition.includes_tie
+          and holds_a_day_to(series, scan, measure, condition.threshold, 0)))
   }
 
-  if not series.has(measure) {
-    return Remark {
-      text: "This series has no {measure.label.lower_ascii()}, so no day can count.",
-      is_warning: true,
-    }
+  condition = try scan.definition.condition(measure)
+  limits = limits_in_season(series, scan, measure, condition.threshold)
+  joined(on_limits(series, measure, condition, limits), on_zero_limit(measure, condition, limits))
+}
+
+// Returns what the threshold comes to on the series' days in season, with a none if a day has none.
+fn limits_in_season(
+  series: Series,
+  scan: Scan,
+  measure: Measure,
+  threshold: Threshold,
+) -> List<Reading?> {
+  claim every limit: Reading? {
+    result.has(limit) == holds_a_day_to(series, scan, measure, threshold, limit)
   }
 
-  if (try scan.definition.condition(measure)).threshold is :fixed(_) { return none }
-  var limits = List<Reading>(), lacks_some = false
+  if threshold is :fixed(value) {
+    return if scan.verdicts.any(verdict => verdict is not :out_of_season) { [value] } else { [] }
+  }
+
+  var limits = List<Reading?>()
   for at, verdict in scan.verdicts {
-    invariant lacks_some == lacks_limit(series, scan, measure, at)
-
-    if verdict is :out_of_season { continue }
-    if scan.limit_at(series, at, measure) is some(limit) {
-      limits.push(limit)
-    } else {
-      lacks_some = true
-    }
+    if verdict is not :out_of_season { limits.push(scan.limit_at(series, at, measure)) }
   }
 
-  if lacks_some {
-    dates = if limits.is_empty() { "any date" } else { "some dates" }
-    return Remark {
-      text: "The reference years give no threshold for {dates}, and a day without one can't count.",
-      is_warning: true,
-    }
+  limits
+}
+
+fn on_limits(
+  series: Series,
+  measure: Measure,
+  condition: Condition,
+  limits: [Reading?],
+) -> Remark? {
+  if not series.has(measure) {
+    return warning("This series has no {measure.label.lower_ascii()}, so no day can count.")
   }
 
-  Remark { text: "Here that's {try range_text(limits, measure)}." }
+  if condition.threshold is :fixed(_) { return none }
+  known = limits.filter_map(limit => limit)
+  if limits.has(none) {
+    dates = if known.is_empty() { "any date" } else { "some dates" }
+    return warning(
+      "The reference years give no threshold for {dates}, and a day without one can't count."
+    )
+  }
+
+  Remark { text: "Here that's {try range_text(known, measure)}." }
+}
+
+fn on_zero_limit(measure: Measure, condition: Condition, limits: [Reading?]) -> Remark? {
+  if measure is not :rain or condition.includes_tie or not limits.has(0) { return none }
+  warning("No day can be below 0 mm. Try “at most”, so that days with no rain count.")
+}
+
+fn warning(text: Str) -> Remark { Remark { text, is_warning: true } }
+
+fn joined(first: Remark?, second: Remark?) -> Remark? {
+  (some(one), some(other)) = (first, second) else return first else second
+  Remark { text: "{one.text} {other.text}", is_warning: one.is_warning or other.is_warning }
 }
 
 fn on_reference(series: Series, definition: Definition) -> Remark? {
