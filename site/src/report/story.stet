@@ -11,7 +11,7 @@ pub fn story(series: Series, comparison: Comparison, event: Event) -> Text {
   rival = comparison.scan(event.side.other())
   letter = event.side.other().letter
   partners = overlapping(rival.events, event.span)
-  counted = tally(series, rival, letter, event.span)
+  counted = days_counted_text(series, rival, letter, event.span)
   match event.fate {
     :same => "{letter} finds an event with the same first and last day."
     :shifted => "{letter} dates it {span_text(series, partners[0])}. {counted}"
@@ -31,7 +31,7 @@ pub fn story(series: Series, comparison: Comparison, event: Event) -> Text {
 
 // Says how many of these days count for a definition, and what's wrong with the others. Each day
 // is given one reason, so that the figures add up.
-fn tally(series: Series, scan: Scan, letter: Str, span: Span) -> Text {
+fn days_counted_text(series: Series, scan: Scan, letter: Str, span: Span) -> Text {
   var reasons = Map<Text, Int>()
   for at in span.first..=span.last {
     reasons.get_or_insert(reason_against(series, scan, at) else continue, 0) += 1
@@ -49,10 +49,18 @@ fn reason_against(series: Series, scan: Scan, at: Int) -> Text? {
     :out_of_season => "out of season"
     :falls_short => {
       faults = Measure.all.filter(measure => scan.falls_short_on(series, at, measure))
-      listed(faults.map(measure => complaint(scan.definition, series.days[at], measure)))
-        .replace("day and too cool at", "day and")
+      complaints(scan.definition, series.days[at], faults)
     }
   }
+}
+
+fn complaints(definition: Definition, day: Weather, faults: [Measure]) -> Text {
+  // These two share their words. Beside a mean or the rain, that could be misread.
+  if faults is [:high, :low] and faults.all(measure => definition.averaged_over(measure) == 1) {
+    return "too cool by day and night"
+  }
+
+  listed(faults.map(measure => complaint(definition, day, measure)))
 }
 
 fn complaint(definition: Definition, day: Weather, measure: Measure) -> Text {

@@ -109,7 +109,7 @@ test "a day that fails on rain is too wet if it had any, and otherwise not below
     reference: Years { first: 2003, last: 2003 },
   })
 
-  told = tally(series, scan, "B", Span { first: 0, last: 0 })
+  told = days_counted_text(series, scan, "B", Span { first: 0, last: 0 })
   (has_failed, had_rain) = (scan.falls_short_on(series, 0, :rain), rain is "0.01" | "5")
   expect told.contains("too wet") == (has_failed and had_rain)
   expect told.contains("not below 0 mm") == (has_failed and not had_rain)
