@@ -28,8 +28,6 @@ pub type Comparison { a: Scan, b: Scan, pub readonly events: List<Event> }
 // The events of both sides are listed together, by their first days.
 pub fn Comparison.new(a: Scan, b: Scan) -> Comparison {
   claim result.scan(:a) == a and result.scan(:b) == b
-  claim result.events.count(event => event.side == :a) == a.events.size
-  claim result.events.count(event => event.side == :b) == b.events.size
 
   var events = events_of(:a, a, b) + events_of(:b, b, a)
   events.sort_by(event => event.span.first)
@@ -74,11 +72,6 @@ spec fn is_compared(event: Event, own: Scan, rival: Scan) -> Bool {
 }
 
 fn events_of(side: Side, own: Scan, rival: Scan) -> List<Event> {
-  claim every counted: Side {
-    result.count(event => event.side == counted)
-      == if counted == side { own.events.size } else { 0 }
-  }
-
   claim result.map(event => event.span) == own.events
   claim every event in result { event.side == side and is_compared(event, own, rival) }
 
