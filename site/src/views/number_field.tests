@@ -1,4 +1,4 @@
-import test_tabs { css }
+import test_tabs { css, open_tab }
 import ../page_helpers { open_worked_example }
 
 with test_tabs
@@ -16,7 +16,7 @@ const longest_numbers: List<(Text, Text)> = [
 
 test "every number field shows its longest number whole, with the focus and without" {
   set_time_limit(120s)
-  tab = open_worked_example()
+  tab = if each(true, false) { open_tab("/") } else { open_worked_example() }
   tab.resize(each(1400, 420), 900)
   for clause in ["Warm nights", "Dry days", "Breaks"] { tab.click("Add {clause} to A") }
   tab.type("A's low kind of threshold", "percentile of the year")
@@ -26,7 +26,7 @@ test "every number field shows its longest number whole, with the focus and with
   expect tab.count(css(fields)) - tab.count(css(".side-b {fields}")) == longest_numbers.size
   for (label, number) in longest_numbers {
     tab.type(label, number)
-    expect not tab.overflows_horizontally(label)
+    expect tab.is_focused(label) and not tab.overflows_horizontally(label)
     tab.press("tab")
     expect tab.value(label) == number and not tab.overflows_horizontally(css(fields))
   }

@@ -1,4 +1,4 @@
-import test_tabs { BrowserTab, css, open_tab, wait }
+import test_tabs { BrowserTab, css }
 import ../fixtures/years { open_gappy_years, open_late_lows, open_three_spells }
 import ../page_helpers { add_season, download_events, download_years, enter, open_saved }
 import ../state/examples { Example }
@@ -104,14 +104,4 @@ test "every column shows on a laptop" {
   panel = tab.bounding_box(css(".yearly"))
   last = tab.bounding_box(css(".yearly thead th:last-child"))
   expect last.x + last.width <= panel.x + panel.width
-}
-
-test "a percent of 100 shows whole, while it's typed and afterward" {
-  set_time_limit(120s)
-  tab = open_tab("/")
-  tab.resize(each(1400, 420), 900)
-  tab.type(percent, "100")
-  expect tab.is_focused(percent) and not tab.overflows_horizontally(percent)
-  tab.press("tab")
-  expect tab.value(percent) == "100" and not tab.overflows_horizontally(percent)
 }
