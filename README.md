@@ -284,6 +284,30 @@ of month or percent takes no longer. Each key of a code for a missing day takes 
 300 years. A browser saves about 5 MB, so a larger table has to be opened again after a reload or in
 another tab. Until then the page says so, and shows an invented series.
 
+## Other limits
+
+- A low that's above its day's high is taken as it stands.
+- A column called `min` is read as the low, even if it means minutes.
+- Ditto marks act as quotes, so the rows after one lone `"`, up to the next, become missing days.
+- A year of two digits in a `year` column is taken as it stands, so 99 and 00 are the years 99 and 0.
+- Under `# date,tmax (°F)`, 60 is read as 60 °C if °C is chosen.
+- A model's rain in kg/m²/s is all dry if it's read in mm, with no warning.
+- A new table gets the last one's units, calendar and codes, even after Clear.
+- `T` for a trace of rain isn't a number, so it's refused.
+- A model's rain that's just below zero, such as -1e-7 kg/m²/s, is refused as out of range.
+- A comma after one of your codes is part of it, so `99.9, 88.8` matches only 88.8.
+- A 365-day model's run with only one leap year is taken as real, and gains a missing day.
+- A real record that pads other years with `02-29,NA` is taken as a 366-day model's.
+- One stray 31st in a 360-day table has a good line blamed, such as that of 30 February.
+- Of several files that are dropped together, only the last is read.
+- A gap can make a heat wave under a running mean, and the close-up doesn't say how many readings a
+  mean has.
+- A clause's field may drop a decimal comma, so that `0,2` becomes 2.
+- The close-up shows at most 240 days, and can't be moved to a long event's later days.
+- A touch screen can't get a day's figures in the close-up.
+- A search for "Missed by B" also finds "Missed by A", in the download too. The Outcome filter is
+  exact.
+
 ## The code
 
 In site/src, `rules` finds and compares events and adds them up by year, `sources` reads or invents
