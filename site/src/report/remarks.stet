@@ -45,53 +45,61 @@ fn on_condition(series: Series, scan: Scan, measure: Measure) -> Remark? {
   joined(on_limits(series, measure, condition, limits), on_zero_limit(measure, condition, limits))
 }
 
-// Returns what the threshold comes to on the series' days in season, with a none if a day has none.
+// What a threshold comes to on the series' days in season, and whether any of them has none.
+data SeasonLimits { known: List<Reading> = [], lacks_some: Bool = false }
+
 fn limits_in_season(
   series: Series,
   scan: Scan,
   measure: Measure,
   threshold: Threshold,
-) -> List<Reading?> {
-  claim every limit: Reading? {
-    result.has(limit) == holds_a_day_to(series, scan, measure, threshold, limit)
+) -> SeasonLimits {
+  claim result.lacks_some == holds_a_day_to(series, scan, measure, threshold, none)
+  claim every limit: Reading {
+    result.known.has(limit) == holds_a_day_to(series, scan, measure, threshold, limit)
   }
 
   if threshold is :fixed(value) {
-    return if scan.verdicts.any(verdict => verdict is not :out_of_season) { [value] } else { [] }
+    is_ever_in_season = scan.verdicts.any(verdict => verdict is not :out_of_season)
+    return SeasonLimits { known: if is_ever_in_season { [value] } else { [] } }
   }
 
-  var limits = List<Reading?>()
+  var known = List<Reading>(), lacks_some = false
   for at, verdict in scan.verdicts {
-    if verdict is not :out_of_season { limits.push(scan.limit_at(series, at, measure)) }
+    if verdict is :out_of_season { continue }
+    if scan.limit_at(series, at, measure) is some(limit) {
+      known.push(limit)
+    } else {
+      lacks_some = true
+    }
   }
 
-  limits
+  SeasonLimits { known, lacks_some }
 }
 
 fn on_limits(
   series: Series,
   measure: Measure,
   condition: Condition,
-  limits: [Reading?],
+  limits: SeasonLimits,
 ) -> Remark? {
   if not series.has(measure) {
     return warning("This series has no {measure.label.lower_ascii()}, so no day can count.")
   }
 
   if condition.threshold is :fixed(_) { return none }
-  known = limits.filter_map(limit => limit)
-  if limits.has(none) {
-    dates = if known.is_empty() { "any date" } else { "some dates" }
+  if limits.lacks_some {
+    dates = if limits.known.is_empty() { "any date" } else { "some dates" }
     return warning(
       "The reference years give no threshold for {dates}, and a day without one can't count."
     )
   }
 
-  Remark { text: "Here that's {try range_text(known, measure)}." }
+  Remark { text: "Here that's {try range_text(limits.known, measure)}." }
 }
 
-fn on_zero_limit(measure: Measure, condition: Condition, limits: [Reading?]) -> Remark? {
-  if measure is not :rain or condition.includes_tie or not limits.has(0) { return none }
+fn on_zero_limit(measure: Measure, condition: Condition, limits: SeasonLimits) -> Remark? {
+  if measure is not :rain or condition.includes_tie or not limits.known.has(0) { return none }
   warning("No day can be below 0 mm. Try “at most”, so that days with no rain count.")
 }
 
